@@ -1,0 +1,3 @@
+# Sponsored tuition bills
+
+An HTTP service on Postgres that divides each course charge among scholarships, employers and the student.

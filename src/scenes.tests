@@ -1,0 +1,37 @@
+// Helpers for the tests that run the real server beside an empty database, on a simulated network
+// and clock. That clock starts on 2027-03-01, just after 04:00 in Lima.
+import json
+import keys { FakeKeys }
+import server/db { Schema }
+import server/scenarios { TestClient, as_user }
+import server/test_db
+import ./database
+import ./main
+
+const bursar_token: Str = "the bursar's token for tests"
+
+// The test database accepts any client, so its password is empty.
+pub fn test_keys() -> FakeKeys {
+  FakeKeys.with_keys([("DATABASE_URL", "".bytes), ("BURSAR_TOKEN", bursar_token.bytes)])
+}
+
+pub fn with_server(scene: fn()) { test_db.run(main.main, database.Migrations.steps, scene) }
+
+pub fn with_token(name: Str, token: Str) -> TestClient {
+  as_user(name).with_header("authorization", "Bearer {token}")
+}
+
+pub fn bursar() -> TestClient { with_token("bursar", bursar_token) }
+
+pub fn term_json(
+  name: Str = "2027-I",
+  starts_on: Str = "2027-03-15",
+  due_dates: [Str] = ["2027-03-31", "2027-04-30", "2027-05-31"],
+) -> Text {
+  json.object()
+    .put("name", name)
+    .put("starts_on", starts_on)
+    .put("changes_until", "2027-03-07")
+    .put("due_dates", due_dates.map(date => Text(date)))
+    .finish()
+}
