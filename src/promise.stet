@@ -17,7 +17,7 @@ pub Kind is Row
 // One of the things that a student is charged for a course.
 pub data Line is Row { course: CourseCode, kind: Kind, is_repeat: Bool, amount: Amount }
 
-type Hundredths = Decimal(2)
+pub type Hundredths = Decimal(2)
 pub type Percent = Hundredths where 0 < it <= 100
 
 pub data Promise is Json, Row {
