@@ -2,7 +2,7 @@
 // functions, so a handler can't forget whose rows they are.
 
 import keys
-import sql
+import sql { Row }
 import server/auth
 import server/http { Staff }
 import server/tables
@@ -11,17 +11,46 @@ import server/tables
 
 // In order of rank, since the library knows a role by its number.
 pub type Role = student | sponsor | bursar
+pub Role is Row
 
 pub type Bursar = Staff<Text>
 
-// The bursar's token is a setting.
+data TokenOwner is Row { id: Int, role: Role }
+
+// The bursar's token is a setting. Every other is stored, as its hash.
 pub fn sign_in(request: http.SignInRequest, bursar_token: keys.Key) -> auth.SignIn<Text> {
   proof = auth.verify_key("BURSAR_TOKEN", request.bearer(), bursar_token) catch e {
     return auth.key_unavailable(e)
   }
 
-  auth.by_proof_lookup(proof, _ => :found("bursar", Int(Role.bursar)))
+  if proof is not none {
+    return auth.by_proof_lookup(proof, _ => :found("bursar", Int(Role.bursar)))
+  }
+
+  auth.by_hash(request.bearer(), hash => {
+    owner = Accounts.whole().find_by_token<TokenOwner>("token_hash", hash) else return :unknown
+    :found("{owner.id}", Int(owner.role))
+  })
 }
+
+// ## Accounts
+
+pub type Accounts {}
+
+Accounts is tables.Shared {
+  name = "account"
+  fixed = ["role"]
+}
+
+pub type Students {}
+Students is tables.Shared { name = "student" }
+
+pub type Sponsors {}
+Sponsors is tables.Shared { name = "sponsor" }
+
+pub fn all_accounts(_: Bursar) -> sql.Writable<Accounts, sql.Everyone> { Accounts.rows() }
+pub fn all_students(_: Bursar) -> sql.Writable<Students, sql.Everyone> { Students.rows() }
+pub fn all_sponsors(_: Bursar) -> sql.Writable<Sponsors, sql.Everyone> { Sponsors.rows() }
 
 // ## The catalog
 

@@ -24,5 +24,22 @@ pub Migrations is db.Schema {
           due_dates date[] not null)
         """,
     ),
+    db.step(
+      "create_accounts",
+      """
+        create table account (
+          id bigserial primary key,
+          role text not null check (role in ('student', 'sponsor')),
+          token_hash bytea unique);
+        create table student (
+          id bigint primary key references account,
+          code text not null unique,
+          name text not null);
+        create table sponsor (
+          id bigint primary key references account,
+          name text not null unique,
+          kind text not null check (kind in ('scholarship', 'employer')))
+        """,
+    ),
   ]
 }

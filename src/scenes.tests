@@ -35,3 +35,19 @@ pub fn term_json(
     .put("due_dates", due_dates.map(date => Text(date)))
     .finish()
 }
+
+pub data Account { id: Int, client: TestClient }
+
+fn new_account(path: Str, name: Str, body: Str) -> Account {
+  id = bursar().post(path, body).int_at("id")
+  token = bursar().post("/accounts/{id}/token", "").text_at("token")
+  Account { id, client: with_token(name, token) }
+}
+
+pub fn new_student(name: Str) -> Account {
+  new_account("/students", name, json.object().put("code", name).put("name", name).finish())
+}
+
+pub fn new_sponsor(name: Str, kind: Str = "scholarship") -> Account {
+  new_account("/sponsors", name, json.object().put("name", name).put("kind", kind).finish())
+}

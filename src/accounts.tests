@@ -1,0 +1,36 @@
+import keys
+import server/scenarios
+import ./scenes { new_sponsor, new_student, bursar, test_keys, with_server, with_token }
+
+with scenarios, Keys, keys.KeyChecks = test_keys()
+
+test "only the bursar hands out tokens, and a new token ends the last one" {
+  with_server(() => {
+    (ana, fund) = (new_student("ana"), new_sponsor("fund"))
+    expect ana.client.post("/accounts/{fund.id}/token", "").status() == 403
+    expect fund.client.post("/accounts/{ana.id}/token", "").status() == 403
+    expect with_token("stranger", "a guess").get("/students").status() == 401
+
+    expect bursar().post("/accounts/99/token", "").status() == 404
+    expect bursar().post("/accounts/{ana.id}/token", "").status() == 201
+    expect ana.client.get("/students").status() == 401
+  })
+}
+
+test "the bursar finds students by their codes, which are unique" {
+  with_server(() => {
+    (_, beto) = (new_student("ana"), new_student("beto"))
+    expect bursar().get("/students").int_at("items.size") == 2
+    expect bursar().get("/students?code=beto").int_at("items.0.id") == beto.id
+    expect bursar().post("/students", `{"code":"ana","name":"Ana"}`).status() == 409
+  })
+}
+
+test "a sponsor is a scholarship or an employer, with a name of its own" {
+  with_server(() => {
+    _ = new_sponsor("mine", "employer")
+    expect bursar().get("/sponsors").text_at("items.0.kind") == "employer"
+    expect bursar().post("/sponsors", `{"name":"mine","kind":"employer"}`).status() == 409
+    expect bursar().post("/sponsors", `{"name":"aunt","kind":"family"}`).status() == 400
+  })
+}
