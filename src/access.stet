@@ -53,8 +53,15 @@ pub fn all_students(_: Bursar) -> sql.Writable<Students, sql.Everyone> { Student
 pub fn all_sponsors(_: Bursar) -> sql.Writable<Sponsors, sql.Everyone> { Sponsors.rows() }
 
 // ## The catalog
+// Everyone may read it.
 
 pub type Terms {}
 Terms is tables.Shared { name = "term" }
 
+pub type Courses {}
+Courses is tables.Shared { name = "course" }
+
+pub fn terms() -> sql.Rows<Terms> { Terms.rows().read_only() }
+pub fn courses() -> sql.Rows<Courses> { Courses.rows().read_only() }
+pub fn all_courses(_: Bursar) -> sql.Writable<Courses, sql.Everyone> { Courses.rows() }
 pub fn all_terms(_: Bursar) -> sql.Writable<Terms, sql.Everyone> { Terms.rows() }

@@ -1,14 +1,38 @@
 // The terms, and the courses that each one offers.
 import error
 import json { Json }
+import sql { Row }
 import time { Date }
-import server/db { Tx }
-import server/http { Created }
+import server/db { Page, Tx }
+import server/http { Created, SignedIn }
 import server/verbs { Verbs }
 import ./access { Bursar }
-import ./api { Added, Name }
+import ./api { Added, Name, Paging }
+import ./money { Amount }
+import ./promise { CourseCode, Kind }
 
-pub fn add_routes(edit router: http.Router<Text>) { router.change("POST /terms", add_term) }
+pub fn add_routes(edit router: http.Router<Text>) {
+  router.change("POST /terms", add_term)
+  router.read("GET /terms", list_terms)
+  router.change("PUT /terms/:term/courses/:code", put_course)
+  router.query("GET /terms/:term/courses", list_courses)
+}
+
+// ## Terms
+
+pub data Term is Json, Row {
+  id: Int,
+  name: Text,
+  starts_on: Date,
+  changes_until: Date,  // The last day on which students may add and drop courses.
+  due_dates: List<Date>,
+}
+
+pub fn find_term(edit tx: Tx, id: Int) -> Term { error.found(tx.find<Term>(access.terms(), id)) }
+
+fn list_terms(_: SignedIn<Text>, paging: Paging) -> Page<Term> {
+  db.page<Term>(access.terms(), "id", paging.page())
+}
 
 // The database has no year 0, which a Date allows.
 type Day = Date where 2000 <= it.year <= 2999, "must be in the years 2000 to 2999"
@@ -31,4 +55,32 @@ fn add_term(bursar: Bursar, edit tx: Tx, new: NewTerm) -> Created<Added> {
       """)
       else fail error.conflict("Another term has that name.", code: "name_taken")
   )
+}
+
+// ## Courses
+
+pub data Course is Json, Row {
+  code: Text,
+  title: Text,
+  tuition: Amount,
+  lab: Amount,
+  materials: Amount,
+}
+
+fn list_courses(_: SignedIn<Text>, edit tx: Tx, term: Int, paging: Paging) -> Page<Course> {
+  _ = find_term(edit tx, term)
+  tx.page<Course>(access.courses().where("term_id = {term}"), "code", paging.page())
+}
+
+data NewCourse is Json { title: Name, tuition: Amount, lab: Amount = 0, materials: Amount = 0 }
+
+// Students who already have the course keep the prices that they were charged.
+fn put_course(bursar: Bursar, edit tx: Tx, term: Int, code: CourseCode, new: NewCourse) {
+  _ = find_term(edit tx, term)
+  tx.execute("""
+    insert into {access.all_courses(bursar)} (term_id, code, title, tuition, lab, materials)
+    values ({term}, {code}, {new.title}, {new.tuition}, {new.lab}, {new.materials})
+    on conflict (term_id, code) do update
+    set title = {new.title}, tuition = {new.tuition}, lab = {new.lab}, materials = {new.materials}
+    """)
 }

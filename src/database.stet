@@ -41,5 +41,18 @@ pub Migrations is db.Schema {
           kind text not null check (kind in ('scholarship', 'employer')))
         """,
     ),
+    db.step(
+      "create_course",
+      """
+        create table course (
+          term_id bigint not null references term,
+          code text not null,
+          title text not null,
+          tuition numeric(12, 2) not null check (tuition >= 0),
+          lab numeric(12, 2) not null check (lab >= 0),
+          materials numeric(12, 2) not null check (materials >= 0),
+          primary key (term_id, code))
+        """,
+    ),
   ]
 }

@@ -51,3 +51,17 @@ pub fn new_student(name: Str) -> Account {
 pub fn new_sponsor(name: Str, kind: Str = "scholarship") -> Account {
   new_account("/sponsors", name, json.object().put("name", name).put("kind", kind).finish())
 }
+
+// Returns the id of a term that offers three courses. Only QUI has more than one line.
+pub fn new_term(name: Str = "2027-I", starts_on: Str = "2027-03-15") -> Int {
+  id = bursar().post("/terms", term_json(name, starts_on)).int_at("id")
+  for (code, body) in [
+    ("MAT", `{"title":"Cálculo","tuition":1000}`),
+    ("FIS", `{"title":"Física","tuition":800}`),
+    ("QUI", `{"title":"Química","tuition":600,"lab":150.50,"materials":49.50}`),
+  ] {
+    expect bursar().put("/terms/{id}/courses/{code}", body).status() == 204
+  }
+
+  id
+}
