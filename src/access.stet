@@ -1,9 +1,11 @@
 // Who is calling, and which rows they may reach. A statement takes each table from one of these
 // functions, so a handler can't forget whose rows they are.
 
+import error
 import keys
 import sql { Row }
 import server/auth
+import server/db { Tx }
 import server/http { Staff }
 import server/tables
 
@@ -65,3 +67,26 @@ pub fn terms() -> sql.Rows<Terms> { Terms.rows().read_only() }
 pub fn courses() -> sql.Rows<Courses> { Courses.rows().read_only() }
 pub fn all_courses(_: Bursar) -> sql.Writable<Courses, sql.Everyone> { Courses.rows() }
 pub fn all_terms(_: Bursar) -> sql.Writable<Terms, sql.Everyone> { Terms.rows() }
+
+// ## A student's file
+
+// Gives access to one student's rows.
+pub check StudentFile { pub readonly student_id: Int }
+
+pub fn open_file(edit tx: Tx, _: Bursar, student_id: Int) -> StudentFile {
+  _ = error.found(tx.one<Int>("select id from {Students.rows()} where id = {student_id}"))
+  StudentFile { student_id }
+}
+
+pub type Letters {}
+
+Letters is tables.Shared {
+  name = "letter"
+  fixed = ["student_id", "term_id", "sponsor_id"]
+}
+
+pub fn all_letters(_: Bursar) -> sql.Writable<Letters, sql.Everyone> { Letters.rows() }
+
+pub fn StudentFile.letters(self) -> sql.Rows<Letters> {
+  Letters.rows().where("student_id = {@student_id}").read_only()
+}

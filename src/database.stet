@@ -54,5 +54,29 @@ pub Migrations is db.Schema {
           primary key (term_id, code))
         """,
     ),
+    db.step(
+      "create_letter",
+      """
+        create table letter (
+          id bigserial primary key,
+          student_id bigint not null references student,
+          term_id bigint not null references term,
+          sponsor_id bigint not null references sponsor,
+          reference text not null,
+          covers text[] not null,
+          percent numeric(5, 2) not null check (percent > 0 and percent <= 100),
+          ceiling numeric(12, 2) check (ceiling >= 0),
+          first_attempts_only boolean not null,
+          only_courses text[],
+          except_courses text[] not null,
+          filed_at timestamptz not null default now(),
+          withdrawn_at timestamptz,
+          unique (student_id, term_id, id));
+        create unique index letter_filed_once on letter (student_id, term_id, sponsor_id, reference)
+          where withdrawn_at is null;
+        create index letter_by_sponsor on letter (sponsor_id, id);
+        create index letter_by_term on letter (term_id, id)
+        """,
+    ),
   ]
 }

@@ -20,13 +20,16 @@ pub data Line is Row { course: CourseCode, kind: Kind, is_repeat: Bool, amount: 
 pub type Hundredths = Decimal(2)
 pub type Percent = Hundredths where 0 < it <= 100
 
+pub type Kinds = List<Kind> where 1 <= it.size <= 3, "must list 1 to 3 kinds of charge"
+pub type CourseCodes = List<CourseCode> where it.size <= 200, "may list at most 200 courses"
+
 pub data Promise is Json, Row {
-  covers: List<Kind>,
+  covers: Kinds,
   percent: Percent = 100,
   ceiling: Amount? = none,  // For all of the term's lines together.
   first_attempts_only: Bool = false,
-  only_courses: List<CourseCode>? = none,
-  except_courses: List<CourseCode> = [],
+  only_courses: CourseCodes? = none,
+  except_courses: CourseCodes = [],
 }
 
 pub fn Promise.excludes(self, line: Line) -> Bool {

@@ -3,7 +3,7 @@
 import json
 import keys { FakeKeys }
 import server/db { Schema }
-import server/scenarios { TestClient, as_user }
+import server/scenarios { Reply, TestClient, as_user }
 import server/test_db
 import ./database
 import ./main
@@ -64,4 +64,18 @@ pub fn new_term(name: Str = "2027-I", starts_on: Str = "2027-03-15") -> Int {
   }
 
   id
+}
+
+// One student in one term.
+pub data TestBill { student: Account, term: Int }
+
+pub fn new_bill(name: Str, term: Int) -> TestBill { TestBill { student: new_student(name), term } }
+
+pub fn TestBill.path(self, rest: Str) -> Text { "/students/{@student.id}/terms/{@term}/{rest}" }
+
+pub fn TestBill.file(self, sponsor: Account, promise: Str, reference: Str = "L-1") -> Reply {
+  bursar().post(
+    @path("letters"),
+    "\{\"sponsor_id\":{sponsor.id},\"reference\":\"{reference}\",\"promise\":{promise}}",
+  )
 }

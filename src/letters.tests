@@ -1,0 +1,49 @@
+import keys
+import server/scenarios
+import ./scenes { bursar, new_bill, new_sponsor, new_term, test_keys, with_server }
+
+with scenarios, Keys, keys.KeyChecks = test_keys()
+
+test "a letter can't be filed twice, unless it was withdrawn" {
+  with_server(() => {
+    (ana, fund) = (new_bill("ana", new_term()), new_sponsor("fund"))
+    id = ana.file(fund, `{"covers":["tuition"]}`).int_at("id")
+    expect ana.file(fund, `{"covers":["lab"]}`).text_at("code") == "already_filed"
+
+    expect fund.client.post("/letters/{id}/withdrawal", "").status() == 403
+    expect bursar().post("/letters/{id}/withdrawal", "").status() == 204
+    expect bursar().post("/letters/{id}/withdrawal", "").status() == 204
+    expect ana.file(fund, `{"covers":["lab"]}`).status() == 201
+  })
+}
+
+test "a letter whose terms are unclear is refused" {
+  with_server(() => {
+    (ana, fund) = (new_bill("ana", new_term()), new_sponsor("fund"))
+    for promise in [
+      `{}`,
+      `{"covers":[]}`,
+      `{"covers":["parking"]}`,
+      `{"covers":["lab"],"percent":0}`,
+      `{"covers":["lab"],"percent":100.01}`,
+      `{"covers":["lab"],"ceiling":-1}`,
+      `{"covers":["lab"],"except_courses":["qui"]}`,
+      `{"covers":["lab"],"first_attempt_only":true}`,
+    ] {
+      expect ana.file(fund, promise).status() == 400
+    }
+
+    expect ana.file(ana.student, `{"covers":["lab"]}`).text_at("field") == "sponsor_id"
+  })
+}
+
+test "a student has at most ten letters in force" {
+  with_server(() => {
+    (ana, fund) = (new_bill("ana", new_term()), new_sponsor("fund"))
+    for n in 0..10 {
+      expect ana.file(fund, `{"covers":["lab"]}`, "L{n}").status() == 201
+    }
+
+    expect ana.file(fund, `{"covers":["lab"]}`, "L10").text_at("code") == "too_many_letters"
+  })
+}
