@@ -6,8 +6,9 @@ import keys
 import sql { Row }
 import server/auth
 import server/db { Tx }
-import server/http { Staff }
+import server/http { SignedIn, Staff }
 import server/tables
+import server/verbs
 
 // ## Callers
 
@@ -70,12 +71,28 @@ pub fn all_terms(_: Bursar) -> sql.Writable<Terms, sql.Everyone> { Terms.rows() 
 
 // ## A student's file
 
-// Gives access to one student's rows.
-pub check StudentFile { pub readonly student_id: Int }
+// Gives access to one student's rows. As a caller, it's the path's :student or the bursar, and
+// anyone else gets 404.
+pub check StudentFile { pub readonly student_id: Int, pub readonly is_for_bursar: Bool }
+
+data StudentInPath { student: Int }
+
+pub StudentFile is verbs.Caller<Text> {
+  checks = ["the student or the bursar"]
+  fn admit(take by: SignedIn<Text>, given: StudentInPath, edit tx: Tx) -> StudentFile {
+    if by.role == Int(Role.bursar) { return file_for_bursar(edit tx, given.student) }
+    if by.role != Int(Role.student) or by.id != "{given.student}" { fail error.not_found() }
+    StudentFile { student_id: given.student, is_for_bursar: false }
+  }
+}
 
 pub fn open_file(edit tx: Tx, _: Bursar, student_id: Int) -> StudentFile {
+  file_for_bursar(edit tx, student_id)
+}
+
+fn file_for_bursar(edit tx: Tx, student_id: Int) -> StudentFile {
   _ = error.found(tx.one<Int>("select id from {Students.rows()} where id = {student_id}"))
-  StudentFile { student_id }
+  StudentFile { student_id, is_for_bursar: true }
 }
 
 pub type Letters {}
@@ -89,4 +106,41 @@ pub fn all_letters(_: Bursar) -> sql.Writable<Letters, sql.Everyone> { Letters.r
 
 pub fn StudentFile.letters(self) -> sql.Rows<Letters> {
   Letters.rows().where("student_id = {@student_id}").read_only()
+}
+
+pub fn StudentFile.sponsors(self) -> sql.Rows<Sponsors> {
+  Sponsors.rows().where("id in (select letter.sponsor_id from {@letters()})").read_only()
+}
+
+pub type Enrollments {}
+
+Enrollments is tables.Shared {
+  name = "enrollment"
+  fixed = ["student_id", "term_id"]
+}
+
+pub fn StudentFile.enrollments(self) -> sql.Writable<Enrollments, sql.Everyone> {
+  Enrollments.rows().restrict_to("student_id = {@student_id}")
+}
+
+pub type Charges {}
+
+Charges is tables.Shared {
+  name = "charge"
+  fixed = ["student_id", "term_id"]
+}
+
+pub fn StudentFile.charges(self) -> sql.Writable<Charges, sql.Everyone> {
+  Charges.rows().restrict_to("student_id = {@student_id}")
+}
+
+pub type Entries {}
+
+Entries is tables.Shared {
+  name = "entry"
+  fixed = ["student_id", "term_id"]
+}
+
+pub fn StudentFile.entries(self) -> sql.Writable<Entries, sql.Everyone> {
+  Entries.rows().restrict_to("student_id = {@student_id}")
 }

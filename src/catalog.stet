@@ -67,6 +67,14 @@ pub data Course is Json, Row {
   materials: Amount,
 }
 
+pub fn Course.price(self, kind: Kind) -> Amount {
+  match kind {
+    :tuition => @tuition
+    :lab => @lab
+    :materials => @materials
+  }
+}
+
 fn list_courses(_: SignedIn<Text>, edit tx: Tx, term: Int, paging: Paging) -> Page<Course> {
   _ = find_term(edit tx, term)
   tx.page<Course>(access.courses().where("term_id = {term}"), "code", paging.page())

@@ -78,5 +78,47 @@ pub Migrations is db.Schema {
         create index letter_by_term on letter (term_id, id)
         """,
     ),
+    db.step(
+      "create_ledger",
+      """
+        create table enrollment (
+          id bigserial primary key,
+          student_id bigint not null references student,
+          term_id bigint not null,
+          course text not null,
+          is_repeat boolean not null default false,
+          added_at timestamptz not null default now(),
+          dropped_at timestamptz,
+          foreign key (term_id, course) references course (term_id, code),
+          unique (student_id, term_id, id));
+        create unique index enrolled_once on enrollment (student_id, term_id, course)
+          where dropped_at is null;
+        create table charge (
+          id bigserial primary key,
+          student_id bigint not null,
+          term_id bigint not null,
+          enrollment_id bigint not null,
+          kind text not null,
+          amount numeric(12, 2) not null check (amount > 0),
+          foreign key (student_id, term_id, enrollment_id)
+            references enrollment (student_id, term_id, id),
+          unique (enrollment_id, kind),
+          unique (student_id, term_id, id));
+        create table entry (
+          id bigserial primary key,
+          student_id bigint not null,
+          term_id bigint not null,
+          charge_id bigint not null,
+          letter_id bigint,
+          amount numeric(12, 2) not null check (amount <> 0),
+          reason text not null,
+          posted_at timestamptz not null default now(),
+          foreign key (student_id, term_id, charge_id) references charge (student_id, term_id, id),
+          foreign key (student_id, term_id, letter_id) references letter (student_id, term_id, id));
+        create index entry_by_bill on entry (student_id, term_id, id);
+        create index entry_by_charge on entry (charge_id);
+        create index entry_by_letter on entry (letter_id, id) where letter_id is not null
+        """,
+    ),
   ]
 }

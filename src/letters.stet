@@ -8,6 +8,7 @@ import server/row
 import server/verbs { Verbs }
 import ./access { Bursar }
 import ./api { Added, Reference }
+import ./billing
 import ./catalog
 import ./promise { Promise }
 
@@ -48,6 +49,7 @@ fn file_letter(
   }
 
   tx.insert(access.all_letters(bursar), Filed { student_id: student, term_id: term, letter: new })
+  billing.rework(edit tx, file, term)
   Created(row.required(tx.one<Added>("select id from {same}")))
 }
 
@@ -62,4 +64,5 @@ fn withdraw(bursar: Bursar, edit tx: Tx, id: Int) {
   letter = find_letter(edit tx, bursar, id)
   if letter.withdrawn_at is not none { return }
   tx.must_change("update {access.all_letters(bursar)} set withdrawn_at = now() where id = {id}")
+  billing.rework(edit tx, access.open_file(edit tx, bursar, letter.student_id), letter.term_id)
 }

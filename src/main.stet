@@ -12,12 +12,14 @@ import ./access { Role }
 import ./accounts
 import ./catalog
 import ./database
+import ./enrollment
 import ./letters
 
 fn add_routes(edit router: http.Router<Text>) {
   catalog.add_routes(edit router)
   accounts.add_routes(edit router)
   letters.add_routes(edit router)
+  enrollment.add_routes(edit router)
   router.health("/healthz", () => true)
 }
 

@@ -2,8 +2,9 @@
 // and clock. That clock starts on 2027-03-01, just after 04:00 in Lima.
 import json
 import keys { FakeKeys }
+import time
 import server/db { Schema }
-import server/scenarios { Reply, TestClient, as_user }
+import server/scenarios { Reply, TestClient, as_user, kill, start, wait }
 import server/test_db
 import ./database
 import ./main
@@ -16,6 +17,13 @@ pub fn test_keys() -> FakeKeys {
 }
 
 pub fn with_server(scene: fn()) { test_db.run(main.main, database.Migrations.steps, scene) }
+
+// Time passes quickest while the server is off.
+pub fn skip_to(moment: Str) {
+  kill()
+  wait((time.parse(moment) else panic("that isn't a time")) - Clock.now())
+  start([])
+}
 
 pub fn with_token(name: Str, token: Str) -> TestClient {
   as_user(name).with_header("authorization", "Bearer {token}")
@@ -78,4 +86,28 @@ pub fn TestBill.file(self, sponsor: Account, promise: Str, reference: Str = "L-1
     @path("letters"),
     "\{\"sponsor_id\":{sponsor.id},\"reference\":\"{reference}\",\"promise\":{promise}}",
   )
+}
+
+pub fn TestBill.add(self, code: Str) -> Reply { @student.client.put(@path("courses/{code}"), "") }
+pub fn TestBill.drop(self, code: Str) -> Reply { @student.client.delete(@path("courses/{code}")) }
+
+pub fn TestBill.take_courses(self, codes: [Str]) {
+  for code in codes { expect @add(code).status() == 204 }
+}
+
+// Returns every share that isn't zero, straight from the database, as "MAT tuition fund 700.00".
+pub fn TestBill.ledger(self) -> List<Text> {
+  test_db.rows("""
+    select course, charge.kind, coalesce(sponsor.name, student.name) as payer, sum(entry.amount)
+    from entry
+      join charge on charge.id = charge_id
+      join enrollment on enrollment.id = enrollment_id
+      join student on student.id = entry.student_id
+      left join letter on letter.id = letter_id
+      left join sponsor on sponsor.id = sponsor_id
+    where entry.student_id = {@student.id} and entry.term_id = {@term}
+    group by charge.id, course, payer having sum(entry.amount) <> 0
+    order by charge.id, payer
+    """)
+    .map(cells => cells.map(cell => cell else "null").join(" "))
 }
