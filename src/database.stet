@@ -1,5 +1,6 @@
 // The tables. `stet test` checks every statement in the program against them.
 import server/db
+import server/db_rules
 import server/idempotency_sql
 
 pub type Migrations {}
@@ -120,5 +121,57 @@ pub Migrations is db.Schema {
         create index entry_by_letter on entry (letter_id, id) where letter_id is not null
         """,
     ),
+    // These rules are written apart from the code that divides a charge, so that they can catch it
+    // out.
+    db_rules.always(
+      "shares_add_up",
+      "charge",
+      """
+        (select coalesce(sum(entry.amount), 0) from entry where entry.charge_id = charge.id)
+          = case when exists (
+              select 1 from enrollment
+              where enrollment.id = charge.enrollment_id and enrollment.dropped_at is null)
+            then charge.amount else 0 end
+        """,
+    ),
+    // A dropped charge's shares add up to zero, so with this, each payer has had its own back.
+    db_rules.always(
+      "no_negative_share",
+      "charge",
+      """
+        not exists (
+          select 1 from entry where entry.charge_id = charge.id
+          group by entry.letter_id having sum(entry.amount) < 0)
+        """,
+    ),
+    db_rules.always(
+      "letter_covers_line",
+      "charge",
+      """
+        not exists (
+          select 1 from entry
+            join letter on letter.id = entry.letter_id
+            join enrollment on enrollment.id = charge.enrollment_id
+          where entry.charge_id = charge.id
+          group by letter.id, enrollment.id
+          having sum(entry.amount) * 100 > case
+            when letter.withdrawn_at is not null then 0
+            when charge.kind <> all (letter.covers) then 0
+            when letter.first_attempts_only and enrollment.is_repeat then 0
+            when enrollment.course <> all (letter.only_courses) then 0
+            when enrollment.course = any (letter.except_courses) then 0
+            else charge.amount * letter.percent end)
+        """,
+    ),
+    db_rules.always(
+      "letter_within_ceiling",
+      "letter",
+      """
+        ceiling is null or ceiling
+          >= (select coalesce(sum(entry.amount), 0) from entry where entry.letter_id = letter.id)
+        """,
+    ),
+    db_rules.on_update("entry_is_final", "entry", "false"),
+    db_rules.on_delete("entry_is_kept", "entry", "false"),
   ]
 }

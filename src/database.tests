@@ -1,0 +1,69 @@
+// No route should be able to break these rules, so the tests write to the database directly.
+import keys
+import sql
+import server/scenarios
+import server/test_db
+import ./scenes { new_bill, new_sponsor, new_term, test_keys, with_server }
+
+with scenarios, Keys, keys.KeyChecks = test_keys()
+
+// Charge 1 is 1,000, of which letter 1 pays 500. Charge 2 is 800, of which it pays 100. The
+// rest were dropped.
+fn set_up() {
+  ana = new_bill("ana", new_term())
+  _ = ana.file(new_sponsor("fund"), `{"covers":["tuition"],"percent":50,"ceiling":600}`)
+  ana.take_courses(["MAT", "FIS", "QUI"])
+  expect ana.drop("QUI").status() == 204
+}
+
+fn expect_refused(rule: Str, write: Sql) {
+  with db.Pool = db.new_pool(), db.Db = test_db.of_scene() {
+    _ = db.execute(db.unchecked(write)) catch e {
+      expect e.detail().contains(rule)
+      return
+    }
+  }
+
+  panic("the database allowed a write that breaks {rule}")
+}
+
+// Each row is (charge, letter, amount).
+fn posting(rows: Sql) -> Sql {
+  """
+    insert into entry (student_id, term_id, charge_id, letter_id, amount, reason)
+    select 1, 1, charge, letter::bigint, amount, 'reworked'
+    from (values {rows}) as bad (charge, letter, amount)
+    """
+}
+
+test "the database refuses shares that don't add up, and any change to an entry" {
+  with_server(() => {
+    set_up()
+    expect_refused("shares_add_up", posting("(1, null, 0.01)"))
+    expect_refused("shares_add_up", "update enrollment set dropped_at = now()")
+    expect_refused("no_negative_share", posting("(2, 1, -100.01), (2, null, 100.01)"))
+    expect_refused("entry_is_final", "update entry set reason = 'dropped'")
+
+    // Charge 3's entries cancel out, so no other rule would miss them.
+    expect_refused("entry_is_kept", "delete from entry where charge_id = 3")
+  })
+}
+
+test "the database refuses a share that its letter doesn't promise" {
+  with_server(() => {
+    set_up()
+    expect_refused("letter_within_ceiling", posting("(2, 1, 0.01), (2, null, -0.01)"))
+    expect_refused("letter_covers_line", "update letter set percent = 49.99")
+    expect_refused("letter_covers_line", "update letter set covers = array['lab']")
+    expect_refused("letter_covers_line", "update letter set only_courses = array['MAT']")
+    expect_refused("letter_covers_line", "update letter set except_courses = array['FIS']")
+    expect_refused("letter_covers_line", "update letter set withdrawn_at = now()")
+    expect_refused(
+      "letter_covers_line",
+      """
+        with strict as (update letter set first_attempts_only = true)
+        update enrollment set is_repeat = true
+        """,
+    )
+  })
+}
