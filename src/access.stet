@@ -95,6 +95,10 @@ fn file_for_bursar(edit tx: Tx, student_id: Int) -> StudentFile {
   StudentFile { student_id, is_for_bursar: true }
 }
 
+pub fn StudentFile.student(self) -> sql.Rows<Students> {
+  Students.rows().where("id = {@student_id}").read_only()
+}
+
 pub type Letters {}
 
 Letters is tables.Shared {

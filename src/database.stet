@@ -173,5 +173,11 @@ pub Migrations is db.Schema {
     ),
     db_rules.on_update("entry_is_final", "entry", "false"),
     db_rules.on_delete("entry_is_kept", "entry", "false"),
+    db.step(
+      "add_earlier_attempts",
+      """
+        alter table student add column earlier_attempts text[] not null default array[]::text[]
+        """,
+    ),
   ]
 }

@@ -6,6 +6,7 @@ import server/http
 import server/row
 import server/verbs { Verbs }
 import ./access { StudentFile }
+import ./attempts
 import ./billing
 import ./catalog { Course }
 import ./lima
@@ -66,7 +67,7 @@ fn add_course(file: StudentFile, edit tx: Tx, term: Int, code: CourseCode) {
       """)
   }
 
-  billing.rework(edit tx, file, term)
+  rework_bills(edit tx, file, term)
 }
 
 fn drop_course(file: StudentFile, edit tx: Tx, term: Int, code: CourseCode) {
@@ -75,5 +76,12 @@ fn drop_course(file: StudentFile, edit tx: Tx, term: Int, code: CourseCode) {
     update {file.enrollments()} set dropped_at = now()
     where term_id = {term} and course = {code} and dropped_at is null
     """)
-  billing.rework(edit tx, file, term)
+  rework_bills(edit tx, file, term)
+}
+
+// A change in one term can make a course in a later one a repeat, or a first attempt again.
+fn rework_bills(edit tx: Tx, file: StudentFile, changed_term: Int) {
+  var terms = attempts.recount(edit tx, file)
+  terms.add(changed_term)
+  for term_id in terms { billing.rework(edit tx, file, term_id) }
 }

@@ -1,0 +1,56 @@
+import keys
+import server/scenarios
+import ./scenes { TestBill, bursar, new_bill, new_sponsor, new_term, test_keys, with_server }
+
+with scenarios, Keys, keys.KeyChecks = test_keys()
+
+const first_attempts: Str = `{"covers":["tuition"],"first_attempts_only":true}`
+
+test "a change in an earlier term reworks the later one's bill" {
+  with_server(() => {
+    later = new_bill("ana", new_term("2027-II", starts_on: "2027-08-16"))
+    earlier = TestBill { student: later.student, term: new_term() }
+    fund = new_sponsor("fund")
+    for bill in [later, earlier] { _ = bill.file(fund, first_attempts) }
+
+    later.take_courses(["MAT"])
+    expect later.ledger() == ["MAT tuition fund 1000.00"]
+
+    earlier.take_courses(["MAT"])
+    expect earlier.ledger() == ["MAT tuition fund 1000.00"]
+    expect later.ledger() == ["MAT tuition ana 1000.00"]
+
+    _ = earlier.drop("MAT")
+    expect later.ledger() == ["MAT tuition fund 1000.00"]
+  })
+}
+
+test "a course that's dropped and added again is still a first attempt" {
+  with_server(() => {
+    (term, fund) = (new_term(), new_sponsor("fund"))
+    (ana, beto) = (new_bill("ana", term), new_bill("beto", term))
+    _ = ana.file(fund, first_attempts)
+    for bill in [beto, ana] { bill.take_courses(["MAT"]) }
+    _ = ana.drop("MAT")
+    ana.take_courses(["MAT"])
+    expect ana.ledger() == ["MAT tuition fund 1000.00"]
+  })
+}
+
+test "only the bursar records attempts from before the service" {
+  with_server(() => {
+    ana = new_bill("ana", new_term())
+    _ = ana.file(new_sponsor("fund"), first_attempts)
+    ana.take_courses(["MAT"])
+
+    path = "/students/{ana.student.id}/earlier-attempts"
+    expect bursar().put(path, `{"courses":["MAT","FIS"]}`).status() == 204
+    ana.take_courses(["FIS"])
+    expect ana.ledger() == ["MAT tuition ana 1000.00", "FIS tuition ana 800.00"]
+    expect ana.student.client.get(path).body == `{"courses":["MAT","FIS"]}`
+
+    expect ana.student.client.put(path, `{"courses":[]}`).status() == 403
+    expect bursar().put(path, `{"courses":["MAT"]}`).status() == 204
+    expect ana.ledger() == ["MAT tuition ana 1000.00", "FIS tuition fund 800.00"]
+  })
+}
