@@ -148,3 +148,25 @@ Entries is tables.Shared {
 pub fn StudentFile.entries(self) -> sql.Writable<Entries, sql.Everyone> {
   Entries.rows().restrict_to("student_id = {@student_id}")
 }
+
+pub type Bills {}
+
+Bills is tables.Shared {
+  name = "bill"
+  fixed = ["student_id", "term_id"]
+}
+
+pub fn StudentFile.bills(self) -> sql.Writable<Bills, sql.Everyone> {
+  Bills.rows().restrict_to("student_id = {@student_id}")
+}
+
+pub type Installments {}
+
+Installments is tables.Shared {
+  name = "installment"
+  fixed = ["student_id", "term_id"]
+}
+
+pub fn StudentFile.installments(self) -> sql.Writable<Installments, sql.Everyone> {
+  Installments.rows().restrict_to("student_id = {@student_id}")
+}

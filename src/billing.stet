@@ -2,20 +2,64 @@
 // `rework` in the same transaction, and the database refuses to commit a bill that's left wrong.
 import sql { Row }
 import server/db { Tx }
+import server/row
 import ./access { StudentFile }
+import ./installments { Installment }
 import ./ledger { Charge, Entry, Letter, Stake }
+import ./lima
 import ./money { Soles }
 
 data EntryRow is Row { student_id: Int, term_id: Int, entry: Entry }
 
 pub fn rework(edit tx: Tx, file: StudentFile, term_id: Int) {
-  held = Map.of(shares(edit tx, file, term_id), share => (share.stake, share.amount))
-  entries =
-    ledger.entries(held, charges(edit tx, file, term_id), letters_in_force(edit tx, file, term_id))
+  held = shares(edit tx, file, term_id)
+  letters = letters_in_force(edit tx, file, term_id)
+  entries = ledger.entries(held, charges(edit tx, file, term_id), letters)
+  if entries.is_empty() { return }
+
+  open_bill(edit tx, file, term_id)
   _ = tx.insert_all(
     file.entries(),
     entries.map(entry => EntryRow { student_id: file.student_id, term_id, entry }),
   )
+
+  rework_installments(edit tx, file, term_id)
+}
+
+// Does nothing if the student already has a bill for the term.
+pub fn open_bill(edit tx: Tx, file: StudentFile, term_id: Int) {
+  tx.execute("""
+    insert into {file.bills()} (student_id, term_id) values ({file.student_id}, {term_id})
+    on conflict do nothing
+    """)
+}
+
+fn rework_installments(edit tx: Tx, file: StudentFile, term_id: Int) {
+  total = row.required(tx.one<Soles>("""
+    select coalesce(sum(amount), 0) from {file.entries()}
+    where term_id = {term_id} and letter_id is null
+    """))
+
+  before = plan(edit tx, file, term_id)
+  for installment in installments.replan(before, total, lima.today()) {
+    if before.has(installment) { continue }
+    tx.execute("""
+      insert into {file.installments()} (student_id, term_id, due_on, amount)
+      values ({file.student_id}, {term_id}, {installment.due_on}, {installment.amount})
+      on conflict (student_id, term_id, due_on) do update set amount = {installment.amount}
+      """)
+  }
+}
+
+// Returns the student's installments in order. A due date with nothing on it yet has one of zero.
+pub fn plan(edit tx: Tx, file: StudentFile, term_id: Int) -> List<Installment> {
+  tx.all<Installment>("""
+    select due_on, sum(amount) as amount from (
+      select due_on, amount from {file.installments()} where term_id = {term_id}
+      union all
+      select unnest(due_dates), 0 from {access.terms()} where id = {term_id}) as dates
+    group by due_on order by due_on
+    """)
 }
 
 // Returns the lines of the courses that the student has now, in the order they were added.
@@ -28,15 +72,17 @@ pub fn charges(edit tx: Tx, file: StudentFile, term_id: Int) -> List<Charge> {
     """)
 }
 
-pub data Share is Row { stake: Stake, amount: Soles }
+data Share is Row { stake: Stake, amount: Soles }
 
-pub fn shares(edit tx: Tx, file: StudentFile, term_id: Int) -> List<Share> {
-  tx.all<Share>("""
+// Returns the shares that aren't zero.
+pub fn shares(edit tx: Tx, file: StudentFile, term_id: Int) -> Map<Stake, Soles> {
+  rows = tx.all<Share>("""
     select charge_id, letter_id, sum(amount) as amount from {file.entries()}
     where term_id = {term_id}
     group by charge_id, letter_id having sum(amount) <> 0
     order by charge_id, letter_id
     """)
+  Map.of(rows, share => (share.stake, share.amount))
 }
 
 // Scholarships pay before employers, and otherwise the letter that was filed first.

@@ -179,5 +179,33 @@ pub Migrations is db.Schema {
         alter table student add column earlier_attempts text[] not null default array[]::text[]
         """,
     ),
+    db.step(
+      "create_bill",
+      """
+        create table bill (
+          student_id bigint not null references student,
+          term_id bigint not null references term,
+          primary key (term_id, student_id));
+        alter table entry add foreign key (term_id, student_id) references bill;
+        create table installment (
+          student_id bigint not null,
+          term_id bigint not null,
+          due_on date not null,
+          amount numeric(14, 2) not null check (amount >= 0),
+          primary key (student_id, term_id, due_on),
+          foreign key (term_id, student_id) references bill)
+        """,
+    ),
+    db_rules.always(
+      "installments_add_up",
+      "bill",
+      """
+        (select coalesce(sum(installment.amount), 0) from installment
+          where installment.student_id = bill.student_id and installment.term_id = bill.term_id)
+        = (select coalesce(sum(entry.amount), 0) from entry
+          where entry.student_id = bill.student_id and entry.term_id = bill.term_id
+            and entry.letter_id is null)
+        """,
+    ),
   ]
 }

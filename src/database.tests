@@ -67,3 +67,12 @@ test "the database refuses a share that its letter doesn't promise" {
     )
   })
 }
+
+test "the database refuses installments that don't add up to the student's share" {
+  with_server(() => {
+    set_up()
+    expect_refused("installments_add_up", "update installment set amount = amount + 0.01")
+    expect_refused("installments_add_up", "delete from installment")
+    expect_refused("installments_add_up", posting("(1, 1, -1), (1, null, 1)"))
+  })
+}

@@ -11,6 +11,7 @@ import server/http
 import ./access { Role }
 import ./accounts
 import ./attempts
+import ./bills
 import ./catalog
 import ./database
 import ./enrollment
@@ -22,6 +23,7 @@ fn add_routes(edit router: http.Router<Text>) {
   letters.add_routes(edit router)
   enrollment.add_routes(edit router)
   attempts.add_routes(edit router)
+  bills.add_routes(edit router)
   router.health("/healthz", () => true)
 }
 

@@ -111,3 +111,16 @@ pub fn TestBill.ledger(self) -> List<Text> {
     """)
     .map(cells => cells.map(cell => cell else "null").join(" "))
 }
+
+pub fn TestBill.show(self) -> Reply { @student.client.get(@path("bill")) }
+
+pub fn TestBill.installments(self) -> List<Text> {
+  listed(@show(), "installments", ["due_on", "amount"])
+}
+
+// Returns these fields of each item in one of a reply's lists, joined by spaces.
+pub fn listed(reply: Reply, list: Str, fields: [Str]) -> List<Text> {
+  List.filled_by(reply.int_at("{list}.size"), at => {
+    fields.map(field => reply.json_at("{list}.{at}.{field}").replace(`"`, "")).join(" ")
+  })
+}

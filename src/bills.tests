@@ -1,0 +1,52 @@
+import keys
+import server/scenarios
+import ./scenes { bursar, new_bill, new_sponsor, new_term, skip_to, test_keys, with_server }
+
+with scenarios, Keys, keys.KeyChecks = test_keys()
+
+test "a bill shows who pays for each line, and the student's installments" {
+  with_server(() => {
+    ana = new_bill("ana", new_term())
+    expect ana.show().int_at("lines.size") == 0 and ana.show().json_at("student_share") == "0.00"
+
+    _ = ana.file(new_sponsor("fund"), `{"covers":["tuition"],"percent":50}`)
+    ana.take_courses(["QUI"])
+    bill = ana.show()
+    expect bill.json_at("lines.0")
+      == `{"course":"QUI","kind":"tuition","is_repeat":false,"amount":600.00,`
+        + `"student_share":300.00,"sponsored":[{"letter_id":1,"sponsor":"fund","amount":300.00}]}`
+    expect bill.json_at("lines.1.sponsored") == "[]"
+    expect bill.json_at("charged") == "800.00" and bill.json_at("student_share") == "500.00"
+    expect ana.installments() == ["2027-03-31 166.67", "2027-04-30 166.67", "2027-05-31 166.66"]
+  })
+}
+
+test "a withdrawal adds nothing to an installment whose date has passed" {
+  with_server(() => {
+    ana = new_bill("ana", new_term())
+    ana.take_courses(["MAT"])
+    first = ana.file(new_sponsor("fund"), `{"covers":["tuition"],"ceiling":400}`).int_at("id")
+    second = ana.file(new_sponsor("mine"), `{"covers":["tuition"],"ceiling":300}`).int_at("id")
+
+    skip_to("2027-04-01T08:00:00-05:00")
+    _ = bursar().post("/letters/{first}/withdrawal", "")
+    expect ana.installments() == ["2027-03-31 100.00", "2027-04-30 300.00", "2027-05-31 300.00"]
+
+    skip_to("2027-06-10T08:00:00-05:00")
+    _ = bursar().post("/letters/{second}/withdrawal", "")
+    expect ana.installments()
+      == ["2027-03-31 100.00", "2027-04-30 300.00", "2027-05-31 300.00", "2027-07-10 300.00"]
+  })
+}
+
+test "the history keeps a dropped course's charge and its credit" {
+  with_server(() => {
+    ana = new_bill("ana", new_term())
+    ana.take_courses(["MAT"])
+    _ = ana.drop("MAT")
+    history = ana.student.client.get(ana.path("history"))
+    expect scenes.listed(history, "items", ["reason", "course", "amount"])
+      == ["added MAT 1000.00", "dropped MAT -1000.00"]
+    expect ana.show().int_at("lines.size") == 0
+  })
+}
