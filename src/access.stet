@@ -170,3 +170,16 @@ Installments is tables.Shared {
 pub fn StudentFile.installments(self) -> sql.Writable<Installments, sql.Everyone> {
   Installments.rows().restrict_to("student_id = {@student_id}")
 }
+
+pub type Payments {}
+
+Payments is tables.Shared {
+  name = "payment"
+  fixed = ["student_id", "term_id", "letter_id"]
+}
+
+pub fn all_payments(_: Bursar) -> sql.Writable<Payments, sql.Everyone> { Payments.rows() }
+
+pub fn StudentFile.payments(self) -> sql.Rows<Payments> {
+  Payments.rows().where("student_id = {@student_id}").read_only()
+}

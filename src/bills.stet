@@ -7,10 +7,14 @@ import server/http
 import server/verbs { Verbs }
 import ./access { StudentFile }
 import ./api { Paging }
+import ./balance { Balance }
 import ./billing
 import ./catalog
+import ./installments { Installment }
 import ./ledger { Reason, Stake }
+import ./lima
 import ./money { Soles }
+import ./payments { Payment }
 import ./promise { Kind }
 
 pub fn add_routes(edit router: http.Router<Text>) {
@@ -21,8 +25,9 @@ pub fn add_routes(edit router: http.Router<Text>) {
 data Bill is Json {
   lines: List<BillLine>,
   charged: Soles,
-  student_share: Soles,
+  balance: Balance,  // Of the student's own share.
   installments: List<BillInstallment>,
+  payments: List<Payment>,
 }
 
 data BillLine is Json {
@@ -35,18 +40,33 @@ data BillLine is Json {
 }
 
 data Sponsored is Json { letter_id: Int, sponsor: Text, amount: Soles }
-data BillInstallment is Json { due_on: Date, amount: Soles }
+data BillInstallment is Json { due_on: Date, amount: Soles, unpaid: Soles, is_overdue: Bool }
 
 fn show_bill(file: StudentFile, edit tx: Tx, term: Int) -> Bill {
   _ = catalog.find_term(edit tx, term)
   lines = bill_lines(edit tx, file, term)
+  own = payments.balance_of(edit tx, file, term, letter_id: none)
   Bill {
     lines,
     charged: lines.sum(line => line.amount),
-    student_share: lines.sum(line => line.student_share),
-    installments: billing.plan(edit tx, file, term)
-      .map(each => BillInstallment { due_on: each.due_on, amount: each.amount }),
+    balance: own,
+    installments: bill_installments(billing.plan(edit tx, file, term), own.paid, lima.today()),
+    payments: tx.all<Payment>(
+      "select * from {file.payments()} where term_id = {term} and letter_id is null order by id"
+    ),
   }
+}
+
+fn bill_installments(plan: [Installment], paid: Soles, today: Date) -> List<BillInstallment> {
+  unpaid = balance.unpaid(plan, paid)
+  List.filled_by(plan.size, at => {
+    BillInstallment {
+      due_on: plan[at].due_on,
+      amount: plan[at].amount,
+      unpaid: unpaid[at],
+      is_overdue: unpaid[at] > 0 and plan[at].due_on < today,
+    }
+  })
 }
 
 data LetterSponsor is Row { id: Int, name: Text }

@@ -7,7 +7,7 @@ with scenarios, Keys, keys.KeyChecks = test_keys()
 test "a bill shows who pays for each line, and the student's installments" {
   with_server(() => {
     ana = new_bill("ana", new_term())
-    expect ana.show().int_at("lines.size") == 0 and ana.show().json_at("student_share") == "0.00"
+    expect ana.show().int_at("lines.size") == 0 and ana.show().json_at("balance.billed") == "0.00"
 
     _ = ana.file(new_sponsor("fund"), `{"covers":["tuition"],"percent":50}`)
     ana.take_courses(["QUI"])
@@ -16,7 +16,7 @@ test "a bill shows who pays for each line, and the student's installments" {
       == `{"course":"QUI","kind":"tuition","is_repeat":false,"amount":600.00,`
         + `"student_share":300.00,"sponsored":[{"letter_id":1,"sponsor":"fund","amount":300.00}]}`
     expect bill.json_at("lines.1.sponsored") == "[]"
-    expect bill.json_at("charged") == "800.00" and bill.json_at("student_share") == "500.00"
+    expect bill.json_at("charged") == "800.00" and bill.json_at("balance.billed") == "500.00"
     expect ana.installments() == ["2027-03-31 166.67", "2027-04-30 166.67", "2027-05-31 166.66"]
   })
 }

@@ -207,5 +207,52 @@ pub Migrations is db.Schema {
             and entry.letter_id is null)
         """,
     ),
+    db.step(
+      "create_payment",
+      """
+        create table payment (
+          id bigserial primary key,
+          student_id bigint not null,
+          term_id bigint not null,
+          letter_id bigint,
+          kind text not null check (kind in ('payment', 'refund')),
+          amount numeric(12, 2) not null check (amount > 0),
+          reference text not null,
+          recorded_at timestamptz not null default now(),
+          voided_at timestamptz,
+          net numeric(12, 2) not null generated always as (case
+            when voided_at is not null then 0 when kind = 'refund' then -amount else amount end) stored,
+          foreign key (term_id, student_id) references bill,
+          foreign key (student_id, term_id, letter_id) references letter (student_id, term_id, id));
+        create unique index recorded_once
+          on payment (student_id, term_id, coalesce(letter_id, 0), kind, reference)
+          where voided_at is null;
+        create index payment_by_bill on payment (student_id, term_id, id);
+        create index payment_by_letter on payment (letter_id, id) where letter_id is not null
+        """,
+    ),
+    db_rules.on_insert(
+      "refund_within_credit",
+      "payment",
+      """
+        new.kind = 'payment' or
+          (select sum(payment.net) from payment
+            where payment.student_id = new.student_id and payment.term_id = new.term_id
+              and payment.letter_id is not distinct from new.letter_id)
+          >= (select coalesce(sum(entry.amount), 0) from entry
+            where entry.student_id = new.student_id and entry.term_id = new.term_id
+              and entry.letter_id is not distinct from new.letter_id)
+        """,
+    ),
+    db_rules.always(
+      "refunds_within_payments",
+      "bill",
+      """
+        not exists (
+          select 1 from payment
+          where payment.student_id = bill.student_id and payment.term_id = bill.term_id
+          group by payment.letter_id having sum(payment.net) < 0)
+        """,
+    ),
   ]
 }

@@ -76,3 +76,23 @@ test "the database refuses installments that don't add up to the student's share
     expect_refused("installments_add_up", posting("(1, 1, -1), (1, null, 1)"))
   })
 }
+
+test "the database refuses to refund what a payer hasn't overpaid" {
+  with_server(() => {
+    set_up()
+    _ = scenes.pay("/letters/1/payments", 700)
+    expect_refused(
+      "refund_within_credit",
+      """
+        insert into payment (student_id, term_id, letter_id, kind, amount, reference)
+        values (1, 1, 1, 'refund', 100.01, 'R1')
+        """,
+    )
+
+    expect scenes.refund("/letters/1/payments", 100).status() == 201
+    expect_refused(
+      "refunds_within_payments",
+      "update payment set voided_at = now() where kind = 'payment'",
+    )
+  })
+}

@@ -16,6 +16,7 @@ import ./catalog
 import ./database
 import ./enrollment
 import ./letters
+import ./payments
 
 fn add_routes(edit router: http.Router<Text>) {
   catalog.add_routes(edit router)
@@ -24,6 +25,7 @@ fn add_routes(edit router: http.Router<Text>) {
   enrollment.add_routes(edit router)
   attempts.add_routes(edit router)
   bills.add_routes(edit router)
+  payments.add_routes(edit router)
   router.health("/healthz", () => true)
 }
 

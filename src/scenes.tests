@@ -8,6 +8,7 @@ import server/scenarios { Reply, TestClient, as_user, kill, start, wait }
 import server/test_db
 import ./database
 import ./main
+import ./money { Soles }
 
 const bursar_token: Str = "the bursar's token for tests"
 
@@ -123,4 +124,19 @@ pub fn listed(reply: Reply, list: Str, fields: [Str]) -> List<Text> {
   List.filled_by(reply.int_at("{list}.size"), at => {
     fields.map(field => reply.json_at("{list}.{at}.{field}").replace(`"`, "")).join(" ")
   })
+}
+
+fn post_payment(path: Str, kind: Str, amount: Soles, reference: Str) -> Reply {
+  bursar().post(
+    path,
+    json.object().put("kind", kind).put("amount", amount).put("reference", reference).finish(),
+  )
+}
+
+pub fn pay(path: Str, amount: Soles, reference: Str = "P1") -> Reply {
+  post_payment(path, "payment", amount, reference)
+}
+
+pub fn refund(path: Str, amount: Soles, reference: Str = "R1") -> Reply {
+  post_payment(path, "refund", amount, reference)
 }

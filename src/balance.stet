@@ -1,0 +1,34 @@
+// Where one payer stands: a student on their own share, or a sponsor on one letter.
+import json { Json }
+import ./installments { Installment }
+import ./money { Soles }
+
+// `paid` is after refunds. `credit` is what the university owes back.
+pub data Balance is Json { billed: Soles, paid: Soles, due: Soles, credit: Soles }
+
+pub fn Balance.new(billed: Soles, paid: Soles) -> Balance {
+  claim result.billed == billed and result.paid == paid
+  claim result.due - result.credit == billed - paid and min(result.due, result.credit) == 0
+
+  Balance { billed, paid, due: max(billed - paid, 0), credit: max(paid - billed, 0) }
+}
+
+// Returns what's left to pay on each installment. Payments go to the earliest first.
+pub fn unpaid(plan: [Installment], paid: Soles) -> List<Soles> {
+  require paid >= 0
+  claim result.size == plan.size
+  claim every at, installment in plan { 0 <= result[at] <= installment.amount }
+  claim result.sum() == max(plan.sum(installment => installment.amount) - paid, 0)
+
+  var amounts = List<Soles>(), left = paid
+  for at, installment in plan {
+    invariant left >= 0 and min(left, amounts.sum()) == 0
+    invariant amounts.sum() - left == plan[..at].sum(done => done.amount) - paid
+
+    applied = min(installment.amount, left)
+    amounts.push(installment.amount - applied)
+    left -= applied
+  }
+
+  amounts
+}

@@ -1,0 +1,111 @@
+// The bursar records money that came in or went back. It belongs to a payer, and not to a line, so
+// when a drop lowers that payer's share, what they overpaid is theirs to be refunded.
+import error
+import json { Json }
+import sql { Row }
+import server/db { Tx }
+import server/http { Created }
+import server/row
+import server/verbs { Verbs }
+import ./access { Bursar, StudentFile }
+import ./api { Added, Reference }
+import ./balance { Balance }
+import ./billing
+import ./catalog
+import ./letters
+import ./money { Soles }
+
+pub fn add_routes(edit router: http.Router<Text>) {
+  router.change("POST /students/:student/terms/:term/payments", record_for_student)
+  router.change("POST /letters/:id/payments", record_for_sponsor)
+  router.change("POST /payments/:id/void", void)
+}
+
+// With no letter, it's the student.
+data Payer is Row { student_id: Int, term_id: Int, letter_id: Int? }
+
+pub type Direction = payment | refund
+pub Direction is Json
+pub Direction is Row
+
+type Paid = Soles where 0 < it <= 1_000_000_000
+
+// `reference` is the bank's or the cashier's number, which stops it from being recorded twice.
+data NewPayment is Json { kind: Direction, amount: Paid, reference: Reference }
+
+fn record_for_student(
+  bursar: Bursar,
+  edit tx: Tx,
+  student: Int,
+  term: Int,
+  new: NewPayment,
+) -> Created<Added> {
+  _ = catalog.find_term(edit tx, term)
+  record(edit tx, bursar, Payer { student_id: student, term_id: term, letter_id: none }, new)
+}
+
+fn record_for_sponsor(bursar: Bursar, edit tx: Tx, id: Int, new: NewPayment) -> Created<Added> {
+  letter = letters.find_letter(edit tx, bursar, id)
+  record(
+    edit tx,
+    bursar,
+    Payer { student_id: letter.student_id, term_id: letter.term_id, letter_id: id },
+    new,
+  )
+}
+
+// A payment may be more than is due, since the bill may have changed after the money was sent.
+fn record(edit tx: Tx, bursar: Bursar, payer: Payer, new: NewPayment) -> Created<Added> {
+  file = access.open_file(edit tx, bursar, payer.student_id)
+  credit = balance_of(edit tx, file, payer.term_id, payer.letter_id).credit
+
+  billing.open_bill(edit tx, file, payer.term_id)
+  added = tx.execute_one<Added>("""
+    insert into {access.all_payments(bursar)} (student_id, term_id, letter_id, kind, amount, reference)
+    values (
+      {payer.student_id}, {payer.term_id}, {payer.letter_id}, {new.kind}, {new.amount}, {new.reference})
+    on conflict do nothing returning id
+    """)
+    else fail error.conflict("That's already recorded.", code: "already_recorded")
+
+  // This comes second, so that a refund that's sent again is told that it was recorded.
+  if new.kind is :refund and new.amount > credit {
+    fail error.conflict("This payer has only {credit} to be refunded.", code: "over_credit")
+  }
+
+  Created(added)
+}
+
+// Cancels a payment or a refund that was recorded by mistake, or that bounced. It stays listed.
+fn void(bursar: Bursar, edit tx: Tx, id: Int) {
+  payments = access.all_payments(bursar)
+  payer = error.found(tx.one<Payer>("select * from {payments} where id = {id}"))
+  tx.execute("update {payments} set voided_at = now() where id = {id} and voided_at is null")
+
+  file = access.open_file(edit tx, bursar, payer.student_id)
+  if balance_of(edit tx, file, payer.term_id, payer.letter_id).paid < 0 {
+    fail error.conflict("Void the refund of this payment first.", code: "already_refunded")
+  }
+}
+
+pub fn balance_of(edit tx: Tx, file: StudentFile, term_id: Int, letter_id: Int?) -> Balance {
+  billed = row.required(tx.one<Soles>("""
+    select coalesce(sum(amount), 0) from {file.entries()}
+    where term_id = {term_id} and letter_id is not distinct from {letter_id}
+    """))
+  paid = row.required(tx.one<Soles>("""
+    select coalesce(sum(net), 0) from {file.payments()}
+    where term_id = {term_id} and letter_id is not distinct from {letter_id}
+    """))
+  Balance(billed, paid)
+}
+
+// A payment or a refund, as its payer sees it.
+pub data Payment is Json, Row {
+  id: Int,
+  kind: Direction,
+  amount: Soles,
+  reference: Text,
+  recorded_at: Moment,
+  voided_at: Moment?,
+}

@@ -1,0 +1,68 @@
+import keys
+import tasks
+import server/scenarios
+import ./scenes {
+  bursar, listed, new_bill, new_sponsor, new_term, pay, refund, skip_to, test_keys, with_server,
+}
+
+with scenarios, Keys, keys.KeyChecks = test_keys()
+
+test "a dropped course's refund goes to those who paid for it" {
+  with_server(() => {
+    ana = new_bill("ana", new_term())
+    letter = ana.file(new_sponsor("fund"), `{"covers":["tuition"],"percent":70}`).int_at("id")
+    (hers, theirs) = (ana.path("payments"), "/letters/{letter}/payments")
+    ana.take_courses(["MAT"])
+    expect pay(hers, 100).status() == 201 and pay(theirs, 700).status() == 201
+    expect refund(hers, 0.01).text_at("code") == "over_credit"
+
+    _ = ana.drop("MAT")
+    expect ana.show().json_at("balance")
+      == `{"billed":0.00,"paid":100.00,"due":0.00,"credit":100.00}`
+    expect refund(hers, 100.01).status() == 409 and refund(theirs, 700.01).status() == 409
+    expect refund(hers, 100).status() == 201 and refund(theirs, 700).status() == 201
+    expect ana.show().json_at("balance") == `{"billed":0.00,"paid":0.00,"due":0.00,"credit":0.00}`
+    expect listed(ana.show(), "payments", ["kind", "amount"]) == ["payment 100.00", "refund 100.00"]
+  })
+}
+
+test "payments go to the earliest installments, and the rest become overdue" {
+  with_server(() => {
+    ana = new_bill("ana", new_term())
+    ana.take_courses(["MAT", "FIS"])
+    _ = pay(ana.path("payments"), 700)
+
+    skip_to("2027-04-30T23:50:00-05:00")
+    expect listed(ana.show(), "installments", ["unpaid", "is_overdue"])
+      == ["0.00 false", "500.00 false", "600.00 false"]
+    skip_to("2027-05-01T00:00:00-05:00")
+    expect listed(ana.show(), "installments", ["unpaid", "is_overdue"])
+      == ["0.00 false", "500.00 true", "600.00 false"]
+  })
+}
+
+test "a payment is recorded once, and two refunds at once can't both take the credit" {
+  with_server(() => {
+    path = new_bill("ana", new_term()).path("payments")
+    expect tasks.map_index(2, _ => pay(path, 100).status()).sorted() == [201, 409]
+    expect tasks.map_index(2, n => refund(path, 60, "R{n}").status()).sorted() == [201, 409]
+    expect pay(path, 0, "P2").status() == 400 and pay(path, -5, "P2").status() == 400
+  })
+}
+
+test "a mistaken payment is voided, but not while its refund stands" {
+  with_server(() => {
+    ana = new_bill("ana", new_term())
+    path = ana.path("payments")
+    (paid, refunded) = (pay(path, 100).int_at("id"), refund(path, 100).int_at("id"))
+    expect refund(path, 100).text_at("code") == "already_recorded"
+    expect bursar().post("/payments/{paid}/void", "").text_at("code") == "already_refunded"
+    expect ana.student.client.post("/payments/{refunded}/void", "").status() == 403
+    for id in [refunded, paid, paid] {
+      expect bursar().post("/payments/{id}/void", "").status() == 204
+    }
+
+    expect pay(path, 10).status() == 201
+    expect ana.show().json_at("balance.paid") == "10.00" and ana.show().int_at("payments.size") == 3
+  })
+}
