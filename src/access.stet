@@ -183,3 +183,49 @@ pub fn all_payments(_: Bursar) -> sql.Writable<Payments, sql.Everyone> { Payment
 pub fn StudentFile.payments(self) -> sql.Rows<Payments> {
   Payments.rows().where("student_id = {@student_id}").read_only()
 }
+
+// ## Invoices
+
+// A sponsor, who reads its own letters and the rows that they lead to, or the bursar, who has no
+// `sponsor_id` and reads everyone's.
+pub check InvoiceReader { sponsor_id: Int? }
+
+pub InvoiceReader is verbs.Caller<Text> {
+  checks = ["a sponsor or the bursar"]
+  may_write = false
+  fn admit(take by: SignedIn<Text>, _given: (), edit _tx: verbs.NoDatabase) -> InvoiceReader {
+    if by.role == Int(Role.bursar) { return InvoiceReader { sponsor_id: none } }
+    if by.role != Int(Role.sponsor) { fail error.forbidden() }
+    sponsor_id = by.id.to_int() else panic("sign_in gives a sponsor its account's id")
+    InvoiceReader { sponsor_id }
+  }
+}
+
+pub fn InvoiceReader.letters(self) -> sql.Rows<Letters> {
+  id = @sponsor_id else return Letters.rows().read_only()
+  Letters.rows().where("sponsor_id = {id}").read_only()
+}
+
+pub fn InvoiceReader.sponsors(self) -> sql.Rows<Sponsors> {
+  Sponsors.rows().where("id in (select letter.sponsor_id from {@letters()})").read_only()
+}
+
+pub fn InvoiceReader.students(self) -> sql.Rows<Students> {
+  Students.rows().where("id in (select letter.student_id from {@letters()})").read_only()
+}
+
+pub fn InvoiceReader.payments(self) -> sql.Rows<Payments> {
+  Payments.rows().where("letter_id in (select letter.id from {@letters()})").read_only()
+}
+
+pub fn InvoiceReader.entries(self) -> sql.Rows<Entries> {
+  Entries.rows().where("letter_id in (select letter.id from {@letters()})").read_only()
+}
+
+pub fn InvoiceReader.charges(self) -> sql.Rows<Charges> {
+  Charges.rows().where("id in (select entry.charge_id from {@entries()})").read_only()
+}
+
+pub fn InvoiceReader.enrollments(self) -> sql.Rows<Enrollments> {
+  Enrollments.rows().where("id in (select charge.enrollment_id from {@charges()})").read_only()
+}

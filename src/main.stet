@@ -15,6 +15,7 @@ import ./bills
 import ./catalog
 import ./database
 import ./enrollment
+import ./invoices
 import ./letters
 import ./payments
 
@@ -26,6 +27,7 @@ fn add_routes(edit router: http.Router<Text>) {
   attempts.add_routes(edit router)
   bills.add_routes(edit router)
   payments.add_routes(edit router)
+  invoices.add_routes(edit router)
   router.health("/healthz", () => true)
 }
 

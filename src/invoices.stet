@@ -1,0 +1,156 @@
+// Each letter has one invoice, which follows the student's courses. A sponsor sees its own, and
+// the bursar sees everyone's, and so which promises are unused, unpaid or withdrawn.
+import error
+import format
+import json { Json }
+import sql { Row }
+import server/db { Page, Tx }
+import server/http
+import server/verbs { Verbs }
+import ./access { InvoiceReader }
+import ./api { Paging }
+import ./balance { Balance }
+import ./ledger { Reason }
+import ./money { Soles }
+import ./payments { Payment }
+import ./promise { Kind, Promise }
+
+pub fn add_routes(edit router: http.Router<Text>) {
+  router.query("GET /letters", list_letters)
+  router.query("GET /letters/:id/invoice", show_invoice)
+  router.query("GET /letters/:id/history", show_history)
+}
+
+// ## Letters
+
+type Status = withdrawn | unused | unpaid | paid
+Status is Json
+Status is Row
+
+data Details is Json, Row {
+  id: Int,
+  reference: Text,
+  term_id: Int,
+  sponsor_id: Int,
+  sponsor: Text,
+  student_id: Int,
+  student_code: Text,
+  student: Text,
+  promise: Promise,
+  filed_at: Moment,
+  withdrawn_at: Moment?,
+  status: Status,
+}
+
+data Standing is Row { details: Details, billed: Soles, paid: Soles }
+
+fn standings(reader: InvoiceReader) -> sql.Rows<Standing> {
+  """
+    select letter.*, sponsor.name as sponsor, student.code as student_code, student.name as student,
+      billed, paid,
+      case
+        when withdrawn_at is not null then 'withdrawn'
+        when billed = 0 then 'unused'
+        when paid < billed then 'unpaid'
+        else 'paid' end as status
+    from {reader.letters()}
+      join {reader.sponsors()} on sponsor.id = letter.sponsor_id
+      join {reader.students()} on student.id = letter.student_id
+      cross join lateral (
+        select coalesce(sum(entry.amount), 0) as billed from {reader.entries()}
+        where entry.letter_id = letter.id) as entries
+      cross join lateral (
+        select coalesce(sum(payment.net), 0) as paid from {reader.payments()}
+        where payment.letter_id = letter.id) as payments
+    """
+}
+
+data Summary is Json { letter: format.Flat<Details>, ceiling_left: Soles?, balance: Balance }
+
+fn Standing.summary(self) -> Summary {
+  Summary {
+    letter: format.Flat(@details),
+    ceiling_left: @details.promise.ceiling.map(ceiling => ceiling - @billed),
+    balance: Balance(@billed, @paid),
+  }
+}
+
+data Filter is http.Query {
+  status: Status? = none,
+  has_credit: Bool? = none,
+  term_id: Int? = none,
+  sponsor_id: Int? = none,
+  student_id: Int? = none,
+}
+
+fn list_letters(
+  reader: InvoiceReader,
+  edit tx: Tx,
+  filter: Filter,
+  paging: Paging,
+) -> Page<Summary> {
+  var rows = standings(reader)
+  if filter.status is some(status) { rows = rows.where("status = {status}") }
+  if filter.has_credit is some(has_credit) { rows = rows.where("(paid > billed) = {has_credit}") }
+  if filter.term_id is some(id) { rows = rows.where("term_id = {id}") }
+  if filter.sponsor_id is some(id) { rows = rows.where("sponsor_id = {id}") }
+  if filter.student_id is some(id) { rows = rows.where("student_id = {id}") }
+
+  page = tx.page<Standing>(rows, "id", paging.page())
+  Page { items: page.items.map(standing => standing.summary()), next: page.next }
+}
+
+// Another sponsor's letter gets 404, as if it didn't exist.
+fn find_standing(edit tx: Tx, reader: InvoiceReader, id: Int) -> Standing {
+  error.found(tx.find<Standing>(standings(reader), id))
+}
+
+// ## Invoices
+// A sponsor sees only the lines that it's billed for, and nothing of the other payers.
+
+data Invoice is Json {
+  summary: format.Flat<Summary>,
+  lines: List<InvoiceLine>,
+  payments: List<Payment>,
+}
+
+data InvoiceLine is Json, Row { course: Text, kind: Kind, price: Soles, amount: Soles }
+
+fn show_invoice(reader: InvoiceReader, edit tx: Tx, id: Int) -> Invoice {
+  Invoice {
+    summary: format.Flat(find_standing(edit tx, reader, id).summary()),
+    lines: tx.all<InvoiceLine>("""
+      select course, kind, charge.amount as price, sum(entry.amount) as amount
+      from {reader.entries()}
+        join {reader.charges()} on charge.id = entry.charge_id
+        join {reader.enrollments()} on enrollment.id = charge.enrollment_id
+      where entry.letter_id = {id}
+      group by charge.id, course, kind, charge.amount having sum(entry.amount) <> 0
+      order by charge.id
+      """),
+    payments: tx.all<Payment>(
+      "select * from {reader.payments()} where letter_id = {id} order by id"
+    ),
+  }
+}
+
+data Change is Json, Row {
+  id: Int,
+  posted_at: Moment,
+  course: Text,
+  kind: Kind,
+  amount: Soles,
+  reason: Reason,
+}
+
+fn show_history(reader: InvoiceReader, edit tx: Tx, id: Int, paging: Paging) -> Page<Change> {
+  _ = find_standing(edit tx, reader, id)
+  changes: sql.Rows<Change> = """
+    select entry.id, posted_at, course, kind, entry.amount, reason
+    from {reader.entries()}
+      join {reader.charges()} on charge.id = entry.charge_id
+      join {reader.enrollments()} on enrollment.id = charge.enrollment_id
+    where entry.letter_id = {id}
+    """
+  tx.page<Change>(changes, "id", paging.page())
+}

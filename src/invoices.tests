@@ -1,0 +1,75 @@
+import keys
+import server/scenarios
+import ./scenes { bursar, listed, new_bill, new_sponsor, new_term, pay, test_keys, with_server }
+
+with scenarios, Keys, keys.KeyChecks = test_keys()
+
+test "an invoice follows a drop, and what was paid counts toward the next course" {
+  with_server(() => {
+    (ana, fund) = (new_bill("ana", new_term()), new_sponsor("fund"))
+    id = ana.file(fund, `{"covers":["tuition"],"ceiling":900}`).int_at("id")
+    ana.take_courses(["MAT", "FIS"])
+    _ = pay("/letters/{id}/payments", 900)
+    _ = ana.drop("MAT")
+
+    invoice = fund.client.get("/letters/{id}/invoice")
+    expect listed(invoice, "lines", ["course", "kind", "amount"]) == ["FIS tuition 800.00"]
+    expect invoice.json_at("balance")
+      == `{"billed":800.00,"paid":900.00,"due":0.00,"credit":100.00}`
+    expect invoice.json_at("ceiling_left") == "100.00" and invoice.text_at("student") == "ana"
+    expect listed(invoice, "payments", ["kind", "amount"]) == ["payment 900.00"]
+    expect listed(fund.client.get("/letters/{id}/history"), "items", ["reason", "course", "amount"])
+      == ["added MAT 900.00", "dropped MAT -900.00", "reworked FIS 800.00"]
+  })
+}
+
+test "a sponsor sees its own invoices, and nothing else of the student's bill" {
+  with_server(() => {
+    (ana, fund, mine) = (new_bill("ana", new_term()), new_sponsor("fund"), new_sponsor("mine"))
+    own = ana.file(fund, `{"covers":["lab"]}`).int_at("id")
+    other = ana.file(mine, `{"covers":["tuition"],"percent":50}`).int_at("id")
+    ana.take_courses(["MAT", "QUI"])
+    _ = pay(ana.path("payments"), 10)
+    _ = pay("/letters/{other}/payments", 20)
+
+    expect listed(fund.client.get("/letters"), "items", ["id"]) == ["{own}"]
+    expect fund.client.get("/letters?sponsor_id={mine.id}").int_at("items.size") == 0
+    invoice = fund.client.get("/letters/{own}/invoice")
+    expect listed(invoice, "lines", ["course", "kind", "amount"]) == ["QUI lab 150.50"]
+    expect invoice.int_at("payments.size") == 0 and invoice.json_at("balance.paid") == "0.00"
+
+    for path in ["/letters/{other}/invoice", "/letters/{other}/history", ana.path("bill")] {
+      expect fund.client.get(path).status() == 404
+    }
+
+    expect ana.student.client.get("/letters").status() == 403
+  })
+}
+
+test "the bursar sees which promises are unused, unpaid or withdrawn" {
+  with_server(() => {
+    (ana, fund) = (new_bill("ana", new_term()), new_sponsor("fund"))
+    ana.take_courses(["MAT"])
+    _ = ana.file(fund, `{"covers":["lab"]}`, "idle")
+    for (reference, paid) in [
+      ("short", Soles(99.99)),
+      ("settled", Soles(100)),
+      ("gone", Soles(100)),
+    ] {
+      id = ana.file(fund, `{"covers":["tuition"],"percent":10}`, reference).int_at("id")
+      _ = pay("/letters/{id}/payments", paid)
+      if reference == "gone" { _ = bursar().post("/letters/{id}/withdrawal", "") }
+    }
+
+    expect references("status=unused") == "idle" and references("status=unpaid") == "short"
+    expect references("status=paid") == "settled" and references("status=withdrawn") == "gone"
+    expect references("has_credit=true") == "gone"
+    expect references("term_id={ana.term}&student_id={ana.student.id}") == "idle short settled gone"
+    expect references("term_id=99") == "" and references("student_id=99") == ""
+    expect references("after={bursar().get("/letters?limit=3").text_at("next")}") == "gone"
+  })
+}
+
+fn references(query: Str) -> Text {
+  listed(bursar().get("/letters?{query}"), "items", ["reference"]).join(" ")
+}
