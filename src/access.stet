@@ -156,6 +156,8 @@ Bills is tables.Shared {
   fixed = ["student_id", "term_id"]
 }
 
+pub fn all_bills(_: Bursar) -> sql.Rows<Bills> { Bills.rows().read_only() }
+
 pub fn StudentFile.bills(self) -> sql.Writable<Bills, sql.Everyone> {
   Bills.rows().restrict_to("student_id = {@student_id}")
 }
@@ -166,6 +168,8 @@ Installments is tables.Shared {
   name = "installment"
   fixed = ["student_id", "term_id"]
 }
+
+pub fn all_installments(_: Bursar) -> sql.Rows<Installments> { Installments.rows().read_only() }
 
 pub fn StudentFile.installments(self) -> sql.Writable<Installments, sql.Everyone> {
   Installments.rows().restrict_to("student_id = {@student_id}")

@@ -18,6 +18,7 @@ import ./enrollment
 import ./invoices
 import ./letters
 import ./payments
+import ./receivables
 
 fn add_routes(edit router: http.Router<Text>) {
   catalog.add_routes(edit router)
@@ -28,6 +29,7 @@ fn add_routes(edit router: http.Router<Text>) {
   bills.add_routes(edit router)
   payments.add_routes(edit router)
   invoices.add_routes(edit router)
+  receivables.add_routes(edit router)
   router.health("/healthz", () => true)
 }
 
