@@ -7,6 +7,7 @@ import sql { Row }
 import server/auth
 import server/db { Tx }
 import server/http { SignedIn, Staff }
+import server/row
 import server/tables
 import server/verbs
 
@@ -51,6 +52,9 @@ Students is tables.Shared { name = "student" }
 pub type Sponsors {}
 Sponsors is tables.Shared { name = "sponsor" }
 
+// For the name and the kind of a letter's sponsor. No route lists these for a student.
+pub fn sponsors() -> sql.Rows<Sponsors> { Sponsors.rows().read_only() }
+
 pub fn all_accounts(_: Bursar) -> sql.Writable<Accounts, sql.Everyone> { Accounts.rows() }
 pub fn all_students(_: Bursar) -> sql.Writable<Students, sql.Everyone> { Students.rows() }
 pub fn all_sponsors(_: Bursar) -> sql.Writable<Sponsors, sql.Everyone> { Sponsors.rows() }
@@ -86,10 +90,6 @@ pub StudentFile is verbs.Caller<Text> {
   }
 }
 
-pub fn open_file(edit tx: Tx, _: Bursar, student_id: Int) -> StudentFile {
-  file_for_bursar(edit tx, student_id)
-}
-
 fn file_for_bursar(edit tx: Tx, student_id: Int) -> StudentFile {
   _ = error.found(tx.one<Int>("select id from {Students.rows()} where id = {student_id}"))
   StudentFile { student_id, is_for_bursar: true }
@@ -106,25 +106,11 @@ Letters is tables.Shared {
   fixed = ["student_id", "term_id", "sponsor_id"]
 }
 
-pub fn all_letters(_: Bursar) -> sql.Writable<Letters, sql.Everyone> { Letters.rows() }
-
-pub fn StudentFile.letters(self) -> sql.Rows<Letters> {
-  Letters.rows().where("student_id = {@student_id}").read_only()
-}
-
-pub fn StudentFile.sponsors(self) -> sql.Rows<Sponsors> {
-  Sponsors.rows().where("id in (select letter.sponsor_id from {@letters()})").read_only()
-}
-
 pub type Enrollments {}
 
 Enrollments is tables.Shared {
   name = "enrollment"
   fixed = ["student_id", "term_id"]
-}
-
-pub fn StudentFile.enrollments(self) -> sql.Writable<Enrollments, sql.Everyone> {
-  Enrollments.rows().restrict_to("student_id = {@student_id}")
 }
 
 pub type Charges {}
@@ -134,19 +120,11 @@ Charges is tables.Shared {
   fixed = ["student_id", "term_id"]
 }
 
-pub fn StudentFile.charges(self) -> sql.Writable<Charges, sql.Everyone> {
-  Charges.rows().restrict_to("student_id = {@student_id}")
-}
-
 pub type Entries {}
 
 Entries is tables.Shared {
   name = "entry"
   fixed = ["student_id", "term_id"]
-}
-
-pub fn StudentFile.entries(self) -> sql.Writable<Entries, sql.Everyone> {
-  Entries.rows().restrict_to("student_id = {@student_id}")
 }
 
 pub type Bills {}
@@ -156,23 +134,11 @@ Bills is tables.Shared {
   fixed = ["student_id", "term_id"]
 }
 
-pub fn all_bills(_: Bursar) -> sql.Rows<Bills> { Bills.rows().read_only() }
-
-pub fn StudentFile.bills(self) -> sql.Writable<Bills, sql.Everyone> {
-  Bills.rows().restrict_to("student_id = {@student_id}")
-}
-
 pub type Installments {}
 
 Installments is tables.Shared {
   name = "installment"
   fixed = ["student_id", "term_id"]
-}
-
-pub fn all_installments(_: Bursar) -> sql.Rows<Installments> { Installments.rows().read_only() }
-
-pub fn StudentFile.installments(self) -> sql.Writable<Installments, sql.Everyone> {
-  Installments.rows().restrict_to("student_id = {@student_id}")
 }
 
 pub type Payments {}
@@ -182,10 +148,78 @@ Payments is tables.Shared {
   fixed = ["student_id", "term_id", "letter_id"]
 }
 
-pub fn all_payments(_: Bursar) -> sql.Writable<Payments, sql.Everyone> { Payments.rows() }
+pub fn StudentFile.letters(self) -> sql.Rows<Letters> {
+  Letters.rows().where("student_id = {@student_id}").read_only()
+}
+
+pub fn StudentFile.enrollments(self) -> sql.Rows<Enrollments> {
+  Enrollments.rows().where("student_id = {@student_id}").read_only()
+}
+
+pub fn StudentFile.charges(self) -> sql.Rows<Charges> {
+  Charges.rows().where("student_id = {@student_id}").read_only()
+}
+
+pub fn StudentFile.entries(self) -> sql.Rows<Entries> {
+  Entries.rows().where("student_id = {@student_id}").read_only()
+}
+
+pub fn StudentFile.installments(self) -> sql.Rows<Installments> {
+  Installments.rows().where("student_id = {@student_id}").read_only()
+}
 
 pub fn StudentFile.payments(self) -> sql.Rows<Payments> {
   Payments.rows().where("student_id = {@student_id}").read_only()
+}
+
+pub fn all_letters(_: Bursar) -> sql.Rows<Letters> { Letters.rows().read_only() }
+pub fn all_bills(_: Bursar) -> sql.Rows<Bills> { Bills.rows().read_only() }
+pub fn all_installments(_: Bursar) -> sql.Rows<Installments> { Installments.rows().read_only() }
+pub fn all_payments(_: Bursar) -> sql.Rows<Payments> { Payments.rows().read_only() }
+
+// ## Changing a student's file
+// Only a LockedFile has rows that can be written. So changes to one student take turns, across all
+// copies of the server, and what's read after the lock is still true at the commit.
+
+pub check LockedFile { pub readonly file: StudentFile }
+
+pub fn lock(edit tx: Tx, take file: StudentFile) -> LockedFile {
+  _ = row.required(
+    tx.one<Int>("select id from {Students.rows()} where id = {file.student_id} for no key update")
+  )
+  LockedFile { file }
+}
+
+pub fn lock_for_bursar(edit tx: Tx, _: Bursar, student_id: Int) -> LockedFile {
+  lock(edit tx, file_for_bursar(edit tx, student_id))
+}
+
+pub fn LockedFile.letters(self, _: Bursar) -> sql.Writable<Letters, sql.Everyone> {
+  Letters.rows().restrict_to("student_id = {@file.student_id}")
+}
+
+pub fn LockedFile.enrollments(self) -> sql.Writable<Enrollments, sql.Everyone> {
+  Enrollments.rows().restrict_to("student_id = {@file.student_id}")
+}
+
+pub fn LockedFile.charges(self) -> sql.Writable<Charges, sql.Everyone> {
+  Charges.rows().restrict_to("student_id = {@file.student_id}")
+}
+
+pub fn LockedFile.entries(self) -> sql.Writable<Entries, sql.Everyone> {
+  Entries.rows().restrict_to("student_id = {@file.student_id}")
+}
+
+pub fn LockedFile.bills(self) -> sql.Writable<Bills, sql.Everyone> {
+  Bills.rows().restrict_to("student_id = {@file.student_id}")
+}
+
+pub fn LockedFile.installments(self) -> sql.Writable<Installments, sql.Everyone> {
+  Installments.rows().restrict_to("student_id = {@file.student_id}")
+}
+
+pub fn LockedFile.payments(self, _: Bursar) -> sql.Writable<Payments, sql.Everyone> {
+  Payments.rows().restrict_to("student_id = {@file.student_id}")
 }
 
 // ## Invoices
@@ -208,10 +242,6 @@ pub InvoiceReader is verbs.Caller<Text> {
 pub fn InvoiceReader.letters(self) -> sql.Rows<Letters> {
   id = @sponsor_id else return Letters.rows().read_only()
   Letters.rows().where("sponsor_id = {id}").read_only()
-}
-
-pub fn InvoiceReader.sponsors(self) -> sql.Rows<Sponsors> {
-  Sponsors.rows().where("id in (select letter.sponsor_id from {@letters()})").read_only()
 }
 
 pub fn InvoiceReader.students(self) -> sql.Rows<Students> {

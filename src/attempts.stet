@@ -6,7 +6,7 @@ import server/db { Tx }
 import server/http
 import server/row
 import server/verbs { Verbs }
-import ./access { Bursar, StudentFile }
+import ./access { Bursar, LockedFile, StudentFile }
 import ./billing
 import ./promise { CourseCodes }
 
@@ -24,19 +24,20 @@ fn show_earlier(file: StudentFile, edit tx: Tx) -> Earlier {
 }
 
 fn put_earlier(bursar: Bursar, edit tx: Tx, student: Int, earlier: Earlier) {
-  file = access.open_file(edit tx, bursar, student)
+  locked = access.lock_for_bursar(edit tx, bursar, student)
   tx.must_change("""
     update {access.all_students(bursar)} set earlier_attempts = {earlier.courses}::text[]
     where id = {student}
     """)
-  for term_id in recount(edit tx, file) { billing.rework(edit tx, file, term_id) }
+  for term_id in recount(edit tx, locked) { billing.rework(edit tx, locked, term_id) }
 }
 
 data Taken is Row { id: Int, term_id: Int, course: Text, is_repeat: Bool }
 
 // Marks which of the student's courses are repeats, and returns the terms in which that changed.
 // Their bills have to be reworked.
-pub fn recount(edit tx: Tx, file: StudentFile) -> Set<Int> {
+pub fn recount(edit tx: Tx, locked: LockedFile) -> Set<Int> {
+  file = locked.file
   taken = tx.all<Taken>("""
     select enrollment.* from {file.enrollments()} join {access.terms()} on term.id = term_id
     where dropped_at is null order by term.starts_on, term.id
@@ -48,7 +49,7 @@ pub fn recount(edit tx: Tx, file: StudentFile) -> Set<Int> {
     is_repeat = seen.has(course.course)
     seen.add(course.course)
     if is_repeat == course.is_repeat { continue }
-    tx.save(file.enrollments(), course, Taken { ..course, is_repeat })
+    tx.save(locked.enrollments(), course, Taken { ..course, is_repeat })
     changed.add(course.term_id)
   }
 

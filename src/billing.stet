@@ -3,7 +3,7 @@
 import sql { Row }
 import server/db { Tx }
 import server/row
-import ./access { StudentFile }
+import ./access { LockedFile, StudentFile }
 import ./installments { Installment }
 import ./ledger { Charge, Entry, Letter, Stake }
 import ./lima
@@ -11,30 +11,32 @@ import ./money { Soles }
 
 data EntryRow is Row { student_id: Int, term_id: Int, entry: Entry }
 
-pub fn rework(edit tx: Tx, file: StudentFile, term_id: Int) {
+pub fn rework(edit tx: Tx, locked: LockedFile, term_id: Int) {
+  file = locked.file
   held = shares(edit tx, file, term_id)
   letters = letters_in_force(edit tx, file, term_id)
   entries = ledger.entries(held, charges(edit tx, file, term_id), letters)
   if entries.is_empty() { return }
 
-  open_bill(edit tx, file, term_id)
+  open_bill(edit tx, locked, term_id)
   _ = tx.insert_all(
-    file.entries(),
+    locked.entries(),
     entries.map(entry => EntryRow { student_id: file.student_id, term_id, entry }),
   )
 
-  rework_installments(edit tx, file, term_id)
+  rework_installments(edit tx, locked, term_id)
 }
 
 // Does nothing if the student already has a bill for the term.
-pub fn open_bill(edit tx: Tx, file: StudentFile, term_id: Int) {
+pub fn open_bill(edit tx: Tx, locked: LockedFile, term_id: Int) {
   tx.execute("""
-    insert into {file.bills()} (student_id, term_id) values ({file.student_id}, {term_id})
-    on conflict do nothing
+    insert into {locked.bills()} (student_id, term_id)
+    values ({locked.file.student_id}, {term_id}) on conflict do nothing
     """)
 }
 
-fn rework_installments(edit tx: Tx, file: StudentFile, term_id: Int) {
+fn rework_installments(edit tx: Tx, locked: LockedFile, term_id: Int) {
+  file = locked.file
   total = row.required(tx.one<Soles>("""
     select coalesce(sum(amount), 0) from {file.entries()}
     where term_id = {term_id} and letter_id is null
@@ -44,7 +46,7 @@ fn rework_installments(edit tx: Tx, file: StudentFile, term_id: Int) {
   for installment in installments.replan(before, total, lima.today()) {
     if before.has(installment) { continue }
     tx.execute("""
-      insert into {file.installments()} (student_id, term_id, due_on, amount)
+      insert into {locked.installments()} (student_id, term_id, due_on, amount)
       values ({file.student_id}, {term_id}, {installment.due_on}, {installment.amount})
       on conflict (student_id, term_id, due_on) do update set amount = {installment.amount}
       """)
@@ -88,7 +90,7 @@ pub fn shares(edit tx: Tx, file: StudentFile, term_id: Int) -> Map<Stake, Soles>
 // Scholarships pay before employers, and otherwise the letter that was filed first.
 fn letters_in_force(edit tx: Tx, file: StudentFile, term_id: Int) -> List<Letter> {
   tx.all<Letter>("""
-    select letter.* from {file.letters()} join {file.sponsors()} on sponsor.id = letter.sponsor_id
+    select letter.* from {file.letters()} join {access.sponsors()} on sponsor.id = letter.sponsor_id
     where letter.term_id = {term_id} and letter.withdrawn_at is null
     order by sponsor.kind = 'employer', letter.id
     """)

@@ -74,7 +74,7 @@ data LetterSponsor is Row { id: Int, name: Text }
 fn bill_lines(edit tx: Tx, file: StudentFile, term_id: Int) -> List<BillLine> {
   letters = tx.all<LetterSponsor>("""
     select letter.id, sponsor.name
-    from {file.letters()} join {file.sponsors()} on sponsor.id = letter.sponsor_id
+    from {file.letters()} join {access.sponsors()} on sponsor.id = letter.sponsor_id
     where letter.term_id = {term_id} and letter.withdrawn_at is null order by letter.id
     """)
   shares = billing.shares(edit tx, file, term_id)

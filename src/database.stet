@@ -117,21 +117,22 @@ pub Migrations is db.Schema {
           foreign key (student_id, term_id, charge_id) references charge (student_id, term_id, id),
           foreign key (student_id, term_id, letter_id) references letter (student_id, term_id, id));
         create index entry_by_bill on entry (student_id, term_id, id);
-        create index entry_by_charge on entry (charge_id);
+        create index entry_by_charge on entry (charge_id, student_id);
         create index entry_by_letter on entry (letter_id, id) where letter_id is not null
         """,
     ),
     // These rules are written apart from the code that divides a charge, so that they can catch it
-    // out.
+    // out. Where one reads several tables, it ties each to the student. Without that, every
+    // student's changes would take turns to commit.
     db_rules.always(
       "shares_add_up",
       "charge",
       """
-        (select coalesce(sum(entry.amount), 0) from entry where entry.charge_id = charge.id)
-          = case when exists (
-              select 1 from enrollment
-              where enrollment.id = charge.enrollment_id and enrollment.dropped_at is null)
-            then charge.amount else 0 end
+        (select coalesce(sum(entry.amount), 0) from entry
+          where entry.charge_id = charge.id and entry.student_id = charge.student_id)
+        = (select case when enrollment.dropped_at is null then charge.amount else 0 end
+          from enrollment
+          where enrollment.id = charge.enrollment_id and enrollment.student_id = charge.student_id)
         """,
     ),
     // A dropped charge's shares add up to zero, so with this, each payer has had its own back.
@@ -150,9 +151,10 @@ pub Migrations is db.Schema {
       """
         not exists (
           select 1 from entry
-            join letter on letter.id = entry.letter_id
+            join letter on letter.id = entry.letter_id and letter.student_id = charge.student_id
             join enrollment on enrollment.id = charge.enrollment_id
-          where entry.charge_id = charge.id
+              and enrollment.student_id = charge.student_id
+          where entry.charge_id = charge.id and entry.student_id = charge.student_id
           group by letter.id, enrollment.id
           having sum(entry.amount) * 100 > case
             when letter.withdrawn_at is not null then 0

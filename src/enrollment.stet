@@ -5,7 +5,7 @@ import server/db { Tx }
 import server/http
 import server/row
 import server/verbs { Verbs }
-import ./access { StudentFile }
+import ./access { LockedFile, StudentFile }
 import ./attempts
 import ./billing
 import ./catalog { Course }
@@ -33,6 +33,7 @@ data Enrolled is Row { courses: List<Text>, adds: Int }
 // Adding a course that the student already has does nothing.
 fn add_course(file: StudentFile, edit tx: Tx, term: Int, code: CourseCode) {
   check_changes_allowed(edit tx, file, term)
+  locked = access.lock(edit tx, file)
   course = error.found(
     tx.one<Course>("select * from {access.courses()} where term_id = {term} and code = {code}")
   )
@@ -55,33 +56,34 @@ fn add_course(file: StudentFile, edit tx: Tx, term: Int, code: CourseCode) {
   }
 
   enrollment_id = row.required(tx.execute_one<Int>("""
-    insert into {file.enrollments()} (student_id, term_id, course)
+    insert into {locked.enrollments()} (student_id, term_id, course)
     values ({file.student_id}, {term}, {code}) returning id
     """))
 
   for kind in Kind.all {
     if course.price(kind) == 0 { continue }
     tx.execute("""
-      insert into {file.charges()} (student_id, term_id, enrollment_id, kind, amount)
+      insert into {locked.charges()} (student_id, term_id, enrollment_id, kind, amount)
       values ({file.student_id}, {term}, {enrollment_id}, {kind}, {course.price(kind)})
       """)
   }
 
-  rework_bills(edit tx, file, term)
+  rework_bills(edit tx, locked, term)
 }
 
 fn drop_course(file: StudentFile, edit tx: Tx, term: Int, code: CourseCode) {
   check_changes_allowed(edit tx, file, term)
+  locked = access.lock(edit tx, file)
   tx.must_change("""
-    update {file.enrollments()} set dropped_at = now()
+    update {locked.enrollments()} set dropped_at = now()
     where term_id = {term} and course = {code} and dropped_at is null
     """)
-  rework_bills(edit tx, file, term)
+  rework_bills(edit tx, locked, term)
 }
 
 // A change in one term can make a course in a later one a repeat, or a first attempt again.
-fn rework_bills(edit tx: Tx, file: StudentFile, changed_term: Int) {
-  var terms = attempts.recount(edit tx, file)
+fn rework_bills(edit tx: Tx, locked: LockedFile, changed_term: Int) {
+  var terms = attempts.recount(edit tx, locked)
   terms.add(changed_term)
-  for term_id in terms { billing.rework(edit tx, file, term_id) }
+  for term_id in terms { billing.rework(edit tx, locked, term_id) }
 }

@@ -54,7 +54,7 @@ fn standings(reader: InvoiceReader) -> sql.Rows<Standing> {
         when paid < billed then 'unpaid'
         else 'paid' end as status
     from {reader.letters()}
-      join {reader.sponsors()} on sponsor.id = letter.sponsor_id
+      join {access.sponsors()} on sponsor.id = letter.sponsor_id
       join {reader.students()} on student.id = letter.student_id
       cross join lateral (
         select coalesce(sum(entry.amount), 0) as billed from {reader.entries()}

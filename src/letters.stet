@@ -30,12 +30,12 @@ fn file_letter(
   term: Int,
   new: NewLetter,
 ) -> Created<Added> {
-  file = access.open_file(edit tx, bursar, student)
+  locked = access.lock_for_bursar(edit tx, bursar, student)
   _ = catalog.find_term(edit tx, term)
   sponsor = tx.find<Added>(access.all_sponsors(bursar), new.sponsor_id)
   _ = error.check_field("sponsor_id", sponsor, "isn't a sponsor's id")
 
-  in_force = file.letters().where("term_id = {term} and withdrawn_at is null")
+  in_force = locked.file.letters().where("term_id = {term} and withdrawn_at is null")
   if row.required(tx.one<Int>("select count(*) from {in_force}")) >= max_letters_in_force {
     fail error.conflict(
       "A student may have {max_letters_in_force} letters in a term.",
@@ -48,12 +48,12 @@ fn file_letter(
     fail error.conflict("That letter is already filed.", code: "already_filed")
   }
 
-  tx.insert(access.all_letters(bursar), Filed { student_id: student, term_id: term, letter: new })
-  billing.rework(edit tx, file, term)
+  tx.insert(locked.letters(bursar), Filed { student_id: student, term_id: term, letter: new })
+  billing.rework(edit tx, locked, term)
   Created(row.required(tx.one<Added>("select id from {same}")))
 }
 
-pub data Letter is Row { id: Int, student_id: Int, term_id: Int, withdrawn_at: Moment? }
+pub data Letter is Row { id: Int, student_id: Int, term_id: Int }
 
 pub fn find_letter(edit tx: Tx, bursar: Bursar, id: Int) -> Letter {
   error.found(tx.find<Letter>(access.all_letters(bursar), id))
@@ -62,7 +62,9 @@ pub fn find_letter(edit tx: Tx, bursar: Bursar, id: Int) -> Letter {
 // It's final. To change a letter's terms, withdraw it and file the new one.
 fn withdraw(bursar: Bursar, edit tx: Tx, id: Int) {
   letter = find_letter(edit tx, bursar, id)
-  if letter.withdrawn_at is not none { return }
-  tx.must_change("update {access.all_letters(bursar)} set withdrawn_at = now() where id = {id}")
-  billing.rework(edit tx, access.open_file(edit tx, bursar, letter.student_id), letter.term_id)
+  locked = access.lock_for_bursar(edit tx, bursar, letter.student_id)
+  tx.execute(
+    "update {locked.letters(bursar)} set withdrawn_at = now() where id = {id} and withdrawn_at is null"
+  )
+  billing.rework(edit tx, locked, letter.term_id)
 }

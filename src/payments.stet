@@ -56,12 +56,12 @@ fn record_for_sponsor(bursar: Bursar, edit tx: Tx, id: Int, new: NewPayment) -> 
 
 // A payment may be more than is due, since the bill may have changed after the money was sent.
 fn record(edit tx: Tx, bursar: Bursar, payer: Payer, new: NewPayment) -> Created<Added> {
-  file = access.open_file(edit tx, bursar, payer.student_id)
-  credit = balance_of(edit tx, file, payer.term_id, payer.letter_id).credit
+  locked = access.lock_for_bursar(edit tx, bursar, payer.student_id)
+  credit = balance_of(edit tx, locked.file, payer.term_id, payer.letter_id).credit
 
-  billing.open_bill(edit tx, file, payer.term_id)
+  billing.open_bill(edit tx, locked, payer.term_id)
   added = tx.execute_one<Added>("""
-    insert into {access.all_payments(bursar)} (student_id, term_id, letter_id, kind, amount, reference)
+    insert into {locked.payments(bursar)} (student_id, term_id, letter_id, kind, amount, reference)
     values (
       {payer.student_id}, {payer.term_id}, {payer.letter_id}, {new.kind}, {new.amount}, {new.reference})
     on conflict do nothing returning id
@@ -78,12 +78,13 @@ fn record(edit tx: Tx, bursar: Bursar, payer: Payer, new: NewPayment) -> Created
 
 // Cancels a payment or a refund that was recorded by mistake, or that bounced. It stays listed.
 fn void(bursar: Bursar, edit tx: Tx, id: Int) {
-  payments = access.all_payments(bursar)
-  payer = error.found(tx.one<Payer>("select * from {payments} where id = {id}"))
-  tx.execute("update {payments} set voided_at = now() where id = {id} and voided_at is null")
+  payer = error.found(tx.one<Payer>("select * from {access.all_payments(bursar)} where id = {id}"))
+  locked = access.lock_for_bursar(edit tx, bursar, payer.student_id)
+  tx.execute(
+    "update {locked.payments(bursar)} set voided_at = now() where id = {id} and voided_at is null"
+  )
 
-  file = access.open_file(edit tx, bursar, payer.student_id)
-  if balance_of(edit tx, file, payer.term_id, payer.letter_id).paid < 0 {
+  if balance_of(edit tx, locked.file, payer.term_id, payer.letter_id).paid < 0 {
     fail error.conflict("Void the refund of this payment first.", code: "already_refunded")
   }
 }

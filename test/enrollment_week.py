@@ -1,8 +1,5 @@
 #!/usr/bin/env python3
-"""Runs two copies of the built server on one database: a rush of changes, and the largest bill.
-
-STUDENTS sets the size of the rush.
-"""
+"""Runs two copies of the built server on one database: a rush of changes, and the largest bill."""
 import http.client
 import json
 import os
@@ -14,7 +11,7 @@ from decimal import Decimal
 
 BURSAR = "the-bursars-token-for-this-script"
 PORTS = [int(os.environ["PORT"]), int(os.environ["PORT"]) + 1]
-STUDENTS = int(os.environ.get("STUDENTS", 40))
+STUDENTS = 100
 KINDS = ["tuition", "lab", "materials"]
 
 
