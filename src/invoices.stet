@@ -68,9 +68,10 @@ fn standings(reader: InvoiceReader) -> sql.Rows<Standing> {
 data Summary is Json { letter: format.Flat<Details>, ceiling_left: Soles?, balance: Balance }
 
 fn Standing.summary(self) -> Summary {
+  ceiling = if @details.status is :withdrawn { none } else { @details.promise.ceiling }
   Summary {
     letter: format.Flat(@details),
-    ceiling_left: @details.promise.ceiling.map(ceiling => ceiling - @billed),
+    ceiling_left: ceiling.map(most => most - @billed),
     balance: Balance(@billed, @paid),
   }
 }

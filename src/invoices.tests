@@ -20,6 +20,11 @@ test "an invoice follows a drop, and what was paid counts toward the next course
     expect listed(invoice, "payments", ["kind", "amount"]) == ["payment 900.00"]
     expect listed(fund.client.get("/letters/{id}/history"), "items", ["reason", "course", "amount"])
       == ["added MAT 900.00", "dropped MAT -900.00", "reworked FIS 800.00"]
+
+    _ = bursar().post("/letters/{id}/withdrawal", "")
+    withdrawn = fund.client.get("/letters/{id}/invoice")
+    expect withdrawn.int_at("lines.size") == 0 and withdrawn.json_at("balance.credit") == "900.00"
+    expect not withdrawn.contains("ceiling_left")
   })
 }
 
