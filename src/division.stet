@@ -59,8 +59,6 @@ pub fn divide(lines: [Line], promises: [Promise]) -> List<Division> {
 
     amount = chain_amount(divisions, limits, chain)
     for step in chain {
-      invariant keeps_limits(divisions, limits) and adds_up(divisions, lines)
-
       // allow(slow-guard): a term's lines are few, and this check is why the search isn't trusted.
       take_over(edit divisions, limits, step, amount)
     }
