@@ -15,3 +15,19 @@ SPEC.md is silent on these. Each says what the program does until the owner deci
 4. A student never pays for something that a letter could still cover, so freed sponsorship goes to the remaining courses.
 5. A student's installments add up exactly to their share, and one whose date has passed never grows.
 6. A student sees only their own bill, and a sponsor only its own invoices.
+
+## Other rules
+- A letter is for one student and one term. It covers courses that were added before it was filed too.
+- A letter with a ceiling pays for the earliest lines first, but moves to others if that lets a later letter pay more. So the student pays the least that the letters allow.
+- A percentage is rounded down to the céntimo on each line, and the student pays the difference.
+- A letter can't be edited or restored. Withdraw it and file another. Its payments stay with it as credit.
+- A letter is `withdrawn` if it has been, `unused` if it's billed nothing, `unpaid` if it's billed more than it has paid, and otherwise `paid`.
+- An invoice is a live statement of one letter, and not a tax document. It shows nothing of the other payers.
+- A course is a repeat if the student has it in a term that starts earlier, or in their earlier attempts. Changing either reworks the bills that it affects.
+- A new price applies only to those who add the course afterward. A term can't be edited.
+- The student's share is spread equally over the due dates that haven't passed, with odd céntimos on the earliest. A fall comes off those first, and then off the latest past ones. A rise after the last date is due in 30 days.
+- Payments go to the earliest installments. Days end at midnight in Lima.
+- A payment may be more than is due. A credit stays with its payer, in its term or on its letter, and counts toward any later charge there until the bursar refunds it.
+- A payer's payments each have a different reference, and so do their refunds, unless one is voided. A payment can't be voided if that would leave more refunded than paid.
+- A course's code is 1 to 16 capital letters or digits. The codes in a letter or in earlier attempts needn't be in the catalog.
+- In one term, a student may have 30 courses and 10 letters in force, and may add courses 200 times, after which only the bursar can. A term has 1 to 12 due dates, a list of courses has at most 200, and an amount is at most 1,000,000,000.

@@ -1,3 +1,70 @@
 # Sponsored tuition bills
 
-An HTTP service on Postgres that divides each course charge among scholarships, employers and the student.
+An HTTP service on Postgres that divides each course charge among scholarships, employers and the student, and reworks the bills as courses are added and dropped. Students see their installments, sponsors see their invoices, and the bursar sees which promises are unused, unpaid or withdrawn. It records payments and refunds, and moves no money itself. NOTES.md has the rules, and the questions for the owner.
+
+## Running it
+Postgres 14 or later has to be installed. `stet build` writes the program to tmp/main, which creates its own tables. Any number of copies can share a database.
+
+    export BURSAR_TOKEN=$(openssl rand -hex 16)
+    DATABASE_URL=postgres://tuition@localhost/tuition tmp/main &
+
+It listens on 127.0.0.1:8080, unless `HOST` and `PORT` say otherwise. `HOSTS` lists the names that it answers to. On an empty database:
+
+    as() { token=$1 method=$2 path=$3; shift 3; curl -s -X $method 127.0.0.1:8080$path -H "Authorization: Bearer $token" "$@"; }
+    as $BURSAR_TOKEN POST /terms --json '{"name": "2030-I", "starts_on": "2030-03-18", "changes_until": "2030-03-24", "due_dates": ["2030-03-31", "2030-04-30"]}'
+    as $BURSAR_TOKEN PUT /terms/1/courses/MAT101 --json '{"title": "Cálculo I", "tuition": 1000}'
+    as $BURSAR_TOKEN PUT /terms/1/courses/QUI101 --json '{"title": "Química", "tuition": 600, "lab": 150.50}'
+    as $BURSAR_TOKEN POST /students --json '{"code": "20300001", "name": "Ana Quispe"}'
+    as $BURSAR_TOKEN POST /sponsors --json '{"name": "Beca Andina", "kind": "scholarship"}'
+    as $BURSAR_TOKEN POST /students/1/terms/1/letters --json '{"sponsor_id": 2, "reference": "BA-17", "promise": {"covers": ["tuition"], "ceiling": 800}}'
+    ANA=$(as $BURSAR_TOKEN POST /accounts/1/token | cut -d'"' -f4)
+    as $ANA PUT /students/1/terms/1/courses/MAT101       # The letter pays 800 of it.
+    as $ANA PUT /students/1/terms/1/courses/QUI101
+    as $ANA DELETE /students/1/terms/1/courses/MAT101    # Now it pays 600 for chemistry.
+    as $ANA GET /students/1/terms/1/bill                 # Ana owes the lab: 75.25 twice.
+    as $BURSAR_TOKEN GET '/letters?status=unpaid'
+
+## Routes
+Every route but `GET /healthz` needs a bearer token. `…` stands for `/students/:student/terms/:term`. Amounts are soles, as JSON numbers with up to two places. A list has `items` and `next`, which goes in the following request's `after`, and takes a `limit` of up to 200. A write can be retried safely under an `Idempotency-Key` header, except that each request for a token makes a new one. An error is `{"error": "why"}`, often with a `code` or a `field`.
+
+| Route | Who | What |
+|-|-|-|
+| `POST /terms` | bursar | `name`, `starts_on`, `changes_until` and `due_dates` |
+| `PUT /terms/:term/courses/:code` | bursar | `title` and `tuition`, with an optional `lab` and `materials`. Each price above zero is a charge line |
+| `GET /terms`, `GET /terms/:term/courses` | everyone | The catalog |
+| `POST /students`, `GET /students` | bursar | `code` and `name`. Filter by `code` |
+| `POST /sponsors`, `GET /sponsors` | bursar | `name`, and a `kind` of `scholarship` or `employer` |
+| `POST /accounts/:id/token` | bursar | A new token for a student or a sponsor, which ends their last one |
+| `PUT /students/:student/earlier-attempts` | bursar | The `courses` taken before this service. The student may `GET` it |
+| `PUT …/courses/:code`, `DELETE …/courses/:code` | student, bursar | Adds or drops a course |
+| `GET …/bill` | student, bursar | Each line's shares, and the student's balance, installments and payments |
+| `GET …/history` | student, bursar | Every change to a share |
+| `POST …/letters` | bursar | `sponsor_id`, `reference` and `promise` |
+| `POST /letters/:id/withdrawal` | bursar | Ends a letter |
+| `GET /letters` | sponsor, bursar | Each letter's balance. Filter by `status` (`unused`, `unpaid`, `paid` or `withdrawn`), `has_credit`, `term_id`, `sponsor_id` or `student_id` |
+| `GET /letters/:id/invoice`, `GET /letters/:id/history` | sponsor, bursar | What a letter is billed for, and every change to that |
+| `POST …/payments`, `POST /letters/:id/payments` | bursar | The student's or the sponsor's money: a `kind` of `payment` or `refund`, an `amount` and a `reference` |
+| `POST /payments/:id/void` | bursar | Cancels a mistaken payment or refund |
+| `GET /terms/:term/bills` | bursar | Each student's balance. Filter by `is_overdue` or `has_credit` |
+
+A `promise` has these fields, and only the first is required.
+
+| Field | Meaning |
+|-|-|
+| `covers` | Which of `tuition`, `lab` and `materials` it pays for |
+| `percent` | The most that it pays of each line, or else 100 |
+| `ceiling` | The most that it pays in the term |
+| `first_attempts_only` | If true, it pays for no repeated course |
+| `only_courses`, `except_courses` | The courses that it's limited to, and those that it leaves out |
+
+## What's proved, checked and tested
+**Proved,** of the calculations, whenever they return:
+- The shares of each line add up exactly to it, and none is negative.
+- No letter pays for a line that it excludes, or more than its percentage or its ceiling. This rests on a check of each move that the search proposes, which runs on every call. Which lines a letter's words exclude is tested.
+- If the student pays for any of a line, every letter has already paid its most for that line, or has reached its ceiling.
+- The corrections to a bill take each payer from the share they had to the one they should have, and so to nothing for a charge that's left out, as a dropped one is.
+- Installments add up to the student's share, none whose date has passed grows, and an added one is in the future. What's unpaid on them adds up to what the student still owes.
+
+**Checked by the database at each commit,** by rules written apart from that code: shares add up to their charge, or are all zero once it's dropped. Each letter stays within its terms, and a withdrawn one pays nothing. Installments add up, no refund is more than its payer's credit, and no ledger entry is changed or deleted.
+
+**Only tested:** that the student pays the least possible and letters pay in their order (against a brute-force model), that the search ends, loading and showing bills, that each change reworks them, counting attempts, equal installments, deadlines, the reports, who may see what, and races, retries and crashes. test/enrollment_week.py runs two real copies through a rush and the largest bill.
