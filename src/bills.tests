@@ -1,6 +1,8 @@
 import keys
 import server/scenarios
-import ./scenes { bursar, new_bill, new_sponsor, new_term, skip_to, test_keys, with_server }
+import ./scenes {
+  TestBill, bursar, new_bill, new_sponsor, new_term, skip_to, test_keys, with_server,
+}
 
 with scenarios, Keys, keys.KeyChecks = test_keys()
 
@@ -48,5 +50,18 @@ test "the history keeps a dropped course's charge and its credit" {
     expect scenes.listed(history, "items", ["reason", "course", "amount"])
       == ["added MAT 1000.00", "dropped MAT -1000.00"]
     expect ana.show().int_at("lines.size") == 0
+  })
+}
+
+test "a history has only its own term's changes" {
+  with_server(() => {
+    first = new_bill("ana", new_term())
+    second = TestBill { student: first.student, term: new_term("2027-II", starts_on: "2027-08-16") }
+    first.take_courses(["MAT"])
+    second.take_courses(["FIS"])
+    for (bill, course) in [(first, "MAT"), (second, "FIS")] {
+      history = bill.student.client.get(bill.path("history"))
+      expect scenes.listed(history, "items", ["course"]) == [course]
+    }
   })
 }

@@ -51,6 +51,27 @@ test "a sponsor sees its own invoices, and nothing else of the student's bill" {
   })
 }
 
+test "an invoice and its history have only their own letter's rows, whoever reads them" {
+  with_server(() => {
+    (ana, fund) = (new_bill("ana", new_term()), new_sponsor("fund"))
+    lab = ana.file(fund, `{"covers":["lab"]}`, "L-1").int_at("id")
+    tuition = ana.file(fund, `{"covers":["tuition"]}`, "L-2").int_at("id")
+    ana.take_courses(["QUI"])
+    expect pay("/letters/{lab}/payments", 10).status() == 201
+    expect pay("/letters/{tuition}/payments", 20).status() == 201
+
+    for reader in [fund.client, bursar()] {
+      for (id, line, paid) in [(lab, "lab 150.50", "10.00"), (tuition, "tuition 600.00", "20.00")] {
+        invoice = reader.get("/letters/{id}/invoice")
+        expect listed(invoice, "lines", ["kind", "amount"]) == [line]
+        expect listed(invoice, "payments", ["amount"]) == [paid]
+        expect invoice.json_at("balance.paid") == paid
+        expect listed(reader.get("/letters/{id}/history"), "items", ["kind", "amount"]) == [line]
+      }
+    }
+  })
+}
+
 test "the bursar sees which promises are unused, unpaid or withdrawn" {
   with_server(() => {
     (ana, fund) = (new_bill("ana", new_term()), new_sponsor("fund"))

@@ -1,7 +1,8 @@
 import keys
 import server/scenarios
 import ./scenes {
-  bursar, listed, new_bill, new_sponsor, new_term, pay, skip_to, test_keys, with_server,
+  TestBill, bursar, listed, new_bill, new_sponsor, new_term, pay, refund, skip_to, test_keys,
+  with_server,
 }
 
 with scenarios, Keys, keys.KeyChecks = test_keys()
@@ -30,5 +31,23 @@ test "the bursar sees who is behind, and who is owed a refund" {
     expect students(term, "is_overdue=true") == ["ana 200.01 0.00"]
     expect students(term, "has_credit=true") == ["cruz 0.00 50.00"]
     expect ana.student.client.get("/terms/{term}/bills").status() == 403
+  })
+}
+
+test "one term's money doesn't hide another's debt" {
+  with_server(() => {
+    last = new_bill("ana", new_term("2026-II", starts_on: "2026-08-17"))
+    current = TestBill { student: last.student, term: new_term() }
+    last.take_courses(["FIS"])
+    current.take_courses(["MAT"])
+    expect pay(last.path("payments"), 2000).status() == 201
+
+    skip_to("2027-04-01T08:00:00-05:00")
+    expect students(current.term, "") == ["ana 1000.00 0.00"]
+    expect students(current.term, "is_overdue=true") == ["ana 1000.00 0.00"]
+    expect students(current.term, "has_credit=true").is_empty()
+    expect students(last.term, "") == ["ana 0.00 1200.00"]
+    expect current.show().int_at("payments.size") == 0
+    expect refund(current.path("payments"), 0.01).text_at("code") == "over_credit"
   })
 }
