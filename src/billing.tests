@@ -1,110 +1,143 @@
-// Compares the server with a model that shares no code with it, over two terms of one student.
+// Compares the server with model.tests after each change, over two terms of one student.
+import json
 import keys
-import server/scenarios
+import server/scenarios { Reply }
+import ./model { Offer, Sponsor, Subject }
 import ./scenes {
-  TestBill, bursar, listed, new_bill, new_sponsor, new_term, test_keys, with_server,
+  Account, TestBill, bursar, listed, new_bill, new_sponsor, new_term, test_keys, with_server,
 }
 
 with scenarios, Keys, keys.KeyChecks = test_keys()
 
-table Subject | code: Str | tuition: Int | fees: Int {
-  calculus    | "MAT"     | 1000         | 0
-  physics     | "FIS"     | 800          | 0
-  chemistry   | "QUI"     | 600          | 200
-}
+type Term = first | second
 
-table Offer   | promise: Str                           | ceiling: Int {
-  capped      | `{"covers":["tuition"],"ceiling":900}` | 900
-  first_tries | `{"covers":["tuition"],"first_attempts_only":true,"ceiling":1100}` | 1100
-  half        | `{"covers":["tuition"],"percent":50,"except_courses":["FIS"]}` | 9999
-}
+type Action =
+  | add_or_drop(Term, Subject)
+  | file_or_withdraw(Term, Offer, Sponsor)
+  | mark_or_unmark_attempt(Subject)
 
-data ModelLetter { id: Int, offer: Offer, is_withdrawn: Bool = false }
-data ModelTerm { subjects: List<Subject> = [], letters: List<ModelLetter> = [] }
-
-fn most(offer: Offer, subject: Subject, earlier: [Subject]) -> Int {
-  match offer {
-    :capped => subject.tuition
-    :first_tries => if earlier.has(subject) { 0 } else { subject.tuition }
-    :half => if subject is :physics { 0 } else { subject.tuition / 2 }
-  }
-}
-
-// The most that these offers can pay together, by the bound that division.tests explains.
-fn most_together(offers: [Offer], subjects: [Subject], earlier: [Subject]) -> Int {
-  var lowest = Int.max_value()
-  for chosen in 0..8 {
-    others = subjects.filter(subject => ((chosen >> Int(subject)) & 1) == 0)
-    in_full = subjects.sum(subject => subject.tuition) - others.sum(subject => subject.tuition)
-    on_others =
-      offers.sum(offer => min(offer.ceiling, others.sum(each => most(offer, each, earlier))))
-    lowest = min(lowest, in_full + on_others)
-  }
-
-  lowest
-}
-
-fn expect_agrees(bill: TestBill, model: ModelTerm, earlier: [Subject]) {
-  var offers = List<Offer>(), sponsored = 0, expected = List<Text>()
-  for letter in model.letters {
-    if not letter.is_withdrawn { offers.push(letter.offer) }
-    together = most_together(offers, model.subjects, earlier)
-    expected.push("{together - sponsored}.00")
-    sponsored = together
-  }
-
-  expect listed(bursar().get("/letters?term_id={bill.term}"), "items", ["balance.billed"])
-    == expected
-  charged = model.subjects.sum(subject => subject.tuition + subject.fees)
-  expect bill.show().json_at("balance.billed") == "{charged - sponsored}.00"
-}
-
-type Action = add_or_drop(Subject) | file_or_withdraw(Offer)
-type Actions = List<(Bool, Action)> where it.size <= 20
+type Actions = List<Action> where it.size <= 20
 
 test "every payer's total agrees with the model after each change" (actions: Actions) {
   set_time_limit(5m)
-  with_server(() => {
-    first = new_bill("ana", new_term())
-    bills = [first, TestBill { student: first.student, term: new_term("2027-II", "2027-08-16") }]
-    fund = new_sponsor("fund")
-    var models = [ModelTerm {}, ModelTerm {}]
 
-    // Starting with some courses makes most actions matter.
-    opening: List<(Bool, Action)> = [
-      (true, :add_or_drop(:calculus)),
-      (true, :add_or_drop(:physics)),
-    ]
-    for (is_later, action) in opening + actions {
-      at = if is_later { 1 } else { 0 }
-      act(bills[at], fund, edit models[at], action)
-      expect_agrees(bills[0], models[0], earlier: [])
-      expect_agrees(bills[1], models[1], earlier: models[0].subjects)
+  // Starting with some courses and letters makes most actions matter.
+  opening: List<Action> = [
+    :add_or_drop(:second, :calculus),
+    :add_or_drop(:second, :physics),
+    :file_or_withdraw(:second, :half, :employer),
+    :file_or_withdraw(:second, :first_tries, :scholarship),
+  ]
+  play(opening + actions)
+}
+
+fn play(actions: [Action]) {
+  with_server(() => {
+    var world = World.new()
+    for action in actions {
+      world.act(action)
+      for term in Term.all { world.expect_agrees(term) }
     }
   })
 }
 
-fn act(bill: TestBill, fund: scenes.Account, edit model: ModelTerm, action: Action) {
-  match action {
-    :add_or_drop(subject) => if model.subjects.find(subject) is some(at) {
-      expect bill.drop(subject.code).status() == 204
-      model.subjects.remove(at)
-    } else {
-      expect bill.add(subject.code).status() == 204
-      model.subjects.push(subject)
-    }
-    :file_or_withdraw(offer) => {
-      if edit model.letters.first_where(each => each.offer == offer and not each.is_withdrawn)
-          is some(letter) {
-        expect bursar().post("/letters/{letter.id}/withdrawal", "").status() == 204
-        letter.is_withdrawn = true
-        return
-      }
+// ## Acting on both
 
-      model.letters.push(ModelLetter {
-        id: bill.file(fund, offer.promise, offer.name).int_at("id"),
-        offer,
-      })
+// `bills` and `models` are indexed by Term, and `sponsors` by Sponsor.
+data World {
+  bills: List<TestBill>,
+  sponsors: List<Account>,
+  models: List<model.Bill> = [model.Bill {}, model.Bill {}],
+}
+
+fn World.new() -> World {
+  // The later term has the lower id, so that only its date says which comes first.
+  second = new_bill("ana", new_term("2027-II", starts_on: "2027-08-16"))
+  World {
+    bills: [TestBill { student: second.student, term: new_term() }, second],
+    sponsors: Sponsor.all.map(sponsor => new_sponsor(sponsor.name, kind: sponsor.name)),
+  }
+}
+
+fn World.act(edit self, action: Action) {
+  match action {
+    :add_or_drop(term, subject) => @add_or_drop(term, subject)
+    :file_or_withdraw(term, offer, sponsor) => @file_or_withdraw(term, offer, sponsor)
+    :mark_or_unmark_attempt(subject) => @mark_or_unmark_attempt(subject)
+  }
+
+  @models[1].attempted = @models[0].attempted + @models[0].subjects
+}
+
+// Returns true if it added the subject, and false if it removed it.
+fn toggle(edit subjects: List<Subject>, subject: Subject) -> Bool {
+  if subjects.find(subject) is some(at) { subjects.remove(at) } else { subjects.push(subject) }
+  subjects.has(subject)
+}
+
+fn World.add_or_drop(edit self, term: Term, subject: Subject) {
+  bill = @bills[Int(term)]
+  is_added = toggle(edit @models[Int(term)].subjects, subject)
+  reply = if is_added { bill.add(subject.code) } else { bill.drop(subject.code) }
+  expect reply.status() == 204
+}
+
+fn World.file_or_withdraw(edit self, term: Term, offer: Offer, sponsor: Sponsor) {
+  edit letters = @models[Int(term)].letters
+  if edit letters.first_where(each => each.offer == offer and not each.is_withdrawn)
+      is some(letter) {
+    expect bursar().post("/letters/{letter.id}/withdrawal", "").status() == 204
+    letter.is_withdrawn = true
+    return
+  }
+
+  id = @bills[Int(term)].file(@sponsors[Int(sponsor)], offer.promise, offer.name).int_at("id")
+  letters.push(model.Letter { id, offer, sponsor })
+}
+
+fn World.mark_or_unmark_attempt(edit self, subject: Subject) {
+  _ = toggle(edit @models[0].attempted, subject)
+  body = json.object().put("courses", @models[0].attempted.map(each => Text(each.code))).finish()
+  expect bursar().put("/students/{@bills[0].student.id}/earlier-attempts", body).status() == 204
+}
+
+// ## Comparing them
+
+fn World.expect_agrees(self, term: Term) {
+  (bill, expected) = (@bills[Int(term)], @models[Int(term)])
+  shown = bill.show()
+  expect_lines(shown, expected)
+  expect shown.json_at("balance.billed") == "{expected.billed(none)}"
+  expect listed(bursar().get("/letters?term_id={bill.term}"), "items", ["balance.billed"])
+    == expected.letters.map(letter => "{expected.billed(letter.id)}")
+}
+
+fn soles_at(reply: Reply, path: Str) -> Soles {
+  Soles.read(reply.json_at(path)) else panic("{path} isn't an amount")
+}
+
+// The model only knows each payer's total, so this expects any division that keeps the rules.
+fn expect_lines(shown: Reply, expected: model.Bill) {
+  lines = expected.lines()
+  expect listed(shown, "lines", ["course", "kind", "amount", "is_repeat"])
+    == lines.map(line => "{line.subject.code} {line.kind} {line.price} {line.is_repeat}")
+
+  var totals = Map<Int, Soles>()
+  for at, line in lines {
+    var left = line.price
+    for n in 0..shown.int_at("lines.{at}.sponsored.size") {
+      id = shown.int_at("lines.{at}.sponsored.{n}.letter_id")
+      letter = expected.letters.first_where(each => each.id == id) else panic("another's letter")
+      share = soles_at(shown, "lines.{at}.sponsored.{n}.amount")
+      expect 0 < share <= letter.offer.most_for(line)
+      totals.get_or_insert(id, 0) += share
+      left -= share
     }
+
+    expect left >= 0 and soles_at(shown, "lines.{at}.student_share") == left
+  }
+
+  for letter in expected.letters {
+    expect (totals.get(letter.id) else 0) == expected.billed(letter.id)
   }
 }
