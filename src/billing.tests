@@ -1,34 +1,102 @@
 // Compares the server with model.tests after each change, over two terms of one student.
 import json
 import keys
+import time { Date }
 import server/scenarios { Reply }
 import ./model { Offer, Sponsor, Subject }
+import ./money { Soles }
 import ./scenes {
-  Account, TestBill, bursar, listed, new_bill, new_sponsor, new_term, test_keys, with_server,
+  Account, TestBill, bursar, listed, new_bill, new_sponsor, new_term, pay, refund, skip_to,
+  test_keys, with_server,
 }
 
 with scenarios, Keys, keys.KeyChecks = test_keys()
 
 type Term = first | second
 
+// The letter is one of the term's, counted round from the first.
+type Payer = student | letter(u8)
+
+// It's measured against what the payer owes, or for a refund, against their credit.
+type Sum = all | half | one_centimo_over
+
 type Action =
   | add_or_drop(Term, Subject)
   | file_or_withdraw(Term, Offer, Sponsor)
   | mark_or_unmark_attempt(Subject)
+  | pay(Term, Payer, Sum)
+  | refund(Term, Payer, Sum)
+  | void(Term, u8)
+  | skip_days
+
+// These fall on both sides of the due dates, and of the one that a charge on June 1st would get.
+const days: List<Text> = [
+  "2027-03-01", "2027-03-31", "2027-04-01", "2027-05-01", "2027-06-01", "2027-07-01", "2027-07-02",
+]
 
 type Actions = List<Action> where it.size <= 20
 
-test "every payer's total agrees with the model after each change" (actions: Actions) {
+test "every payer's bill agrees with the model after each change" (actions: Actions) {
   set_time_limit(5m)
 
-  // Starting with some courses and letters makes most actions matter.
+  // Starting with some courses, letters and payments makes most actions matter.
   opening: List<Action> = [
     :add_or_drop(:second, :calculus),
     :add_or_drop(:second, :physics),
     :file_or_withdraw(:second, :half, :employer),
     :file_or_withdraw(:second, :first_tries, :scholarship),
+    :add_or_drop(:first, :chemistry),
+    :pay(:second, :student, :half),
+    :pay(:second, :letter(1), :all),
   ]
   play(opening + actions)
+}
+
+// Generated actions seldom line up this well.
+test "the model agrees through a year of drops, refunds, voids and late charges" {
+  play([
+    :file_or_withdraw(:first, :half, :employer),
+    :file_or_withdraw(:first, :capped, :scholarship),
+    :file_or_withdraw(:second, :first_tries, :scholarship),
+    :add_or_drop(:first, :calculus),
+    :add_or_drop(:first, :chemistry),
+    :add_or_drop(:second, :calculus),
+    :add_or_drop(:second, :physics),
+    :pay(:first, :letter(0), :all),
+    :pay(:first, :letter(1), :one_centimo_over),
+    :pay(:second, :student, :all),
+    :skip_days,
+
+    // Calculus becomes a first attempt in the second term, so three payers have a credit.
+    :add_or_drop(:first, :calculus),
+    :refund(:first, :student, :one_centimo_over),
+    :refund(:first, :letter(0), :one_centimo_over),
+    :refund(:first, :letter(0), :all),
+    :refund(:second, :student, :half),
+    :void(:first, 0),
+    :skip_days,
+
+    // The first installments are now past.
+    :mark_or_unmark_attempt(:calculus),
+    :file_or_withdraw(:first, :capped, :scholarship),
+    :refund(:first, :letter(1), :all),
+    :pay(:first, :student, :half),
+    :skip_days,
+    :void(:first, 2),
+    :void(:first, 0),
+    :skip_days,
+
+    // So are all the others.
+    :add_or_drop(:first, :physics),
+    :skip_days,
+    :add_or_drop(:first, :calculus),
+    :skip_days,
+    :add_or_drop(:first, :chemistry),
+    :file_or_withdraw(:first, :capped, :employer),
+    :add_or_drop(:first, :physics),
+    :refund(:first, :student, :all),
+    :add_or_drop(:first, :physics),
+  ])
 }
 
 fn play(actions: [Action]) {
@@ -47,16 +115,30 @@ fn play(actions: [Action]) {
 data World {
   bills: List<TestBill>,
   sponsors: List<Account>,
-  models: List<model.Bill> = [model.Bill {}, model.Bill {}],
+  models: List<model.Bill>,
+  day: Int = 0,
 }
+
+fn date(text: Str) -> Date { Date.parse(text) else panic("that isn't a date") }
+fn World.today(self) -> Date { date(days[@day]) }
 
 fn World.new() -> World {
   // The later term has the lower id, so that only its date says which comes first.
   second = new_bill("ana", new_term("2027-II", starts_on: "2027-08-16"))
-  World {
-    bills: [TestBill { student: second.student, term: new_term() }, second],
-    sponsors: Sponsor.all.map(sponsor => new_sponsor(sponsor.name, kind: sponsor.name)),
+  first = TestBill { student: second.student, term: new_term() }
+  sponsors = Sponsor.all.map(sponsor => new_sponsor(sponsor.name, kind: sponsor.name))
+
+  // The model knows nothing of this student, so none of his rows may count for her.
+  beto = new_bill("beto", first.term)
+  letter = beto.file(sponsors[0], Offer.capped.promise).int_at("id")
+  beto.take_courses(["MAT"])
+  for path in [beto.path("payments"), "/letters/{letter}/payments"] {
+    expect pay(path, 77).status() == 201
   }
+
+  installments =
+    ["2027-03-31", "2027-04-30", "2027-05-31"].map(day => model.Installment { due_on: date(day) })
+  World { bills: [first, second], sponsors, models: List.filled(2, model.Bill { installments }) }
 }
 
 fn World.act(edit self, action: Action) {
@@ -64,9 +146,18 @@ fn World.act(edit self, action: Action) {
     :add_or_drop(term, subject) => @add_or_drop(term, subject)
     :file_or_withdraw(term, offer, sponsor) => @file_or_withdraw(term, offer, sponsor)
     :mark_or_unmark_attempt(subject) => @mark_or_unmark_attempt(subject)
+    :pay(term, payer, sum) => @pay(term, payer, sum)
+    :refund(term, payer, sum) => @refund(term, payer, sum)
+    :void(term, number) => @void(term, number)
+    :skip_days => if @day + 1 < days.size {
+      @day += 1
+      skip_to("{days[@day]}T21:00:00-05:00")  // It's already the next day in UTC.
+    }
   }
 
   @models[1].attempted = @models[0].attempted + @models[0].subjects
+  today = @today()
+  for edit bill in @models { bill.spread(today) }
 }
 
 // Returns true if it added the subject, and false if it removed it.
@@ -77,8 +168,10 @@ fn toggle(edit subjects: List<Subject>, subject: Subject) -> Bool {
 
 fn World.add_or_drop(edit self, term: Term, subject: Subject) {
   bill = @bills[Int(term)]
+  path = bill.path("courses/{subject.code}")
+  client = if @day == 0 { bill.student.client } else { bursar() }
   is_added = toggle(edit @models[Int(term)].subjects, subject)
-  reply = if is_added { bill.add(subject.code) } else { bill.drop(subject.code) }
+  reply = if is_added { client.put(path, "") } else { client.delete(path) }
   expect reply.status() == 204
 }
 
@@ -101,15 +194,133 @@ fn World.mark_or_unmark_attempt(edit self, subject: Subject) {
   expect bursar().put("/students/{@bills[0].student.id}/earlier-attempts", body).status() == 204
 }
 
+// Returns the payer as the model knows it, and the path for its payments.
+fn World.find_payer(self, term: Term, payer: Payer) -> (Int?, Text) {
+  letters = @models[Int(term)].letters
+  if payer is :letter(number) and not letters.is_empty() {
+    id = letters[Int(number) % letters.size].id
+    return (id, "/letters/{id}/payments")
+  }
+
+  (none, @bills[Int(term)].path("payments"))
+}
+
+fn Sum.part_of(self, whole: Soles) -> Soles {
+  match self {
+    :all => max(whole, 0.01)
+    :half => max(Soles.units(whole.units / 2), 0.01)
+    :one_centimo_over => whole + 0.01
+  }
+}
+
+fn World.pay(edit self, term: Term, who: Payer, sum: Sum) {
+  (payer, path) = @find_payer(term, who)
+  edit bill = @models[Int(term)]
+  amount = sum.part_of(bill.due(payer))
+  id = pay(path, amount, "P{bill.payments.size}").int_at("id")
+  bill.payments.push(model.Payment { id, payer, amount })
+}
+
+fn World.refund(edit self, term: Term, who: Payer, sum: Sum) {
+  (payer, path) = @find_payer(term, who)
+  edit bill = @models[Int(term)]
+  amount = sum.part_of(bill.credit(payer))
+  reply = refund(path, amount, "R{bill.payments.size}")
+  if amount > bill.credit(payer) {
+    expect reply.text_at("code") == "over_credit"
+  } else {
+    bill.payments.push(model.Payment { id: reply.int_at("id"), payer, amount: -amount })
+  }
+}
+
+fn World.void(edit self, term: Term, number: u8) {
+  edit bill = @models[Int(term)]
+  if bill.payments.is_empty() { return }
+
+  at = Int(number) % bill.payments.size
+  payment = bill.payments[at]
+  reply = bursar().post("/payments/{payment.id}/void", "")
+  if not payment.is_void and payment.amount > bill.paid(payment.payer) {
+    expect reply.text_at("code") == "already_refunded"
+  } else {
+    expect reply.status() == 204
+    bill.payments[at].is_void = true
+  }
+}
+
 // ## Comparing them
 
 fn World.expect_agrees(self, term: Term) {
-  (bill, expected) = (@bills[Int(term)], @models[Int(term)])
+  (bill, expected, today) = (@bills[Int(term)], @models[Int(term)], @today())
   shown = bill.show()
   expect_lines(shown, expected)
-  expect shown.json_at("balance.billed") == "{expected.billed(none)}"
-  expect listed(bursar().get("/letters?term_id={bill.term}"), "items", ["balance.billed"])
-    == expected.letters.map(letter => "{expected.billed(letter.id)}")
+  expect_account(shown, expected, payer: none)
+  expect listed(shown, "installments", ["due_on", "amount", "unpaid", "is_overdue"])
+    == List.filled_by(expected.installments.size, at => {
+      model.Installment { due_on, amount } = expected.installments[at]
+      "{due_on} {amount} {expected.unpaid(at)} {expected.is_overdue(at, today)}"
+    })
+
+  history = bill.student.client.get(bill.path("history?limit=200"))
+  expect total(history, "items") == expected.lines().sum(line => line.price)
+  expect_receivable(
+    bill,
+    expected,
+    today,
+    is_listed: history.int_at("items.size") > 0 or not expected.payments.is_empty(),
+  )
+
+  letters = bursar().get("/letters?term_id={bill.term}&student_id={bill.student.id}")
+  expect listed(letters, "items", ["status", "balance.billed", "balance.paid"])
+    == expected.letters.map(letter => {
+      "{expected.status(letter)} {expected.billed(letter.id)} {expected.paid(letter.id)}"
+    })
+
+  for letter in expected.letters {
+    sponsor = @sponsors[Int(letter.sponsor)].client
+    invoice = sponsor.get("/letters/{letter.id}/invoice")
+    expect_account(invoice, expected, letter.id)
+    expect total(invoice, "lines") == expected.billed(letter.id)
+    expect total(sponsor.get("/letters/{letter.id}/history?limit=200"), "items")
+      == expected.billed(letter.id)
+  }
+}
+
+fn balance_json(expected: model.Bill, payer: Int?) -> Text {
+  json.object()
+    .put("billed", expected.billed(payer))
+    .put("paid", expected.paid(payer))
+    .put("due", expected.due(payer))
+    .put("credit", expected.credit(payer))
+    .finish()
+}
+
+// `shown` is a bill or an invoice.
+fn expect_account(shown: Reply, expected: model.Bill, payer: Int?) {
+  expect shown.json_at("balance") == balance_json(expected, payer)
+  payments = expected.payments.filter(each => each.payer == payer)
+  expect listed(shown, "payments", ["kind", "amount"]) == payments.map(each => {
+    if each.amount > 0 { "payment {each.amount}" } else { "refund {-each.amount}" }
+  })
+
+  for at, payment in payments {
+    expect shown.json_at("payments.{at}").contains("voided_at") == payment.is_void
+  }
+}
+
+// She was added first, so if the bursar's list has her, she's at the top.
+fn expect_receivable(bill: TestBill, expected: model.Bill, today: Date, is_listed: Bool) {
+  list = bursar().get("/terms/{bill.term}/bills")
+  expect listed(list, "items", ["name"]).has("ana") == is_listed
+  if not is_listed { return }
+
+  is_overdue = any at in 0..expected.installments.size { expected.is_overdue(at, today) }
+  expect list.json_at("items.0.balance") == balance_json(expected, none)
+  expect list.json_at("items.0.is_overdue") == "{is_overdue}"
+}
+
+fn total(reply: Reply, list: Str) -> Soles {
+  List.filled_by(reply.int_at("{list}.size"), at => soles_at(reply, "{list}.{at}.amount")).sum()
 }
 
 fn soles_at(reply: Reply, path: Str) -> Soles {

@@ -1,6 +1,9 @@
 // A slow, plain version of one student's bill, written from NOTES.md. It shares no code with the
 // server, which billing.tests compares it with.
+import time { Date }
 import ./money { Soles }
+
+// ## Shares
 
 pub table Subject | code: Str {
   calculus        | "MAT"
@@ -64,6 +67,8 @@ pub data Bill {
   subjects: List<Subject> = [],
   attempted: List<Subject> = [],
   letters: List<Letter> = [],
+  payments: List<Payment> = [],
+  installments: List<Installment>,
 }
 
 pub fn Bill.lines(self) -> List<Line> {
@@ -89,4 +94,62 @@ pub fn Bill.billed(self, payer: Int?) -> Soles {
   }
 
   if payer is none { lines.sum(line => line.price) - most_together(before, lines) } else { 0 }
+}
+
+// ## Money
+
+// A refund's amount is negative.
+pub data Payment { id: Int, payer: Int?, amount: Soles, is_void: Bool = false }
+
+pub fn Bill.paid(self, payer: Int?) -> Soles {
+  @payments.filter(each => each.payer == payer and not each.is_void).sum(each => each.amount)
+}
+
+pub fn Bill.due(self, payer: Int?) -> Soles { max(@billed(payer) - @paid(payer), 0) }
+pub fn Bill.credit(self, payer: Int?) -> Soles { max(@paid(payer) - @billed(payer), 0) }
+
+pub fn Bill.status(self, letter: Letter) -> Text {
+  if letter.is_withdrawn { return "withdrawn" }
+  if @billed(letter.id) == 0 { return "unused" }
+  if @due(letter.id) > 0 { "unpaid" } else { "paid" }
+}
+
+// ## Installments
+
+pub data Installment { due_on: Date, amount: Soles = 0 }
+
+// Brings the installments into line with the student's share, if that has changed.
+pub fn Bill.spread(edit self, today: Date) {
+  share = @billed(none)
+  if share == @installments.sum(each => each.amount) { return }
+
+  var past = @installments.filter(each => each.due_on < today)
+  var coming = @installments.filter(each => each.due_on >= today)
+  var rest = share - past.sum(each => each.amount)
+  for at in reverse 0..past.size {
+    cut = min(past[at].amount, max(-rest, 0))
+    past[at].amount -= cut
+    rest += cut
+  }
+
+  if coming.is_empty() and rest > 0 {
+    coming.push(Installment { due_on: Date.from_day_number(today.day_number() + 30) })
+  }
+
+  for at in 0..coming.size {
+    odd = if at < rest.units % coming.size { 1 } else { 0 }
+    coming[at].amount = Soles.units(rest.units / coming.size + odd)
+  }
+
+  @installments = past + coming
+}
+
+// The student's payments go to the earliest installments.
+pub fn Bill.unpaid(self, at: Int) -> Soles {
+  so_far = @installments[..at + 1].sum(each => each.amount)
+  (so_far - @paid(none)).clamp(0, @installments[at].amount)
+}
+
+pub fn Bill.is_overdue(self, at: Int, today: Date) -> Bool {
+  @installments[at].due_on < today and @unpaid(at) > 0
 }
