@@ -28,7 +28,7 @@ pub fn divide(lines: [Line], promises: [Promise]) -> List<Division> {
   claim every at, line in lines {
     every letter, promise in promises {
       result[at].letters[letter] <= promise.most_for(line)
-        and if promise.excludes(line) { result[at].letters[letter] == 0 }
+        and if not promise.allows(line) { result[at].letters[letter] == 0 }
     }
   }
 

@@ -32,7 +32,17 @@ pub data Promise is Json, Row {
   except_courses: CourseCodes = [],
 }
 
-pub fn Promise.excludes(self, line: Line) -> Bool {
+// The letter's words, for claims. It's written apart from `excludes`, so that a slip there shows.
+pub spec fn Promise.allows(self, line: Line) -> Bool {
+  (any kind in @covers { kind == line.kind })
+    and (if line.is_repeat { not @first_attempts_only })
+    and (if @only_courses is some(courses) {
+      any course in courses { course == line.course }
+    })
+    and every course in @except_courses { course != line.course }
+}
+
+fn Promise.excludes(self, line: Line) -> Bool {
   not @covers.has(line.kind)
     or (@first_attempts_only and line.is_repeat)
     or (@only_courses is some(courses) and not courses.has(line.course))
@@ -41,12 +51,12 @@ pub fn Promise.excludes(self, line: Line) -> Bool {
 
 // The ceiling isn't counted here, since it depends on the other lines.
 pub fn Promise.most_for(self, line: Line) -> Amount {
-  claim if @excludes(line) { result == 0 }
+  claim if not @allows(line) { result == 0 }
   claim result <= line.amount
 
   // It's rounded down, so a sponsor never pays a céntimo over its percentage.
   claim result.units * 10_000 <= line.amount.units * @percent.units
-  claim if not @excludes(line) {
+  claim if @allows(line) {
     (result.units + 1) * 10_000 > line.amount.units * @percent.units
   }
 
