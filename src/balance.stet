@@ -19,6 +19,9 @@ pub fn unpaid(plan: [Installment], paid: Soles) -> List<Soles> {
   claim result.size == plan.size
   claim every at, installment in plan { 0 <= result[at] <= installment.amount }
   claim result.sum() == max(plan.sum(installment => installment.amount) - paid, 0)
+  claim every at, installment in plan {
+    result[at] == min(installment.amount, max(plan[..at + 1].sum(each => each.amount) - paid, 0))
+  }
 
   var amounts = List<Soles>(), left = paid
   for at, installment in plan {

@@ -13,20 +13,74 @@ const days_for_late_charge = 30
 // student overdue. The others share the rest equally, and the earliest take any odd céntimos.
 pub fn replan(plan: [Installment], total: Soles, today: Date) -> List<Installment> {
   require total >= 0
+  require every at, each in plan {
+    every earlier in 0..at { plan[earlier].due_on < each.due_on }
+  }
+
   claim result.sum(each => each.amount) == total
   claim plan.size <= result.size <= plan.size + 1
-  claim if result.size > plan.size { result[plan.size].due_on > today }
   claim every at, before in plan {
     result[at].due_on == before.due_on
       and if before.due_on < today { result[at].amount <= before.amount }
   }
 
+  // No change hides an overdue debt. A past installment only shrinks once the later ones are zero.
+  claim fallen_due(result, today) == min(fallen_due(plan, today), total)
+  claim every at, before in plan {
+    if before.due_on < today and result[at].amount < before.amount {
+      every later in at + 1..result.size { result[later].amount == 0 }
+    }
+  }
+
+  // Those to come differ by at most a céntimo, and the earlier one has it.
+  claim every at, before in plan {
+    if before.due_on >= today {
+      every later in at + 1..plan.size { 0 <= result[at].amount - result[later].amount <= 0.01 }
+    }
+  }
+
+  // A date is only added if every other has passed, and it leaves 30 days to pay.
+  claim if result.size > plan.size {
+    plan.all(each => each.due_on < today)
+      and result[plan.size].amount > 0
+      and result[plan.size].due_on > today
+      and result[plan.size].due_on.day_number() == today.day_number() + 30
+  }
+
   var replanned = List<Installment>(), left = total
   var dates_left = plan.count(each => each.due_on >= today)
-  for before in plan {
+  for at, before in plan {
+    invariant replanned.size == at
+      and left >= 0
+      and replanned.sum(each => each.amount) + left == total
+    invariant dates_left == plan[at..].count(each => each.due_on >= today)
+    invariant fallen_due(replanned, today) == min(fallen_due(plan[..at], today), total)
+    invariant if at == 0 or plan[at - 1].due_on < today {
+      fallen_due(replanned, today) + left == total
+    }
+
+    invariant every done in 0..at {
+      if plan[done].due_on < today and replanned[done].amount < plan[done].amount {
+        left == 0 and every later in done + 1..at { replanned[later].amount == 0 }
+      }
+    }
+
+    invariant every done in 0..at {
+      if plan[done].due_on >= today { is_fair_part(replanned[done].amount, left, dates_left) }
+    }
+
+    invariant every done in 0..at {
+      if plan[done].due_on >= today {
+        every later in done + 1..at {
+          0 <= replanned[done].amount - replanned[later].amount <= 0.01
+        }
+      }
+    }
+
     var amount = min(before.amount, left)
     if before.due_on >= today {
       amount = Soles.units(left.units.ceil_div(dates_left))
+      proof next_part(left, dates_left, amount)
       dates_left -= 1
     }
 
@@ -40,4 +94,23 @@ pub fn replan(plan: [Installment], total: Soles, today: Date) -> List<Installmen
   }
 
   replanned
+}
+
+spec fn fallen_due(plan: [Installment], today: Date) -> Soles {
+  plan.sum(each => if each.due_on < today { each.amount } else { 0 })
+}
+
+// Whether `left` can go on that many dates, with each at `part` or a céntimo under it.
+spec fn is_fair_part(part: Soles, left: Soles, dates: Int) -> Bool {
+  (part.units - 1) * dates <= left.units <= part.units * dates
+}
+
+proof fn next_part(left: Soles, dates: Int, next: Soles) {
+  require dates > 0 and next.units == left.units.ceil_div(dates)
+  claim is_fair_part(next, left - next, dates - 1)
+  claim every part: Soles {
+    if is_fair_part(part, left, dates) {
+      0 <= part - next <= 0.01 and is_fair_part(part, left - next, dates - 1)
+    }
+  }
 }
