@@ -70,7 +70,7 @@ pub fn divide(lines: [Line], promises: [Promise]) -> List<Division> {
 // `on_line` is indexed by line, and then by letter.
 data Limits { on_line: List<List<Amount>>, ceilings: List<Amount?> }
 
-spec fn total_of(divisions: [Division], letter: Int) -> Soles {
+pub spec fn total_of(divisions: [Division], letter: Int) -> Soles {
   divisions.sum(division => division.letters.get(letter) else 0)
 }
 
