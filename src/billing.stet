@@ -1,5 +1,6 @@
 // Reworks one student's bill for one term. Whatever changes its courses or its letters calls
-// `rework` in the same transaction, and the database refuses to commit a bill that's left wrong.
+// `rework` in the same transaction. Without that, the database refuses to commit shares that don't
+// add up, that break a letter's terms, or that leave the student what a letter could pay.
 import sql { Row }
 import server/db { Tx }
 import server/row

@@ -256,5 +256,50 @@ pub Migrations is db.Schema {
           group by payment.letter_id having sum(payment.net) < 0)
         """,
     ),
+    // A letter could pay more if it's under its ceiling, or if one that could pay more can take
+    // over one of its shares. None of those may be able to take over one of the student's.
+    // `shares` maps each payer to its share, since joining those as rows is far slower.
+    db_rules.always(
+      "no_sponsorship_unused",
+      "bill",
+      """
+        not exists (
+          with recursive
+            held as materialized (
+              select share.charge_id, jsonb_object_agg(share.payer, share.amount) as shares from (
+                select entry.charge_id, coalesce(entry.letter_id::text, 'student') as payer,
+                  sum(entry.amount) as amount
+                from entry where entry.student_id = bill.student_id and entry.term_id = bill.term_id
+                group by entry.charge_id, entry.letter_id having sum(entry.amount) > 0) as share
+              group by share.charge_id),
+            line as materialized (
+              select charge.kind, charge.amount, enrollment.course, enrollment.is_repeat, held.shares
+              from held
+                join charge on charge.id = held.charge_id
+                join enrollment on enrollment.id = charge.enrollment_id
+              where charge.student_id = bill.student_id and charge.term_id = bill.term_id
+                and enrollment.student_id = bill.student_id and enrollment.term_id = bill.term_id),
+            in_force as materialized (
+              select letter.id::text as payer, letter.covers, letter.percent, letter.ceiling,
+                letter.first_attempts_only, letter.only_courses, letter.except_courses
+              from letter
+              where letter.student_id = bill.student_id and letter.term_id = bill.term_id
+                and letter.withdrawn_at is null),
+            could_pay_more as (
+              select in_force.payer from in_force
+              where in_force.ceiling is null or in_force.ceiling
+                > (select coalesce(sum((line.shares -> in_force.payer)::numeric), 0) from line)
+              union
+              select jsonb_object_keys(line.shares)
+              from could_pay_more join in_force on in_force.payer = could_pay_more.payer, line
+              where (coalesce((line.shares -> in_force.payer)::numeric, 0) + 0.01) * 100
+                  <= line.amount * in_force.percent
+                and line.kind = any (in_force.covers)
+                and not (in_force.first_attempts_only and line.is_repeat)
+                and (in_force.only_courses is null or line.course = any (in_force.only_courses))
+                and line.course <> all (in_force.except_courses))
+          select 1 from could_pay_more where could_pay_more.payer = 'student')
+        """,
+    ).ignorable(),
   ]
 }

@@ -3,7 +3,7 @@ import keys
 import sql
 import server/scenarios
 import server/test_db
-import ./scenes { new_bill, new_sponsor, new_term, test_keys, with_server }
+import ./scenes { bursar, new_bill, new_sponsor, new_term, test_keys, with_server }
 
 with scenarios, Keys, keys.KeyChecks = test_keys()
 
@@ -65,6 +65,47 @@ test "the database refuses a share that its letter doesn't promise" {
         update enrollment set is_repeat = true
         """,
     )
+  })
+}
+
+// Files a letter for tuition, and doesn't rework the bill.
+fn filing(percent: Sql, only_courses: Sql) -> Sql {
+  """
+    insert into letter (
+      student_id, term_id, sponsor_id, reference, covers, except_courses, percent, only_courses,
+      first_attempts_only)
+    values (1, 1, 2, 'L-2', array['tuition'], array[]::text[], {percent}, {only_courses}, false)
+    """
+}
+
+test "the database refuses a bill that leaves the student what a letter could pay" {
+  with_server(() => {
+    set_up()
+    expect_refused("no_sponsorship_unused", filing("0.01", "null"))
+    expect_refused("no_sponsorship_unused", "update letter set ceiling = 600.01")
+    expect_refused("no_sponsorship_unused", "update letter set ceiling = null")
+  })
+}
+
+test "the database refuses an idle letter that could take over from another" {
+  with_server(() => {
+    (ana, fund) = (new_bill("ana", new_term()), new_sponsor("fund"))
+    _ = ana.file(fund, `{"covers":["tuition"],"ceiling":1000}`)
+    ana.take_courses(["MAT", "FIS"])
+    expect ana.ledger() == ["MAT tuition fund 1000.00", "FIS tuition ana 800.00"]
+
+    // She pays nothing for MAT, but the first letter could move to FIS.
+    expect_refused("no_sponsorship_unused", filing("100", "array['MAT']"))
+  })
+}
+
+test "the database refuses a repeat that becomes a first attempt without a rework" {
+  with_server(() => {
+    (ana, fund) = (new_bill("ana", new_term()), new_sponsor("fund"))
+    _ = bursar().put("/students/{ana.student.id}/earlier-attempts", `{"courses":["MAT"]}`)
+    _ = ana.file(fund, `{"covers":["tuition"],"first_attempts_only":true}`)
+    ana.take_courses(["MAT"])
+    expect_refused("no_sponsorship_unused", "update enrollment set is_repeat = false")
   })
 }
 
