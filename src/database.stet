@@ -301,5 +301,20 @@ pub Migrations is db.Schema {
           select 1 from could_pay_more where could_pay_more.payer = 'student')
         """,
     ).ignorable(),
+    // Lima is five hours behind UTC. The five minutes are for a server whose clock is a little
+    // slow.
+    db_rules.on_insert(
+      "no_installment_in_the_past",
+      "installment",
+      "new.amount = 0 or new.due_on >= (now() at time zone 'UTC' - interval '5h 5m')::date",
+    ).ignorable(),
+    db_rules.on_update(
+      "past_installment_never_grows",
+      "installment",
+      """
+        new.due_on = old.due_on and (new.amount <= old.amount
+          or new.due_on >= (now() at time zone 'UTC' - interval '5h 5m')::date)
+        """,
+    ).ignorable(),
   ]
 }

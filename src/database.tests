@@ -118,6 +118,32 @@ test "the database refuses installments that don't add up to the student's share
   })
 }
 
+test "the database refuses to make more of the student's share overdue" {
+  with_server(() => {
+    set_up()
+    scenes.skip_to("2027-04-01T00:06:00-05:00")
+    expect_refused(
+      "past_installment_never_grows",
+      """
+        update installment set amount = amount + case due_on
+          when '2027-03-31' then 0.01 when '2027-04-30' then -0.01 else 0 end
+        """,
+    )
+    expect_refused(
+      "past_installment_never_grows",
+      "update installment set due_on = '2027-03-30' where due_on = '2027-04-30'",
+    )
+    expect_refused(
+      "no_installment_in_the_past",
+      """
+        with moved as (delete from installment where due_on = '2027-04-30' returning amount)
+        insert into installment (student_id, term_id, due_on, amount)
+        select 1, 1, '2027-03-30', amount from moved
+        """,
+    )
+  })
+}
+
 test "the database refuses to refund what a payer hasn't overpaid" {
   with_server(() => {
     set_up()
