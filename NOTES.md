@@ -7,6 +7,7 @@ SPEC.md is silent on these. Each says what the program does until the owner deci
 2. **Who pays first when letters overlap?** Scholarships before employers, and then in the order they were filed. A percentage is of the line's full price, so two letters of 50% cover all of it.
 3. **Is a late drop refunded in full?** Yes, and it doesn't count as an attempt. So after the term's last day for changes, only the bursar can add or drop.
 4. **Does freed sponsorship need the sponsor's consent?** No. It goes at once to the remaining lines that the letter covers.
+5. **May ids show how many letters and accounts there are?** Yes. They're numbered across the university, so a student or a sponsor can tell how many came before theirs, but not whose they are.
 
 ## Rules that must always hold
 1. The payers' shares of every charge add up exactly to that charge.
@@ -22,7 +23,8 @@ SPEC.md is silent on these. Each says what the program does until the owner deci
 - A percentage is rounded down to the céntimo on each line, and the student pays the difference.
 - A letter can't be edited or restored. Withdraw it and file another. Its payments stay with it as credit.
 - A letter is `withdrawn` if it has been, `unused` if it's billed nothing, `unpaid` if it's billed more than it has paid, and otherwise `paid`.
-- An invoice is a live statement of one letter, and not a tax document. It shows nothing of the other payers.
+- An invoice is a live statement of one letter, and not a tax document. It doesn't name the other payers or show what they've paid, though its own shares depend on their letters.
+- Only the bursar is shown a payment's `id`. Each history numbers its own changes from 1.
 - A course is a repeat if the student has it in a term that starts earlier, or in their earlier attempts. Changing either reworks the bills that it affects.
 - A new price applies only to those who add the course afterward. A term can't be edited.
 - The student's share is spread equally over the due dates that haven't passed, with odd céntimos on the earliest. A fall comes off those first, and then off the latest past ones. A rise after the last date is due in 30 days.

@@ -239,6 +239,8 @@ pub InvoiceReader is verbs.Caller<Text> {
   }
 }
 
+pub fn InvoiceReader.is_bursar(self) -> Bool { @sponsor_id is none }
+
 pub fn InvoiceReader.letters(self) -> sql.Rows<Letters> {
   id = @sponsor_id else return Letters.rows().read_only()
   Letters.rows().where("sponsor_id = {id}").read_only()

@@ -51,8 +51,10 @@ fn show_bill(file: StudentFile, edit tx: Tx, term: Int) -> Bill {
     charged: lines.sum(line => line.amount),
     balance: own,
     installments: bill_installments(billing.plan(edit tx, file, term), own.paid, lima.today()),
-    payments: tx.all<Payment>(
-      "select * from {file.payments()} where term_id = {term} and letter_id is null order by id"
+    payments: payments.list(
+      edit tx,
+      file.payments().where("term_id = {term} and letter_id is null"),
+      file.is_for_bursar,
     ),
   }
 }
@@ -96,7 +98,7 @@ fn bill_lines(edit tx: Tx, file: StudentFile, term_id: Int) -> List<BillLine> {
 
 // With no letter, it's a change to the student's own share.
 data Change is Json, Row {
-  id: Int,
+  id: Int,  // Its place in this history. An entry's own id would count other students' entries.
   posted_at: Moment,
   course: Text,
   kind: Kind,
@@ -108,7 +110,8 @@ data Change is Json, Row {
 fn show_history(file: StudentFile, edit tx: Tx, term: Int, paging: Paging) -> Page<Change> {
   _ = catalog.find_term(edit tx, term)
   changes: sql.Rows<Change> = """
-    select entry.id, posted_at, course, kind, letter_id, entry.amount, reason
+    select row_number() over (order by entry.id) as id,
+      posted_at, course, kind, letter_id, entry.amount, reason
     from {file.entries()}
       join {file.charges()} on charge.id = entry.charge_id
       join {file.enrollments()} on enrollment.id = charge.enrollment_id

@@ -65,3 +65,21 @@ test "a history has only its own term's changes" {
     }
   })
 }
+
+test "each history numbers its own changes, and pages by those numbers" {
+  with_server(() => {
+    ana = new_bill("ana", new_term())
+    new_bill("beto", ana.term).take_courses(["MAT"])
+    letter = ana.file(new_sponsor("fund"), `{"covers":["tuition"],"percent":50}`).int_at("id")
+    ana.take_courses(["MAT", "FIS"])
+    for (path, rest) in [
+      (ana.path("history"), "2 MAT, 3 FIS, 4 FIS"),
+      ("/letters/{letter}/history", "2 FIS"),
+    ] {
+      first = bursar().get("{path}?limit=1")
+      expect scenes.listed(first, "items", ["id", "course"]) == ["1 MAT"]
+      others = bursar().get("{path}?after={first.text_at("next")}")
+      expect scenes.listed(others, "items", ["id", "course"]).join(", ") == rest
+    }
+  })
+}

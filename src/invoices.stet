@@ -129,14 +129,16 @@ fn show_invoice(reader: InvoiceReader, edit tx: Tx, id: Int) -> Invoice {
       group by charge.id, course, kind, charge.amount having sum(entry.amount) <> 0
       order by charge.id
       """),
-    payments: tx.all<Payment>(
-      "select * from {reader.payments()} where letter_id = {id} order by id"
+    payments: payments.list(
+      edit tx,
+      reader.payments().where("letter_id = {id}"),
+      reader.is_bursar(),
     ),
   }
 }
 
 data Change is Json, Row {
-  id: Int,
+  id: Int,  // Its place in this history. An entry's own id would count other payers' entries.
   posted_at: Moment,
   course: Text,
   kind: Kind,
@@ -147,7 +149,7 @@ data Change is Json, Row {
 fn show_history(reader: InvoiceReader, edit tx: Tx, id: Int, paging: Paging) -> Page<Change> {
   _ = find_standing(edit tx, reader, id)
   changes: sql.Rows<Change> = """
-    select entry.id, posted_at, course, kind, entry.amount, reason
+    select row_number() over (order by entry.id) as id, posted_at, course, kind, entry.amount, reason
     from {reader.entries()}
       join {reader.charges()} on charge.id = entry.charge_id
       join {reader.enrollments()} on enrollment.id = charge.enrollment_id

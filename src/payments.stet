@@ -103,10 +103,15 @@ pub fn balance_of(edit tx: Tx, file: StudentFile, term_id: Int, letter_id: Int?)
 
 // A payment or a refund, as its payer sees it.
 pub data Payment is Json, Row {
-  id: Int,
+  id: Int?,  // Only the bursar gets this, to void it. Its gaps would count other payers' payments.
   kind: Direction,
   amount: Soles,
   reference: Text,
   recorded_at: Moment,
   voided_at: Moment?,
+}
+
+pub fn list(edit tx: Tx, rows: sql.Rows<access.Payments>, is_for_bursar: Bool) -> List<Payment> {
+  listed = tx.all<Payment>("select * from {rows} order by id")
+  if is_for_bursar { listed } else { listed.map(payment => Payment { ..payment, id: none }) }
 }

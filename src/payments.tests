@@ -66,3 +66,18 @@ test "a mistaken payment is voided, but not while its refund stands" {
     expect ana.show().json_at("balance.paid") == "10.00" and ana.show().int_at("payments.size") == 3
   })
 }
+
+test "only the bursar is shown a payment's id" {
+  with_server(() => {
+    (ana, fund) = (new_bill("ana", new_term()), new_sponsor("fund"))
+    letter = "/letters/{ana.file(fund, `{"covers":["tuition"]}`).int_at("id")}"
+    for (payer, page, path) in [
+      (ana.student.client, ana.path("bill"), ana.path("payments")),
+      (fund.client, "{letter}/invoice", "{letter}/payments"),
+    ] {
+      id = pay(path, 10).int_at("id")
+      expect bursar().get(page).int_at("payments.0.id") == id
+      expect not payer.get(page).json_at("payments.0").contains(`"id"`)
+    }
+  })
+}

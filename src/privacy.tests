@@ -1,0 +1,125 @@
+// Each scene runs with a secret and without it, and the outsiders must get the same bytes from
+// every route. Life goes on after the secret, since a later row's number could count it.
+import keys
+import server/scenarios
+import server/two_worlds
+import ./scenes {
+  Account, TestBill, bursar, new_bill, new_sponsor, new_term, pay, refund, test_keys, with_server,
+}
+
+with scenarios, Keys, keys.KeyChecks = test_keys()
+
+// `fund` sponsors both students, and `mine` only Ana. The last three are their letters' paths.
+data Campus {
+  ana: TestBill,
+  beto: TestBill,
+  fund: Account,
+  mine: Account,
+  fund_for_ana: Text,
+  mine_for_ana: Text,
+  fund_for_beto: Text,
+}
+
+fn Campus.new() -> Campus {
+  term = new_term()
+  (ana, beto) = (new_bill("ana", term), new_bill("beto", term))
+  (fund, mine) = (new_sponsor("fund"), new_sponsor("mine", "employer"))
+  for bill in [ana, beto] { bill.take_courses(["MAT"]) }
+  Campus {
+    fund_for_ana: file(ana, fund, percent: 50),
+    mine_for_ana: file(ana, mine, percent: 20),
+    fund_for_beto: file(beto, fund, percent: 50),
+    ana,
+    beto,
+    fund,
+    mine,
+  }
+}
+
+fn file(bill: TestBill, sponsor: Account, percent: Int) -> Text {
+  id = bill.file(sponsor, "\{\"covers\":[\"tuition\"],\"percent\":{percent}}").int_at("id")
+  "/letters/{id}"
+}
+
+// Gives every payer new entries and a new payment.
+fn Campus.go_on(self) {
+  for bill in [@ana, @beto] {
+    bill.take_courses(["FIS"])
+    expect bill.drop("FIS").status() == 204
+  }
+
+  letters = [@fund_for_ana, @mine_for_ana, @fund_for_beto].map(letter => "{letter}/payments")
+  for path in letters + [@ana.path("payments"), @beto.path("payments")] {
+    expect pay(path, 10, "later").status() == 201
+  }
+}
+
+// Pays too much, has some refunded, and has another payment voided.
+fn move_money(path: Str) -> scenarios.Reply {
+  expect pay(path, 5000).status() == 201 and refund(path, 1).status() == 201
+  bursar().post("/payments/{pay(path, 2, "mistake").int_at("id")}/void", "")
+}
+
+// Each made-up write is followed by every read, which for these is more than a test has room for.
+// So the students send them in `go_on` instead.
+const sent_in_scene: List<Text> = [
+  "PUT /students/:student/terms/:term/courses/:code",
+  "DELETE /students/:student/terms/:term/courses/:code",
+]
+
+fn compare_worlds(keep_secret: concurrent fn(edit two_worlds.Worlds, Campus)) {
+  two_worlds.run(
+    with_server,
+    worlds => {
+      campus = Campus.new()
+      keep_secret(edit worlds, campus)
+      campus.go_on()
+      worlds.also_get([
+        "/letters?status=unpaid", "/letters?status=paid", "/letters?has_credit=true",
+        "/letters?limit=1", "/letters/:id/history?limit=1",
+        "/students/:student/terms/:term/history?limit=1",
+      ])
+    },
+    except: sent_in_scene.map(route => route[..]),
+  )
+}
+
+test "nobody else can tell what a student has paid" {
+  set_time_limit(5m)
+  compare_worlds((worlds, campus) => {
+    _ = worlds.secretly(
+      owner: campus.ana.student.client,
+      outsiders: [campus.fund.client, campus.mine.client, campus.beto.student.client],
+      () => move_money(campus.ana.path("payments")),
+    )
+  })
+}
+
+test "nobody else can tell what a sponsor has paid" {
+  set_time_limit(5m)
+  compare_worlds((worlds, campus) => {
+    _ = worlds.secretly(
+      owner: campus.mine.client,
+      outsiders: [campus.fund.client, campus.ana.student.client, campus.beto.student.client],
+      () => move_money("{campus.mine_for_ana}/payments"),
+    )
+  })
+}
+
+test "only a student's own sponsors can tell that their courses or letters changed" {
+  set_time_limit(5m)
+  compare_worlds((worlds, campus) => {
+    beto = campus.beto
+    _ = worlds.secretly(
+      owner: beto.student.client,
+      outsiders: [campus.ana.student.client, campus.mine.client],
+      () => {
+        beto.take_courses(["QUI"])
+        expect beto.drop("MAT").status() == 204
+        expect bursar().post("{campus.fund_for_beto}/withdrawal", "").status() == 204
+        _ = file(beto, campus.fund, percent: 75)
+        bursar().put("/students/{beto.student.id}/earlier-attempts", `{"courses":["FIS"]}`)
+      },
+    )
+  })
+}
