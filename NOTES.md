@@ -25,7 +25,7 @@ SPEC.md is silent on these. Each says what the program does until the owner deci
 - A letter is `withdrawn` if it has been, `unused` if it's billed nothing, `unpaid` if it's billed more than it has paid, and otherwise `paid`.
 - An invoice is a live statement of one letter, and not a tax document. It doesn't name the other payers or show what they've paid, though its own shares depend on their letters.
 - Only the bursar is shown a payment's `id`. Each history numbers its own changes from 1.
-- A course is a repeat if the student has it in a term that starts earlier, or in their earlier attempts. Changing either reworks the bills that it affects.
+- A course is a repeat if the student has it in a term that starts earlier, or in their earlier attempts. Of terms that start on the same day, the one added first counts as earlier. A change to their courses or attempts reworks the bills that it affects.
 - A new price applies only to those who add the course afterward. A term can't be edited.
 - The student's share is spread equally over the due dates that haven't passed, with odd céntimos on the earliest. A fall comes off those first, and then off the latest past ones. A rise after the last date is due in 30 days.
 - Payments go to the earliest installments. Days end at midnight in Lima.

@@ -54,3 +54,18 @@ test "only the bursar records attempts from before the service" {
     expect ana.ledger() == ["MAT tuition ana 1000.00", "FIS tuition fund 800.00"]
   })
 }
+
+test "of two terms that start on the same day, only the one added first has the first attempt" {
+  with_server(() => {
+    first = new_bill("ana", new_term())
+    second = TestBill { student: first.student, term: new_term("2027-I evening") }
+    fund = new_sponsor("fund")
+    for bill in [second, first] {
+      _ = bill.file(fund, first_attempts)
+      bill.take_courses(["MAT"])
+    }
+
+    expect first.ledger() == ["MAT tuition fund 1000.00"]
+    expect second.ledger() == ["MAT tuition ana 1000.00"]
+  })
+}
