@@ -253,7 +253,7 @@ fn World.void(edit self, term: Term, number: u8) {
 fn World.expect_agrees(self, term: Term) {
   (bill, expected, today) = (@bills[Int(term)], @models[Int(term)], @today())
   shown = bill.show()
-  expect_lines(shown, expected)
+  invoiced = expect_lines(shown, expected)
   expect_account(shown, expected, payer: none)
   expect listed(shown, "installments", ["due_on", "amount", "unpaid", "is_overdue"])
     == List.filled_by(expected.installments.size, at => {
@@ -280,7 +280,9 @@ fn World.expect_agrees(self, term: Term) {
     sponsor = @sponsors[Int(letter.sponsor)].client
     invoice = sponsor.get("/letters/{letter.id}/invoice")
     expect_account(invoice, expected, letter.id)
-    expect total(invoice, "lines") == expected.billed(letter.id)
+    expect listed(invoice, "lines", ["course", "kind", "price", "amount"])
+      == (invoiced.get(letter.id) else [])
+    expect total_for_letter(history, letter.id) == expected.billed(letter.id)
     expect total(sponsor.get("/letters/{letter.id}/history?limit=200"), "items")
       == expected.billed(letter.id)
   }
@@ -317,10 +319,22 @@ fn expect_receivable(bill: TestBill, expected: model.Bill, today: Date, is_liste
   is_overdue = any at in 0..expected.installments.size { expected.is_overdue(at, today) }
   expect list.json_at("items.0.balance") == balance_json(expected, none)
   expect list.json_at("items.0.is_overdue") == "{is_overdue}"
+
+  filter = "is_overdue={is_overdue}&has_credit={expected.credit(none) > 0}"
+  expect listed(bursar().get("/terms/{bill.term}/bills?{filter}"), "items", ["name"]).has("ana")
 }
 
 fn total(reply: Reply, list: Str) -> Soles {
   List.filled_by(reply.int_at("{list}.size"), at => soles_at(reply, "{list}.{at}.amount")).sum()
+}
+
+fn total_for_letter(history: Reply, id: Int) -> Soles {
+  List
+    .filled_by(history.int_at("items.size"), at => {
+      is_its = history.json_at("items.{at}").contains("\"letter_id\":{id},")
+      if is_its { soles_at(history, "items.{at}.amount") } else { 0 }
+    })
+    .sum()
 }
 
 fn soles_at(reply: Reply, path: Str) -> Soles {
@@ -328,12 +342,13 @@ fn soles_at(reply: Reply, path: Str) -> Soles {
 }
 
 // The model only knows each payer's total, so this expects any division that keeps the rules.
-fn expect_lines(shown: Reply, expected: model.Bill) {
+// It returns the lines that each letter's invoice should then have.
+fn expect_lines(shown: Reply, expected: model.Bill) -> Map<Int, List<Text>> {
   lines = expected.lines()
   expect listed(shown, "lines", ["course", "kind", "amount", "is_repeat"])
     == lines.map(line => "{line.subject.code} {line.kind} {line.price} {line.is_repeat}")
 
-  var totals = Map<Int, Soles>()
+  var totals = Map<Int, Soles>(), invoiced = Map<Int, List<Text>>()
   for at, line in lines {
     var left = line.price
     for n in 0..shown.int_at("lines.{at}.sponsored.size") {
@@ -341,7 +356,9 @@ fn expect_lines(shown: Reply, expected: model.Bill) {
       letter = expected.letters.first_where(each => each.id == id) else panic("another's letter")
       share = soles_at(shown, "lines.{at}.sponsored.{n}.amount")
       expect 0 < share <= letter.offer.most_for(line)
+      expect shown.text_at("lines.{at}.sponsored.{n}.sponsor") == letter.sponsor.name
       totals.get_or_insert(id, 0) += share
+      invoiced.get_or_insert(id, []).push("{line.subject.code} {line.kind} {line.price} {share}")
       left -= share
     }
 
@@ -351,4 +368,6 @@ fn expect_lines(shown: Reply, expected: model.Bill) {
   for letter in expected.letters {
     expect (totals.get(letter.id) else 0) == expected.billed(letter.id)
   }
+
+  invoiced
 }
