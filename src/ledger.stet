@@ -85,6 +85,7 @@ pub fn entries(held: Map<Stake, Soles>, charges: [Charge], letters: [Letter]) ->
   wanted = by_stake(charges, letters, divisions)
   posted = with_reasons(corrections(held, wanted), held, charges)
 
+  // These carry `divide`'s claims over, from positions in its lists to ids in the ledger.
   prove every charge_id: Int, letter_id: Int? {
     share_after(held, posted, charge_id, letter_id)
       == (wanted.get(Stake { charge_id, letter_id }) else 0)
@@ -108,42 +109,7 @@ pub fn entries(held: Map<Stake, Soles>, charges: [Charge], letters: [Letter]) ->
   posted
 }
 
-fn divide(charges: [Charge], letters: [Letter]) -> List<Division> {
-  division.divide(charges.map(each => each.line), letters.map(each => each.promise))
-}
-
-fn with_reasons(
-  changes: Map<Stake, Soles>,
-  held: Map<Stake, Soles>,
-  charges: [Charge],
-) -> List<Entry> {
-  claim every stake: Stake { amount_for(result, stake) == (changes.get(stake) else 0) }
-  claim every entry in result {
-    changes.get(entry.stake) == entry.amount
-      and (entry.reason is :dropped) == charges.all(charge => charge.id != entry.stake.charge_id)
-  }
-
-  live = Set.of(charges.map(charge => charge.id))
-  billed = Set.of(held.map((stake, _) => stake.charge_id))
-  var posted = List<Entry>()
-  for stake, amount in changes {
-    invariant every other: Stake {
-      amount_for(posted, other) == if _rest.has(other) { 0 } else { changes.get(other) else 0 }
-    }
-
-    reason: Reason = if not live.has(stake.charge_id) {
-      :dropped
-    } else if billed.has(stake.charge_id) {
-      :reworked
-    } else {
-      :added
-    }
-
-    posted.push(Entry { stake, amount, reason })
-  }
-
-  posted
-}
+// ## What the claims say
 
 spec fn amount_for(posted: [Entry], stake: Stake) -> Soles {
   posted.sum(entry => if entry.stake == stake { entry.amount } else { 0 })
@@ -181,6 +147,45 @@ spec fn total_after(
 spec fn is_on_bill(charges: [Charge], letters: [Letter], charge_id: Int, payer: Int?) -> Bool {
   (any charge in charges { charge.id == charge_id })
     and (payer is none or any letter in letters { payer == letter.id })
+}
+
+// ## Working out the entries
+
+fn divide(charges: [Charge], letters: [Letter]) -> List<Division> {
+  division.divide(charges.map(each => each.line), letters.map(each => each.promise))
+}
+
+fn with_reasons(
+  changes: Map<Stake, Soles>,
+  held: Map<Stake, Soles>,
+  charges: [Charge],
+) -> List<Entry> {
+  claim every stake: Stake { amount_for(result, stake) == (changes.get(stake) else 0) }
+  claim every entry in result {
+    changes.get(entry.stake) == entry.amount
+      and (entry.reason is :dropped) == charges.all(charge => charge.id != entry.stake.charge_id)
+  }
+
+  live = Set.of(charges.map(charge => charge.id))
+  billed = Set.of(held.map((stake, _) => stake.charge_id))
+  var posted = List<Entry>()
+  for stake, amount in changes {
+    invariant every other: Stake {
+      amount_for(posted, other) == if _rest.has(other) { 0 } else { changes.get(other) else 0 }
+    }
+
+    reason: Reason = if not live.has(stake.charge_id) {
+      :dropped
+    } else if billed.has(stake.charge_id) {
+      :reworked
+    } else {
+      :added
+    }
+
+    posted.push(Entry { stake, amount, reason })
+  }
+
+  posted
 }
 
 fn by_stake(charges: [Charge], letters: [Letter], divisions: [Division]) -> Map<Stake, Soles> {
