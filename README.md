@@ -44,7 +44,7 @@ Every route but `GET /healthz` needs a bearer token. `…` stands for `/students
 | `GET /letters` | sponsor, bursar | Each letter's balance. Filter by `status` (`unused`, `unpaid`, `paid` or `withdrawn`), `has_credit`, `term_id`, `sponsor_id` or `student_id` |
 | `GET /letters/:id/invoice`, `GET /letters/:id/history` | sponsor, bursar | What a letter is billed for, and every change to that |
 | `POST …/payments`, `POST /letters/:id/payments` | bursar | The student's or the sponsor's money: a `kind` of `payment` or `refund`, an `amount` and a `reference` |
-| `POST /payments/:id/void` | bursar | Cancels a mistaken payment or refund |
+| `POST /payments/:id/void` | bursar | Cancels a mistaken payment or refund. The bursar sees its `id` on the bill or the invoice |
 | `GET /terms/:term/bills` | bursar | Each student's balance. Filter by `is_overdue` or `has_credit` |
 
 A `promise` has these fields, and only the first is required.
@@ -58,13 +58,30 @@ A `promise` has these fields, and only the first is required.
 | `only_courses`, `except_courses` | The courses that it's limited to, and those that it leaves out |
 
 ## What's proved, checked and tested
-**Proved,** of the calculations, whenever they return:
-- The shares of each line add up exactly to it, and none is negative.
-- No letter pays for a line that it excludes, or more than its percentage or its ceiling. This rests on a check of each move that the search proposes, which runs on every call. Which lines a letter's words exclude is tested.
+**Proved,** of the calculations, whenever they return. Once the entries that rework a bill are posted:
+- The shares of each charge add up exactly to it, and none is negative.
+- No letter pays for a line that its words exclude, or more than its percentage or its ceiling.
 - If the student pays for any of a line, every letter has already paid its most for that line, or has reached its ceiling.
-- The corrections to a bill take each payer from the share they had to the one they should have, and so to nothing for a charge that's left out, as a dropped one is.
-- Installments add up to the student's share, none whose date has passed grows, and an added one is in the future. What's unpaid on them adds up to what the student still owes.
+- Each payer of a dropped charge has had exactly its own share back, and a withdrawn letter pays nothing.
 
-**Checked by the database at each commit,** by rules written apart from that code: shares add up to their charge, or are all zero once it's dropped. Each letter stays within its terms, and a withdrawn one pays nothing. Installments add up, no refund is more than its payer's credit, and no ledger entry is changed or deleted.
+The first two rest on a check of each move that the search proposes, which runs on every call. Of the student's installments:
+- They add up to the student's share. None whose date has passed grows, and one only shrinks if all the later ones are zero, so a change hides no debt that's still overdue.
+- Those to come differ by at most a céntimo. A date is only added when all the others have passed, and it's 30 days away.
+- Payments go to the earliest, and what's unpaid on them adds up to what the student still owes.
 
-**Only tested:** that the student pays the least possible and letters pay in their order (against a brute-force model), that the search ends, loading and showing bills, that each change reworks them, counting attempts, equal installments, deadlines, the reports, who may see what, and races, retries and crashes. test/enrollment_week.py runs two real copies through a rush and the largest bill.
+The proofs stop at the SQL. They don't say that the right charges, letters, shares or date are passed in, that the result is saved, or what a reply shows. That the ids are distinct and the dates are in order is checked on every call.
+
+**Checked by the database at each commit,** by rules written apart from that code, so they also cover a new route:
+- Shares add up to their charge, or are all zero once it's dropped. No ledger entry is changed or deleted.
+- Each letter stays within its terms, and a withdrawn one pays nothing.
+- The student pays for nothing that a letter could pay, even by taking over from another letter that could then pay elsewhere.
+- Installments add up, and none grows or is added once its date has been past for five minutes.
+- No refund is more than its payer's credit.
+
+Those rules trust each course's mark as a repeat or a first attempt, and say nothing of which letter pays first.
+
+**Only tested:**
+- Counting attempts, the order in which letters pay, loading bills, and the amounts that bills, invoices, histories and lists show. A model follows two terms through adds, drops, letters, earlier attempts, payments, refunds, voids and passing days.
+- That the search ends with the least possible share for the student, against brute force.
+- Who may see what. Every route is called as each kind of caller. Scenes are also played with and without a secret, and must send outsiders the same bytes: a student's payments, a sponsor's payments, and another student's courses and letters. That leaves out how long a reply takes, and the ids of later letters and accounts (NOTES.md, question 5).
+- Deadlines, races, retries and crashes. test/enrollment_week.py runs two real copies through a rush and the largest bill.
