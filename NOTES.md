@@ -8,6 +8,7 @@ SPEC.md is silent on these. Each says what the program does until the owner deci
 3. **Is a late drop refunded in full?** Yes, and it doesn't count as an attempt. So after the term's last day for changes, only the bursar can add or drop.
 4. **Does freed sponsorship need the sponsor's consent?** No. It goes at once to the remaining lines that the letter covers.
 5. **May ids show how many letters and accounts there are?** Yes. They're numbered across the university, so a student or a sponsor can tell how many came before theirs, but not whose they are.
+6. **Does adding a dropped course again bring back its overdue installments?** No, since a past installment never grows. So if a term allows changes after a due date, a student can put off an overdue debt by dropping their courses and adding them again.
 
 ## Rules that must always hold
 1. The payers' shares of every charge add up exactly to that charge.

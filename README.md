@@ -65,7 +65,7 @@ A `promise` has these fields, and only the first is required.
 - Each payer of a dropped charge has had exactly its own share back, and a withdrawn letter pays nothing.
 
 The first two rest on a check of each move that the search proposes, which runs on every call. Of the student's installments:
-- They add up to the student's share. None whose date has passed grows, and one only shrinks if all the later ones are zero, so a change hides no debt that's still overdue.
+- They add up to the student's share. None whose date has passed grows, and one only shrinks if all the later ones are zero, so no single change hides an overdue debt (for two, see NOTES.md, question 6).
 - Those to come differ by at most a céntimo. A date is only added when all the others have passed, and it's 30 days away.
 - Payments go to the earliest, and what's unpaid on them adds up to what the student still owes.
 
