@@ -81,3 +81,12 @@ test "only the bursar is shown a payment's id" {
     }
   })
 }
+
+test "a reference that's pasted with a no-break space doesn't record its payment twice" {
+  with_server(() => {
+    ana = new_bill("ana", new_term())
+    expect pay(ana.path("payments"), 100, "OP-1").status() == 201
+    expect pay(ana.path("payments"), 100, "OP-1\u{a0}").status() == 400
+    expect ana.show().json_at("balance.paid") == "100.00"
+  })
+}
