@@ -31,6 +31,7 @@ SPEC.md is silent on these. Each says what the program does until the owner deci
 - The student's share is spread equally over the due dates that haven't passed, with odd céntimos on the earliest. A fall comes off those first, and then off the latest past ones. A rise after the last date is due in 30 days.
 - Payments go to the earliest installments. Days end at midnight in Lima.
 - A payment may be more than is due. A credit stays with its payer, in its term or on its letter, and counts toward any later charge there until the bursar refunds it.
-- A payer's payments each have a different reference, and so do their refunds, unless one is voided. A payment can't be voided if that would leave more refunded than paid.
+- A student's payments in one term, or a sponsor's on one letter, each have a different reference, and so do their refunds, unless one is voided. A payment can't be voided if that would leave more refunded than paid.
+- A reference, a student's code and the name of a term or a sponsor are compared exactly, so case and accents count. One is refused if it has a space at either end, or any invisible character but a plain space.
 - A course's code is 1 to 16 capital letters or digits. The codes in a letter or in earlier attempts needn't be in the catalog.
 - In one term, a student may have 30 courses and 10 letters in force, and may add courses 200 times, after which only the bursar can. A term has 1 to 12 due dates, a list of courses has at most 200, and an amount is at most 1,000,000,000.

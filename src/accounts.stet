@@ -8,7 +8,7 @@ import server/http { Created }
 import server/row
 import server/verbs { Verbs }
 import ./access { Bursar, Role }
-import ./api { Added, Name, Paging, Reference }
+import ./api { Added, Name, Paging, Reference, UniqueName }
 
 pub fn add_routes(edit router: http.Router<Text>) {
   router.change("POST /students", add_student)
@@ -56,7 +56,7 @@ pub type SponsorKind = scholarship | employer
 pub SponsorKind is Json
 pub SponsorKind is Row
 
-data NewSponsor is Json { name: Name, kind: SponsorKind }
+data NewSponsor is Json { name: UniqueName, kind: SponsorKind }
 data Sponsor is Json, Row { id: Int, name: Text, kind: SponsorKind }
 
 fn add_sponsor(bursar: Bursar, edit tx: Tx, new: NewSponsor) -> Created<Added> {

@@ -7,7 +7,7 @@ import server/db { Page, Tx }
 import server/http { Created, SignedIn }
 import server/verbs { Verbs }
 import ./access { Bursar }
-import ./api { Added, Name, Paging }
+import ./api { Added, Name, Paging, UniqueName }
 import ./money { Amount }
 import ./promise { CourseCode, Kind }
 
@@ -44,7 +44,7 @@ fn is_rising(dates: [Day]) -> Bool {
   every at in 1..dates.size { dates[at - 1] < dates[at] }
 }
 
-data NewTerm is Json { name: Name, starts_on: Day, changes_until: Day, due_dates: DueDates }
+data NewTerm is Json { name: UniqueName, starts_on: Day, changes_until: Day, due_dates: DueDates }
 
 fn add_term(bursar: Bursar, edit tx: Tx, new: NewTerm) -> Created<Added> {
   Created(
