@@ -1,0 +1,124 @@
+#!/usr/bin/env python3
+"""Checks what a request costs the database once it holds a large university."""
+import contextlib
+import http.client
+import json
+import os
+import subprocess
+import time
+
+BURSAR = "the-bursars-token-for-this-script"
+STUDENTS = 10_000
+
+# Account 1 sponsors everyone, and student n has letter n. The rules are off, only to save time.
+UNIVERSITY = f"""
+    begin;
+    alter table letter disable trigger user; alter table enrollment disable trigger user;
+    alter table charge disable trigger user; alter table entry disable trigger user;
+    alter table bill disable trigger user; alter table installment disable trigger user;
+    alter table payment disable trigger user;
+
+    insert into term values (1, 'large', '2999-01-01', '2999-01-01', array[date '2999-02-01']);
+    insert into course select 1, 'C' || n, 'Curso', 1000, 0, 0 from generate_series(1, 4) as n;
+    insert into account (role)
+      select case n when 1 then 'sponsor' else 'student' end from generate_series(1, {STUDENTS} + 1) as n;
+    insert into sponsor values (1, 'fund', 'scholarship');
+    insert into student (id, code, name) select id, id, id from account where role = 'student';
+    insert into bill select id, 1 from student;
+    insert into letter (
+        id, student_id, term_id, sponsor_id, reference, covers, percent, first_attempts_only,
+        except_courses)
+      select id, id, 1, 1, 'L', array['tuition'], 50, false, array[]::text[] from student;
+    select setval('letter_id_seq', max(id)) from letter;
+    insert into enrollment (student_id, term_id, course)
+      select student.id, 1, course.code from student, course where course.code <> 'C4';
+    insert into charge (student_id, term_id, enrollment_id, kind, amount)
+      select student_id, 1, id, 'tuition', 1000 from enrollment;
+    insert into entry (student_id, term_id, charge_id, letter_id, amount, reason)
+      select student_id, 1, id, unnest(array[null, student_id]), 500, 'added' from charge;
+    insert into installment select id, 1, '2999-02-01', 1500 from student;
+    insert into payment (student_id, term_id, letter_id, kind, amount, reference)
+      select id, 1, unnest(array[null, id]), 'payment', 100, 'P' from student;
+
+    alter table letter enable trigger user; alter table enrollment enable trigger user;
+    alter table charge enable trigger user; alter table entry enable trigger user;
+    alter table bill enable trigger user; alter table installment enable trigger user;
+    alter table payment enable trigger user;
+    commit;
+    analyze;
+    """
+
+PSQL = ["psql", "--no-psqlrc", "-qAt", "-v", "ON_ERROR_STOP=1", os.environ["DATABASE_URL"]]
+
+
+def sql(statements):
+    return subprocess.run(PSQL, input=statements, stdout=subprocess.PIPE, text=True, check=True).stdout
+
+
+def call(method, path, token=BURSAR, body=None):
+    connection = http.client.HTTPConnection("127.0.0.1", int(os.environ["PORT"]), timeout=60)
+    headers = {"authorization": f"Bearer {token}", "content-type": "application/json"}
+    connection.request(method, path, None if body is None else json.dumps(body), headers)
+    reply = connection.getresponse()
+    text = reply.read()
+    connection.close()
+    assert reply.status < 300, (method, path, reply.status, text)
+    return json.loads(text) if text else None
+
+
+def wait_until(is_done):
+    deadline = time.monotonic() + 30
+    while not is_done():
+        assert time.monotonic() < deadline, "it took too long"
+        time.sleep(0.02)
+
+
+def sessions(condition="true"):
+    return int(sql(f"""
+        select count(*) from pg_stat_activity
+        where datname = current_database() and backend_type = 'client backend'
+          and pid <> pg_backend_pid() and {condition}"""))
+
+
+@contextlib.contextmanager
+def running_server():
+    settings = dict(os.environ, BURSAR_TOKEN=BURSAR)
+    with subprocess.Popen([os.environ["PROGRAM"]], env=settings, stdout=subprocess.PIPE) as server:
+        try:
+            assert server.stdout.readline().startswith(b"ready")
+            yield
+        finally:
+            server.terminate()
+
+
+def rows_read_so_far():
+    wait_until(lambda: sessions() == 0)  # A session is sure to have reported its counts once it ends.
+    return int(sql("""
+        select (select sum(seq_tup_read) from pg_stat_user_tables)
+          + (select sum(idx_tup_read) from pg_stat_user_indexes)"""))
+
+
+def rows_read_by(*request):
+    before = rows_read_so_far()
+    with running_server():
+        call(*request)
+    return rows_read_so_far() - before
+
+
+def one_bill_costs_only_its_own_rows(sponsor):
+    """Each table of students' rows has at least STUDENTS, so no scan of one can pass."""
+    costs = {}
+    for caller, token, method, path, body in [
+        ("sponsor", sponsor, "GET", "/letters/77/invoice", None),
+    ]:
+        costs[f"{caller}: {method} {path}"] = rows_read_by(method, path, token, body)
+
+    too_costly = {request: rows for request, rows in costs.items() if not 0 < rows < STUDENTS / 2}
+    assert not too_costly, f"rows read: {too_costly}"
+
+
+with running_server():
+    sql(UNIVERSITY)
+    sponsor_token = call("POST", "/accounts/1/token")["token"]
+
+one_bill_costs_only_its_own_rows(sponsor_token)
