@@ -105,13 +105,32 @@ def rows_read_by(*request):
     return rows_read_so_far() - before
 
 
-def one_bill_costs_only_its_own_rows(sponsor):
-    """Each table of students' rows has at least STUDENTS, so no scan of one can pass."""
+def one_bill_costs_only_its_own_rows(tokens):
+    """Sends every route that's about one student or letter. None may scan the others' rows."""
+    bill, letter = "/students/77/terms/1", "/letters/77"
+    payment = dict(kind="payment", amount=1, reference="new")
     costs = {}
-    for caller, token, method, path, body in [
-        ("sponsor", sponsor, "GET", "/letters/77/invoice", None),
+    for callers, method, path, body in [
+        (["sponsor", "bursar"], "GET", f"{letter}/invoice", None),
+        (["sponsor", "bursar"], "GET", f"{letter}/history", None),
+        (["sponsor", "bursar"], "GET", "/letters?student_id=77", None),
+        (["student", "bursar"], "GET", f"{bill}/bill", None),
+        (["student", "bursar"], "GET", f"{bill}/history", None),
+        (["student", "bursar"], "GET", "/students/77/earlier-attempts", None),
+        (["student"], "PUT", f"{bill}/courses/C4", None),
+        (["student"], "DELETE", f"{bill}/courses/C1", None),
+        (["bursar"], "GET", "/students?code=77", None),
+        (["bursar"], "PUT", "/students/77/earlier-attempts", dict(courses=["C2"])),
+        (["bursar"], "POST", f"{bill}/letters", dict(
+            sponsor_id=1, reference="new", promise=dict(covers=["tuition"]))),
+        (["bursar"], "POST", f"{bill}/payments", payment),
+        (["bursar"], "POST", f"{letter}/payments", payment),
+        (["bursar"], "POST", "/payments/1/void", None),
+        (["bursar"], "POST", f"{letter}/withdrawal", None),
+        (["bursar"], "POST", "/accounts/78/token", None),
     ]:
-        costs[f"{caller}: {method} {path}"] = rows_read_by(method, path, token, body)
+        for caller in callers:
+            costs[f"{caller}: {method} {path}"] = rows_read_by(method, path, tokens[caller], body)
 
     too_costly = {request: rows for request, rows in costs.items() if not 0 < rows < STUDENTS / 2}
     assert not too_costly, f"rows read: {too_costly}"
@@ -119,6 +138,9 @@ def one_bill_costs_only_its_own_rows(sponsor):
 
 with running_server():
     sql(UNIVERSITY)
-    sponsor_token = call("POST", "/accounts/1/token")["token"]
+    tokens = dict(
+        bursar=BURSAR,
+        sponsor=call("POST", "/accounts/1/token")["token"],
+        student=call("POST", "/accounts/77/token")["token"])
 
-one_bill_costs_only_its_own_rows(sponsor_token)
+one_bill_costs_only_its_own_rows(tokens)
