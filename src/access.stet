@@ -258,10 +258,13 @@ pub fn InvoiceReader.entries(self) -> sql.Rows<Entries> {
   Entries.rows().where("letter_id in (select letter.id from {@letters()})").read_only()
 }
 
-pub fn InvoiceReader.charges(self) -> sql.Rows<Charges> {
-  Charges.rows().where("id in (select entry.charge_id from {@entries()})").read_only()
+// These two are for one letter, or Postgres would first gather those of all the reader's letters.
+pub fn InvoiceReader.charges(self, letter_id: Int) -> sql.Rows<Charges> {
+  entries = @entries().where("letter_id = {letter_id}")
+  Charges.rows().where("id in (select entry.charge_id from {entries})").read_only()
 }
 
-pub fn InvoiceReader.enrollments(self) -> sql.Rows<Enrollments> {
-  Enrollments.rows().where("id in (select charge.enrollment_id from {@charges()})").read_only()
+pub fn InvoiceReader.enrollments(self, letter_id: Int) -> sql.Rows<Enrollments> {
+  charges = @charges(letter_id)
+  Enrollments.rows().where("id in (select charge.enrollment_id from {charges})").read_only()
 }

@@ -123,8 +123,8 @@ fn show_invoice(reader: InvoiceReader, edit tx: Tx, id: Int) -> Invoice {
     lines: tx.all<InvoiceLine>("""
       select course, kind, charge.amount as price, sum(entry.amount) as amount
       from {reader.entries()}
-        join {reader.charges()} on charge.id = entry.charge_id
-        join {reader.enrollments()} on enrollment.id = charge.enrollment_id
+        join {reader.charges(id)} on charge.id = entry.charge_id
+        join {reader.enrollments(id)} on enrollment.id = charge.enrollment_id
       where entry.letter_id = {id}
       group by charge.id, course, kind, charge.amount having sum(entry.amount) <> 0
       order by charge.id
@@ -151,8 +151,8 @@ fn show_history(reader: InvoiceReader, edit tx: Tx, id: Int, paging: Paging) -> 
   changes: sql.Rows<Change> = """
     select row_number() over (order by entry.id) as id, posted_at, course, kind, entry.amount, reason
     from {reader.entries()}
-      join {reader.charges()} on charge.id = entry.charge_id
-      join {reader.enrollments()} on enrollment.id = charge.enrollment_id
+      join {reader.charges(id)} on charge.id = entry.charge_id
+      join {reader.enrollments(id)} on enrollment.id = charge.enrollment_id
     where entry.letter_id = {id}
     """
   tx.page<Change>(changes, "id", paging.page())
