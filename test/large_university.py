@@ -6,6 +6,7 @@ import json
 import os
 import subprocess
 import time
+from concurrent.futures import ThreadPoolExecutor
 
 BURSAR = "the-bursars-token-for-this-script"
 STUDENTS = 10_000
@@ -136,6 +137,26 @@ def one_bill_costs_only_its_own_rows(tokens):
     assert not too_costly, f"rows read: {too_costly}"
 
 
+def one_callers_lists_take_turns(tokens):
+    """A filter by status may read all of a sponsor's letters. Here a lock makes each list slow."""
+    path, is_blocked = "/letters?status=unused", "wait_event_type = 'Lock'"
+    with running_server(), ThreadPoolExecutor(11) as pool:
+        with subprocess.Popen(PSQL, stdin=subprocess.PIPE, stdout=subprocess.PIPE, text=True) as holder:
+            print("begin; lock table payment; select 'locked';", file=holder.stdin, flush=True)
+            assert holder.stdout.readline() == "locked\n"
+
+            lists = [pool.submit(call, "GET", path, tokens["sponsor"]) for _ in range(10)]
+            wait_until(lambda: sessions(is_blocked) > 0)
+            time.sleep(1)
+            at_once = sessions(is_blocked)
+            assert at_once == 1, f"the database is running {at_once} of one sponsor's lists"
+
+            lists.append(pool.submit(call, "GET", path))
+            wait_until(lambda: sessions(is_blocked) == 2)  # The bursar's doesn't wait behind them.
+
+        assert [each.result()["items"] for each in lists] == [[]] * 11
+
+
 with running_server():
     sql(UNIVERSITY)
     tokens = dict(
@@ -144,3 +165,4 @@ with running_server():
         student=call("POST", "/accounts/77/token")["token"])
 
 one_bill_costs_only_its_own_rows(tokens)
+one_callers_lists_take_turns(tokens)
