@@ -226,7 +226,7 @@ pub fn LockedFile.payments(self, _: Bursar) -> sql.Writable<Payments, sql.Everyo
 
 // A sponsor, who reads its own letters and the rows that they lead to, or the bursar, who has no
 // `sponsor_id` and reads everyone's.
-pub check InvoiceReader { sponsor_id: Int? }
+pub check InvoiceReader { pub readonly sponsor_id: Int? }
 
 pub InvoiceReader is verbs.Caller<Text> {
   checks = ["a sponsor or the bursar"]

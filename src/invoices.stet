@@ -6,6 +6,7 @@ import json { Json }
 import sql { Row }
 import server/db { Page, Tx }
 import server/http
+import server/slots
 import server/verbs { Verbs }
 import ./access { InvoiceReader }
 import ./api { Paging }
@@ -16,7 +17,7 @@ import ./payments { Payment }
 import ./promise { Kind, Promise }
 
 pub fn add_routes(edit router: http.Router<Text>) {
-  router.query("GET /letters", list_letters)
+  router.read("GET /letters", list_letters)
   router.query("GET /letters/:id/invoice", show_invoice)
   router.query("GET /letters/:id/history", show_history)
 }
@@ -84,12 +85,7 @@ data Filter is http.Query {
   student_id: Int? = none,
 }
 
-fn list_letters(
-  reader: InvoiceReader,
-  edit tx: Tx,
-  filter: Filter,
-  paging: Paging,
-) -> Page<Summary> {
+fn list_letters(reader: InvoiceReader, filter: Filter, paging: Paging) -> Page<Summary> {
   var rows = standings(reader)
   if filter.status is some(status) { rows = rows.where("status = {status}") }
   if filter.has_credit is some(has_credit) { rows = rows.where("(paid > billed) = {has_credit}") }
@@ -97,8 +93,19 @@ fn list_letters(
   if filter.sponsor_id is some(id) { rows = rows.where("sponsor_id = {id}") }
   if filter.student_id is some(id) { rows = rows.where("student_id = {id}") }
 
-  page = tx.page<Standing>(rows, "id", paging.page())
+  page = in_turn(reader, () => db.page<Standing>(rows, "id", paging.page()))
   Page { items: page.items.map(standing => standing.summary()), next: page.next }
+}
+
+// A filter may have to total all of a sponsor's letters, and many such lists at once would keep the
+// database from the students. The bursar's clerks share one token, so they don't take turns.
+fn in_turn(
+  reader: InvoiceReader,
+  list: fn() -> Page<Standing> fails error.Error,
+) -> Page<Standing> {
+  sponsor_id = reader.sponsor_id else return list()
+  slots.run_when_free("letters of sponsor {sponsor_id}", () => 1, 20s, list)
+    else fail error.new(429, "Your other lists are still running.", code: "busy")
 }
 
 // Another sponsor's letter gets 404, as if it didn't exist.

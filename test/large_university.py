@@ -137,10 +137,12 @@ def one_bill_costs_only_its_own_rows(tokens):
     assert not too_costly, f"rows read: {too_costly}"
 
 
-def one_callers_lists_take_turns(tokens):
+def one_sponsors_lists_take_turns(tokens):
     """A filter by status may read all of a sponsor's letters. Here a lock makes each list slow."""
     path, is_blocked = "/letters?status=unused", "wait_event_type = 'Lock'"
-    with running_server(), ThreadPoolExecutor(11) as pool:
+    with running_server(), ThreadPoolExecutor(13) as pool:
+        other = call("POST", "/sponsors", body=dict(name="mine", kind="employer"))["id"]
+        others = [call("POST", f"/accounts/{other}/token")["token"], BURSAR, BURSAR]
         with subprocess.Popen(PSQL, stdin=subprocess.PIPE, stdout=subprocess.PIPE, text=True) as holder:
             print("begin; lock table payment; select 'locked';", file=holder.stdin, flush=True)
             assert holder.stdout.readline() == "locked\n"
@@ -151,10 +153,11 @@ def one_callers_lists_take_turns(tokens):
             at_once = sessions(is_blocked)
             assert at_once == 1, f"the database is running {at_once} of one sponsor's lists"
 
-            lists.append(pool.submit(call, "GET", path))
-            wait_until(lambda: sessions(is_blocked) == 2)  # The bursar's doesn't wait behind them.
+            # Nobody else waits for a turn.
+            lists += [pool.submit(call, "GET", path, token) for token in others]
+            wait_until(lambda: sessions(is_blocked) == 4)
 
-        assert [each.result()["items"] for each in lists] == [[]] * 11
+        assert [each.result()["items"] for each in lists] == [[]] * 13
 
 
 with running_server():
@@ -165,4 +168,4 @@ with running_server():
         student=call("POST", "/accounts/77/token")["token"])
 
 one_bill_costs_only_its_own_rows(tokens)
-one_callers_lists_take_turns(tokens)
+one_sponsors_lists_take_turns(tokens)
