@@ -1,6 +1,7 @@
 import keys
 import tasks
 import server/scenarios { wait }
+import server/test_db
 import ./scenes { bursar, new_bill, new_sponsor, new_term, test_keys, with_server }
 
 with scenarios, Keys, keys.KeyChecks = test_keys()
@@ -65,5 +66,27 @@ test "nobody else changes a student's courses" {
     expect beto.student.client.put(ana.path("courses/MAT"), "").status() == 404
     expect fund.client.put(ana.path("courses/MAT"), "").status() == 404
     expect fund.client.put("/students/{fund.id}/terms/{term}/courses/MAT", "").status() == 404
+  })
+}
+
+test "requests that change nothing don't let a student fill the database" {
+  set_time_limit(2m)
+  with_server(() => {
+    term = new_term()
+    (ana, beto) = (new_bill("ana", term), new_bill("beto", term))
+    statuses = List.filled_by(600, n => {
+      client = ana.student.client.with_header("idempotency-key", "key {n}")
+      client.put(ana.path("courses/MAT"), "").status()
+    })
+
+    // Each one that's accepted stores its key for a day.
+    expect test_db.rows("select count(*) from acted_once") == [["500"]]
+    expect statuses == List.filled(500, 204) + List.filled(100, 429)
+
+    // She can still read her bill, nobody else is held up, and she has another change each minute.
+    expect ana.show().status() == 200 and beto.add("MAT").status() == 204
+    expect bursar().put(ana.path("courses/FIS"), "").status() == 204
+    wait(1m)
+    expect ana.drop("MAT").status() == 204 and ana.drop("FIS").status() == 429
   })
 }
