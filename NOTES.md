@@ -36,3 +36,4 @@ SPEC.md is silent on these. Each says what the program does until the owner deci
 - A course's code is 1 to 16 capital letters or digits. The codes in a letter or in earlier attempts needn't be in the catalog.
 - In one term, a student may have 30 courses and 10 letters in force, and may add courses 200 times, after which only the bursar can. A term has 1 to 12 due dates, a list of courses has at most 200, and an amount is at most 1,000,000,000.
 - Each copy of the server works on one list of letters at a time for each sponsor. One that waits 20 s for its turn gets 429.
+- A student may send each copy of the server 500 adds and drops at once, and then one a minute. Retries and refusals count. Past that they get 429, and the bursar can still make the change.

@@ -85,4 +85,4 @@ Those rules trust each course's mark as a repeat or a first attempt, and say not
 - That the search ends with the least possible share for the student, against brute force.
 - Who may see what. Every route is called as each kind of caller. Scenes are also played with and without a secret, and must send outsiders the same bytes: a student's payments, a sponsor's payments, and another student's courses and letters. That leaves out how long a reply takes, and the ids of later letters and accounts (NOTES.md, question 5).
 - Deadlines, races, retries and crashes. test/enrollment_week.py runs two real copies through a rush and the largest bill.
-- What one caller can cost the others. Among 10,000 students, test/large_university.py counts the rows that a request about one student or letter reads, and checks that a sponsor's lists take turns. It needs `psql`.
+- What one caller can cost the others. Among 10,000 students, test/large_university.py counts the rows that a request about one student or letter reads, and checks that a sponsor's lists take turns. It needs `psql`. A scene checks the limit on a student's writes.

@@ -7,6 +7,7 @@ import sql { Row }
 import server/auth
 import server/db { Tx }
 import server/http { SignedIn, Staff }
+import server/rate
 import server/row
 import server/tables
 import server/verbs
@@ -81,8 +82,18 @@ pub check StudentFile { pub readonly student_id: Int, pub readonly is_for_bursar
 
 data StudentInPath { student: Int }
 
+// Even a write that changes nothing stores its idempotency key. The burst is enough for all the
+// adds that a term allows, as many drops, and some retries.
+const student_writes = rate.Rate { name: "student writes", n: 1, per: 1m, burst: 500 }
+
 pub StudentFile is verbs.Caller<Text> {
   checks = ["the student or the bursar"]
+
+  fn enter(by: SignedIn<Text>, request: http.Request) {
+    is_read = request.method is "GET" | "HEAD"
+    if not is_read and by.role != Int(Role.bursar) { rate.enforce(student_writes, by.id) }
+  }
+
   fn admit(take by: SignedIn<Text>, given: StudentInPath, edit tx: Tx) -> StudentFile {
     if by.role == Int(Role.bursar) { return file_for_bursar(edit tx, given.student) }
     if by.role != Int(Role.student) or by.id != "{given.student}" { fail error.not_found() }
