@@ -74,14 +74,15 @@ The proofs stop at the SQL. They don't say that the right charges, letters, shar
 **Checked by the database at each commit,** by rules written apart from that code, so they also cover a new route:
 - Shares add up to their charge, or are all zero once it's dropped. No ledger entry is changed or deleted.
 - Each letter stays within its terms, and a withdrawn one pays nothing.
+- Each course that a student has is a first attempt in exactly one term, or in none if it's among their earlier attempts.
 - The student pays for nothing that a letter could pay, even by taking over from another letter that could then pay elsewhere.
 - Installments add up, and none grows or is added once its date has been past for five minutes.
 - No refund is more than its payer's credit.
 
-Those rules trust each course's mark as a repeat or a first attempt, and say nothing of which letter pays first.
+Those rules say nothing of which term has a course's first attempt, or of which letter pays first.
 
 **Only tested:**
-- Counting attempts, the order in which letters pay, loading bills, and the amounts that bills, invoices, histories and lists show. A model follows two terms through adds, drops, letters, earlier attempts, payments, refunds, voids and passing days.
+- Which term has the first attempt, the order in which letters pay, loading bills, and the amounts that bills, invoices, histories and lists show. A model follows two terms through adds, drops, letters, earlier attempts, payments, refunds, voids and passing days.
 - That the search ends with the least possible share for the student, against brute force.
 - Who may see what. Every route is called as each kind of caller. Scenes are also played with and without a secret, and must send outsiders the same bytes: a student's payments, a sponsor's payments, and another student's courses and letters. That leaves out how long a reply takes, and the ids of later letters and accounts (NOTES.md, question 5).
 - Deadlines, races, retries and crashes. test/enrollment_week.py runs two real copies through a rush and the largest bill.

@@ -316,5 +316,19 @@ pub Migrations is db.Schema {
           or new.due_on >= (now() at time zone 'UTC' - interval '5h 5m')::date)
         """,
     ).ignorable(),
+    // Which term has the first attempt is left out, since that would read `term`, which isn't tied
+    // to the student.
+    db_rules.always(
+      "one_first_attempt",
+      "student",
+      """
+        not exists (
+          select 1 from enrollment
+          where enrollment.student_id = student.id and enrollment.dropped_at is null
+          group by enrollment.course
+          having count(*) filter (where not enrollment.is_repeat)
+            <> case when enrollment.course = any (student.earlier_attempts) then 0 else 1 end)
+        """,
+    ).ignorable(),
   ]
 }

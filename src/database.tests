@@ -3,7 +3,7 @@ import keys
 import sql
 import server/scenarios
 import server/test_db
-import ./scenes { bursar, new_bill, new_sponsor, new_term, test_keys, with_server }
+import ./scenes { TestBill, bursar, new_bill, new_sponsor, new_term, test_keys, with_server }
 
 with scenarios, Keys, keys.KeyChecks = test_keys()
 
@@ -106,6 +106,21 @@ test "the database refuses a repeat that becomes a first attempt without a rewor
     _ = ana.file(fund, `{"covers":["tuition"],"first_attempts_only":true}`)
     ana.take_courses(["MAT"])
     expect_refused("no_sponsorship_unused", "update enrollment set is_repeat = false")
+  })
+}
+
+test "the database refuses a change of courses or attempts that skips the recount" {
+  with_server(() => {
+    first = new_bill("ana", new_term())
+    second = TestBill { student: first.student, term: new_term("2027-II", starts_on: "2027-08-16") }
+    first.take_courses(["MAT", "FIS"])
+    second.take_courses(["MAT"])
+    expect_refused("one_first_attempt", "update student set earlier_attempts = array['FIS']")
+    expect_refused("one_first_attempt", "update enrollment set is_repeat = true")
+    expect_refused(
+      "one_first_attempt",
+      "insert into enrollment (student_id, term_id, course) values (1, 2, 'FIS')",
+    )
   })
 }
 
