@@ -83,3 +83,45 @@ test "each history numbers its own changes, and pages by those numbers" {
     }
   })
 }
+
+// ## Open questions
+// These show what NOTES.md asks the owner about, and may change with the answers.
+
+fn TestBill.overdue(self) -> List<Text> {
+  scenes.listed(@show(), "installments", ["due_on", "unpaid", "is_overdue"])
+    .filter_map(each => Text(try each.strip_suffix(" true")))
+}
+
+test "a fall and then a rise put off an overdue debt (question 6)" {
+  with_server(() => {
+    open_until_april = scenes.term_json().replace("2027-03-07", "2027-04-07")
+    term = bursar().post("/terms", open_until_april).int_at("id")
+    _ = bursar().put("/terms/{term}/courses/MAT", `{"title":"Cálculo","tuition":900}`)
+    (ana, beto) = (new_bill("ana", term), new_bill("beto", term))
+    for bill in [ana, beto] { bill.take_courses(["MAT"]) }
+
+    skip_to("2027-04-01T08:00:00-05:00")
+    for bill in [ana, beto] { expect bill.overdue() == ["2027-03-31 300.00"] }
+
+    // She does it herself. For him, the bursar files a letter by mistake.
+    expect ana.drop("MAT").status() == 204 and ana.add("MAT").status() == 204
+    letter = beto.file(new_sponsor("fund"), `{"covers":["tuition"]}`).int_at("id")
+    expect bursar().post("/letters/{letter}/withdrawal", "").status() == 204
+    for bill in [ana, beto] {
+      expect bill.installments() == ["2027-03-31 0.00", "2027-04-30 450.00", "2027-05-31 450.00"]
+    }
+  })
+}
+
+test "a second late charge shares the first one's date, however near that is (question 7)" {
+  with_server(() => {
+    ana = new_bill("ana", new_term())
+    for (moment, course) in [("2027-06-01T08:00:00", "FIS"), ("2027-07-01T23:00:00", "MAT")] {
+      skip_to("{moment}-05:00")
+      expect bursar().put(ana.path("courses/{course}"), "").status() == 204
+    }
+
+    skip_to("2027-07-02T00:00:00-05:00")
+    expect ana.overdue() == ["2027-07-01 1800.00"]
+  })
+}

@@ -5,7 +5,7 @@ import ./money { Soles }
 
 pub data Installment is Row { due_on: Date, amount: Soles } where amount >= 0
 
-// The time to pay for something that's billed after the last due date.
+// How far away a new date is, for something that's billed after all of the plan's have passed.
 const days_for_late_charge = 30
 
 // Returns `plan`, which is in order of date, with amounts that add up to `total`. Those whose dates
