@@ -1,7 +1,8 @@
 import keys
 import server/scenarios
 import ./scenes {
-  TestBill, bursar, new_bill, new_sponsor, new_term, skip_to, test_keys, with_server,
+  TestBill, bursar, new_bill, new_open_term, new_sponsor, new_term, overdue_students, skip_to,
+  test_keys, with_server, withdraw,
 }
 
 with scenarios, Keys, keys.KeyChecks = test_keys()
@@ -84,34 +85,89 @@ test "each history numbers its own changes, and pages by those numbers" {
   })
 }
 
-// ## Open questions
-// These show what NOTES.md asks the owner about, and may change with the answers.
+// ## Overdue debts
+
+fn TestBill.amounts(self) -> Text { scenes.listed(@show(), "installments", ["amount"]).join(" ") }
 
 fn TestBill.overdue(self) -> List<Text> {
   scenes.listed(@show(), "installments", ["due_on", "unpaid", "is_overdue"])
     .filter_map(each => Text(try each.strip_suffix(" true")))
 }
 
-test "a fall and then a rise put off an overdue debt (question 6)" {
+test "a fall and then a rise don't put off an overdue debt" {
   with_server(() => {
-    open_until_april = scenes.term_json().replace("2027-03-07", "2027-04-07")
-    term = bursar().post("/terms", open_until_april).int_at("id")
-    _ = bursar().put("/terms/{term}/courses/MAT", `{"title":"Cálculo","tuition":900}`)
+    term = new_open_term([900])
     (ana, beto) = (new_bill("ana", term), new_bill("beto", term))
-    for bill in [ana, beto] { bill.take_courses(["MAT"]) }
-
-    skip_to("2027-04-01T08:00:00-05:00")
-    for bill in [ana, beto] { expect bill.overdue() == ["2027-03-31 300.00"] }
+    for bill in [ana, beto] { bill.take_courses(["C900"]) }
 
     // She does it herself. For him, the bursar files a letter by mistake.
-    expect ana.drop("MAT").status() == 204 and ana.add("MAT").status() == 204
+    skip_to("2027-04-01T08:00:00-05:00")
+    expect ana.drop("C900").status() == 204
     letter = beto.file(new_sponsor("fund"), `{"covers":["tuition"]}`).int_at("id")
-    expect bursar().post("/letters/{letter}/withdrawal", "").status() == 204
+    for bill in [ana, beto] { expect bill.amounts() == "0.00 0.00 0.00" }
+    expect overdue_students(term).is_empty()
+
+    ana.take_courses(["C900"])
+    withdraw(letter)
     for bill in [ana, beto] {
-      expect bill.installments() == ["2027-03-31 0.00", "2027-04-30 450.00", "2027-05-31 450.00"]
+      expect bill.amounts() == "300.00 300.00 300.00"
+      expect bill.overdue() == ["2027-03-31 300.00"]
     }
+
+    expect overdue_students(term) == ["ana", "beto"]
   })
 }
+
+test "any course refills a past installment, up to what it fell due at" {
+  with_server(() => {
+    ana = new_bill("ana", new_open_term([900, 150, 450.01]))
+    ana.take_courses(["C900"])
+
+    skip_to("2027-04-01T08:00:00-05:00")
+    _ = ana.file_up_to(new_sponsor("fund"), 800)
+    expect ana.amounts() == "100.00 0.00 0.00"
+
+    skip_to("2027-04-02T08:00:00-05:00")
+    ana.take_courses(["C150"])
+    expect ana.amounts() == "250.00 0.00 0.00"
+
+    skip_to("2027-04-03T08:00:00-05:00")
+    ana.take_courses(["C450"])
+    expect ana.amounts() == "300.00 200.01 200.00"
+  })
+}
+
+test "what an installment fell due at outlasts a restart, and may be nothing" {
+  with_server(() => {
+    term = new_open_term([900])
+    (ana, beto) = (new_bill("ana", term), new_bill("beto", term))
+    ana.take_courses(["C900"])
+
+    skip_to("2027-04-01T08:00:00-05:00")
+    expect ana.drop("C900").status() == 204
+    beto.take_courses(["C900"])
+    expect beto.amounts() == "0.00 450.00 450.00" and overdue_students(term).is_empty()
+
+    skip_to("2027-05-01T08:00:00-05:00")  // This restarts the server.
+    expect bursar().put(ana.path("courses/C900"), "").status() == 204
+    expect ana.amounts() == "300.00 0.00 600.00"
+  })
+}
+
+test "a course that's dropped before a due date ends, and added after it, is a new charge" {
+  with_server(() => {
+    ana = new_bill("ana", new_open_term([900]))
+    ana.take_courses(["C900"])
+    skip_to("2027-03-31T23:59:00-05:00")
+    expect ana.drop("C900").status() == 204
+    skip_to("2027-04-01T00:00:00-05:00")
+    ana.take_courses(["C900"])
+    expect ana.amounts() == "0.00 450.00 450.00"
+  })
+}
+
+// ## Open questions
+// This shows what NOTES.md asks the owner about, and may change with the answer.
 
 test "a second late charge shares the first one's date, however near that is (question 7)" {
   with_server(() => {

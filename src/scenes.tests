@@ -75,6 +75,27 @@ pub fn new_term(name: Str = "2027-I", starts_on: Str = "2027-03-15") -> Int {
   id
 }
 
+// Returns the id of a term in which students may make changes until after its first due date. Its
+// courses have only tuition, and each is named for the whole soles in its price, as C450 is.
+pub fn new_open_term(prices: [Soles]) -> Int {
+  id = bursar().post("/terms", term_json().replace("2027-03-07", "2027-04-07")).int_at("id")
+  for price in prices {
+    body = json.object().put("title", "Curso").put("tuition", price).finish()
+    expect bursar().put("/terms/{id}/courses/C{price.units / 100}", body).status() == 204
+  }
+
+  id
+}
+
+// Returns the names of the students whom the bursar sees as overdue.
+pub fn overdue_students(term: Int) -> List<Text> {
+  listed(bursar().get("/terms/{term}/bills?is_overdue=true"), "items", ["name"])
+}
+
+pub fn withdraw(letter: Int) {
+  expect bursar().post("/letters/{letter}/withdrawal", "").status() == 204
+}
+
 // One student in one term.
 pub data TestBill { student: Account, term: Int }
 
@@ -87,6 +108,11 @@ pub fn TestBill.file(self, sponsor: Account, promise: Str, reference: Str = "L-1
     @path("letters"),
     "\{\"sponsor_id\":{sponsor.id},\"reference\":\"{reference}\",\"promise\":{promise}}",
   )
+}
+
+// Files a letter for tuition, and returns its id.
+pub fn TestBill.file_up_to(self, sponsor: Account, ceiling: Soles) -> Int {
+  @file(sponsor, "\{\"covers\":[\"tuition\"],\"ceiling\":{ceiling}}", "L-{ceiling}").int_at("id")
 }
 
 pub fn TestBill.add(self, code: Str) -> Reply { @student.client.put(@path("courses/{code}"), "") }
