@@ -36,20 +36,25 @@ const days: List<Text> = [
 
 type Actions = List<Action> where it.size <= 20
 
+// Starting with some courses, letters and payments makes most actions matter.
+const opening: List<Action> = [
+  :add_or_drop(:second, :calculus),
+  :add_or_drop(:second, :physics),
+  :file_or_withdraw(:second, :half, :employer),
+  :file_or_withdraw(:second, :first_tries, :scholarship),
+  :add_or_drop(:first, :chemistry),
+  :pay(:second, :student, :half),
+  :pay(:second, :letter(1), :all),
+]
+
 test "every payer's bill agrees with the model after each change" (actions: Actions) {
   set_time_limit(5m)
-
-  // Starting with some courses, letters and payments makes most actions matter.
-  opening: List<Action> = [
-    :add_or_drop(:second, :calculus),
-    :add_or_drop(:second, :physics),
-    :file_or_withdraw(:second, :half, :employer),
-    :file_or_withdraw(:second, :first_tries, :scholarship),
-    :add_or_drop(:first, :chemistry),
-    :pay(:second, :student, :half),
-    :pay(:second, :letter(1), :all),
-  ]
   play(opening + actions)
+}
+
+test "the model agrees once a fall has emptied an overdue installment" (actions: Actions) {
+  set_time_limit(5m)
+  play(opening + [:skip_days, :skip_days, :add_or_drop(:first, :chemistry)] + actions)
 }
 
 // Generated actions seldom line up this well.
@@ -257,7 +262,7 @@ fn World.expect_agrees(self, term: Term) {
   expect_account(shown, expected, payer: none)
   expect listed(shown, "installments", ["due_on", "amount", "unpaid", "is_overdue"])
     == List.filled_by(expected.installments.size, at => {
-      model.Installment { due_on, amount } = expected.installments[at]
+      model.Installment { due_on, amount, .. } = expected.installments[at]
       "{due_on} {amount} {expected.unpaid(at)} {expected.is_overdue(at, today)}"
     })
 

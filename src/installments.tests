@@ -30,3 +30,34 @@ test "the same total leaves a plan alone on any later day" (total: money.Amount)
   plan = replan(plan_of([0, 0, 0]), total, on(3, 1))
   for month in 3..=6 { expect replan(plan, total, on(month, 21)) == plan }
 }
+
+// ## Runs of changes
+
+table Wait | days: Int {
+  same_day | 0
+  next_day | 1
+  ten_days | 10
+  a_month  | 30
+}
+
+// After the wait, the student's share becomes `total`.
+data Change { wait: Wait, total: money.Amount }
+
+fn days_after(day: Date, days: Int) -> Date { Date.from_day_number(day.day_number() + days) }
+
+test "no run of changes hides an overdue debt, or makes one up" (changes: List<Change>) {
+  var plan = replan(plan_of([0, 0, 0]), 900, on(3, 1)), today = on(3, 19)
+  var fell_due_at = Map<Date, Soles>()
+  for change in changes {
+    today = days_after(today, change.wait.days)
+    for each in plan {
+      if each.due_on < today { _ = fell_due_at.get_or_insert(each.due_on, each.amount) }
+    }
+
+    plan = replan(plan, change.total, today)
+    past = plan.filter(each => each.due_on < today)
+    expect plan.sum(each => each.amount) == change.total
+    expect past.all(each => each.amount <= fell_due_at[each.due_on])
+    expect past.sum(each => each.amount) == min(change.total, fell_due_at.values().sum())
+  }
+}

@@ -116,12 +116,23 @@ pub fn Bill.status(self, letter: Letter) -> Text {
 
 // ## Installments
 
-pub data Installment { due_on: Date, amount: Soles = 0 }
+pub data Installment { due_on: Date, amount: Soles = 0, fell_due_at: Soles? = none }
 
 // Brings the installments into line with the student's share, if that has changed.
 pub fn Bill.spread(edit self, today: Date) {
+  for edit each in @installments {
+    if each.due_on < today and each.fell_due_at is none { each.fell_due_at = each.amount }
+  }
+
   share = @billed(none)
-  if share == @installments.sum(each => each.amount) { return }
+  var rise = share - @installments.sum(each => each.amount)
+  if rise == 0 { return }
+
+  for edit each in @installments {
+    refill = rise.clamp(0, (each.fell_due_at else continue) - each.amount)
+    each.amount += refill
+    rise -= refill
+  }
 
   var past = @installments.filter(each => each.due_on < today)
   var coming = @installments.filter(each => each.due_on >= today)
