@@ -57,6 +57,9 @@ A `promise` has these fields, and only the first is required.
 | `first_attempts_only` | If true, it pays for no repeated course |
 | `only_courses`, `except_courses` | The courses that it's limited to, and those that it leaves out |
 
+## Overdue debts
+An installment falls due at the amount that it has when its date ends. If the student's share falls and later rises, the past installments are refilled first, so dropping a course and adding it again doesn't put off a debt. That has a limit: a course that's dropped before a due date ends, and added after it, is a new charge, and goes on the dates to come.
+
 ## What's proved, checked and tested
 **Proved,** of the calculations, whenever they return. Once the entries that rework a bill are posted:
 - The shares of each charge add up exactly to it, and none is negative.
@@ -65,7 +68,8 @@ A `promise` has these fields, and only the first is required.
 - Each payer of a dropped charge has had exactly its own share back, and a withdrawn letter pays nothing.
 
 The first two rest on a check of each move that the search proposes, which runs on every call. Of the student's installments:
-- They add up to the student's share. None whose date has passed grows, and one only shrinks if all the later ones are zero, so no single change hides an overdue debt (for two, see NOTES.md, question 6).
+- They add up to the student's share. No change alters what a past one fell due at, or makes it more than that.
+- No run of changes hides an overdue debt. After a change, and on each day until the next, the past ones add up to the share or to all that they fell due at, whichever is less. One is only below what it fell due at if all the later ones are zero.
 - Those to come differ by at most a céntimo. A date is only added when all the others have passed, and it's 30 days away.
 - Payments go to the earliest, and what's unpaid on them adds up to what the student still owes.
 
@@ -76,7 +80,7 @@ The proofs stop at the SQL. They don't say that the right charges, letters, shar
 - Each letter stays within its terms, and a withdrawn one pays nothing.
 - Each course that a student has is a first attempt in exactly one term, or in none if it's among their earlier attempts.
 - The student pays for nothing that a letter could pay, even by taking over from another letter that could then pay elsewhere.
-- Installments add up, and none grows or is added once its date has been past for five minutes.
+- Installments add up, and one is only below what it fell due at if all the later ones are zero. Once its date has been past for five minutes, it can't be deleted, added above zero or made more than it fell due at, and what it fell due at can't change.
 - No refund is more than its payer's credit.
 
 Those rules say nothing of which term has a course's first attempt, or of which letter pays first.

@@ -49,7 +49,8 @@ fn rework_installments(edit tx: Tx, locked: LockedFile, term_id: Int) {
     tx.execute("""
       insert into {locked.installments()} (student_id, term_id, due_on, amount)
       values ({file.student_id}, {term_id}, {installment.due_on}, {installment.amount})
-      on conflict (student_id, term_id, due_on) do update set amount = {installment.amount}
+      on conflict (student_id, term_id, due_on) do update
+      set amount = {installment.amount}, reduced_by = {installment.reduced_by}
       """)
   }
 }
@@ -57,10 +58,10 @@ fn rework_installments(edit tx: Tx, locked: LockedFile, term_id: Int) {
 // Returns the student's installments in order. A due date with nothing on it yet has one of zero.
 pub fn plan(edit tx: Tx, file: StudentFile, term_id: Int) -> List<Installment> {
   tx.all<Installment>("""
-    select due_on, sum(amount) as amount from (
-      select due_on, amount from {file.installments()} where term_id = {term_id}
+    select due_on, sum(amount) as amount, sum(reduced_by) as reduced_by from (
+      select due_on, amount, reduced_by from {file.installments()} where term_id = {term_id}
       union all
-      select unnest(due_dates), 0 from {access.terms()} where id = {term_id}) as dates
+      select unnest(due_dates), 0, 0 from {access.terms()} where id = {term_id}) as dates
     group by due_on order by due_on
     """)
 }

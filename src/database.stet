@@ -330,5 +330,47 @@ pub Migrations is db.Schema {
             <> case when enrollment.course = any (student.earlier_attempts) then 0 else 1 end)
         """,
     ).ignorable(),
+    // A past installment fell due at `amount + reduced_by`, so one that's already stored fell due
+    // at its present amount.
+    db.step(
+      "add_installment_reduced_by",
+      """
+        alter table installment
+          add column reduced_by numeric(14, 2) not null default 0 check (reduced_by >= 0)
+        """,
+    ),
+    db_rules.on_insert("new_installment_is_whole", "installment", "new.reduced_by = 0"),
+    // Within five minutes of midnight, a server's clock may be on either day.
+    db_rules.on_update(
+      "fell_due_at_is_final",
+      "installment",
+      """
+        new.due_on = old.due_on
+          and (new.amount + new.reduced_by = old.amount + old.reduced_by
+            or new.due_on >= (now() at time zone 'UTC' - interval '5h 5m')::date)
+          and (new.reduced_by = 0
+            or new.due_on < (now() at time zone 'UTC' - interval '4h 55m')::date)
+        """,
+    ),
+    db_rules.on_delete(
+      "past_installment_is_kept",
+      "installment",
+      "old.due_on >= (now() at time zone 'UTC' - interval '5h 5m')::date",
+    ),
+    // With `installments_add_up`, this makes the past installments add up to the student's share or
+    // to all that they fell due at, whichever is less.
+    db_rules.always(
+      "overdue_debt_comes_first",
+      "bill",
+      """
+        (select coalesce(
+            min(installment.due_on) filter (where installment.reduced_by > 0)
+              >= max(installment.due_on) filter (where installment.amount > 0),
+            true)
+          from installment
+          where installment.student_id = bill.student_id and installment.term_id = bill.term_id)
+        """,
+    ),
+    db_rules.drop("past_installment_never_grows"),
   ]
 }

@@ -3,6 +3,7 @@ import keys
 import sql
 import server/scenarios
 import server/test_db
+import ./main
 import ./scenes { TestBill, bursar, new_bill, new_sponsor, new_term, test_keys, with_server }
 
 with scenarios, Keys, keys.KeyChecks = test_keys()
@@ -138,14 +139,14 @@ test "the database refuses to make more of the student's share overdue" {
     set_up()
     scenes.skip_to("2027-04-01T00:06:00-05:00")
     expect_refused(
-      "past_installment_never_grows",
+      "fell_due_at_is_final",
       """
         update installment set amount = amount + case due_on
           when '2027-03-31' then 0.01 when '2027-04-30' then -0.01 else 0 end
         """,
     )
     expect_refused(
-      "past_installment_never_grows",
+      "fell_due_at_is_final",
       "update installment set due_on = '2027-03-30' where due_on = '2027-04-30'",
     )
     expect_refused(
@@ -154,6 +155,49 @@ test "the database refuses to make more of the student's share overdue" {
         with moved as (delete from installment where due_on = '2027-04-30' returning amount)
         insert into installment (student_id, term_id, due_on, amount)
         select 1, 1, '2027-03-30', amount from moved
+        """,
+    )
+  })
+}
+
+// Moves a céntimo from the first installment to the second.
+fn putting_off(reduced_by: Sql) -> Sql {
+  """
+    update installment
+    set amount = amount + case due_on when '2027-03-31' then -0.01 else 0.01 end,
+      reduced_by = case due_on when '2027-03-31' then {reduced_by} else 0 end
+    where due_on < '2027-05-31'
+    """
+}
+
+test "the database refuses to put off an overdue debt, or to forget what fell due" {
+  with_server(() => {
+    set_up()
+    scenes.skip_to("2027-04-01T00:06:00-05:00")
+    expect_refused("overdue_debt_comes_first", putting_off(reduced_by: "0.01"))
+    expect_refused("fell_due_at_is_final", putting_off(reduced_by: "0"))
+
+    for course in ["MAT", "FIS"] {
+      expect bursar().delete("/students/1/terms/1/courses/{course}").status() == 204
+    }
+
+    expect_refused("fell_due_at_is_final", "update installment set reduced_by = 0")
+    expect_refused("past_installment_is_kept", "delete from installment")
+  })
+}
+
+test "the database refuses to make room for an installment to grow once it's past" {
+  with_server(() => {
+    set_up()
+    expect_refused(
+      "fell_due_at_is_final",
+      "update installment set reduced_by = 1 where due_on = '2027-05-31'",
+    )
+    expect_refused(
+      "new_installment_is_whole",
+      """
+        insert into installment (student_id, term_id, due_on, amount, reduced_by)
+        values (1, 1, '2027-06-30', 0, 1)
         """,
     )
   })
@@ -176,5 +220,39 @@ test "the database refuses to refund what a payer hasn't overpaid" {
       "refunds_within_payments",
       "update payment set voided_at = now() where kind = 'payment'",
     )
+  })
+}
+
+// ## Rows from an older build
+
+// She owes 100, all of it on the first of two dates.
+const old_bill: Sql = """
+  do $$ begin
+  insert into term values (1, 'old', '2027-03-15', '2027-04-07', '\{2027-03-31,2027-04-30}');
+  insert into course values (1, 'A', 'A', 100, 0, 0), (1, 'B', 'B', 800, 0, 0);
+  insert into account (role) values ('student');
+  insert into student (id, code, name) values (1, 'ana', 'ana');
+  insert into bill values (1, 1);
+  insert into enrollment (student_id, term_id, course) values (1, 1, 'A');
+  insert into charge (student_id, term_id, enrollment_id, kind, amount)
+    values (1, 1, 1, 'tuition', 100);
+  insert into entry (student_id, term_id, charge_id, amount, reason) values (1, 1, 1, 100, 'added');
+  insert into installment values (1, 1, '2027-03-31', 100), (1, 1, '2027-04-30', 0);
+  end $$
+  """
+
+test "a past installment that an older build stored fell due at its present amount" {
+  old_steps = Migrations.steps[..23]
+  test_db.run(main.main, old_steps, autostart: false, inserts: [old_bill], () => {
+    scenarios.wait(32 * 24h)
+    expect test_db.rows("select * from installment")[0].size == 4  // There's no `reduced_by` yet.
+    scenarios.start([])  // It only listens once it has migrated.
+    expect scenarios.becomes_true(1m, () => bursar().get("/terms").end is :status(200))
+
+    path = "/students/1/terms/1"
+    expect bursar().delete("{path}/courses/A").status() == 204
+    expect bursar().put("{path}/courses/B", "").status() == 204
+    expect scenes.listed(bursar().get("{path}/bill"), "installments", ["amount"])
+      == ["100.00", "700.00"]
   })
 }

@@ -3,14 +3,18 @@ import sql { Row }
 import time { Date }
 import ./money { Soles }
 
-pub data Installment is Row { due_on: Date, amount: Soles } where amount >= 0
+pub data Installment is Row {
+  due_on: Date,
+  amount: Soles,
+  reduced_by: Soles = 0,  // How far it's below what it was when its date ended.
+} where amount >= 0 and reduced_by >= 0
 
 // How far away a new date is, for something that's billed after all of the plan's have passed.
 const days_for_late_charge = 30
 
 // Returns `plan`, which is in order of date, with amounts that add up to `total`. Those whose dates
-// have passed stay as they were, as far as the total reaches, so that a change never makes a
-// student overdue. The others share the rest equally, and the earliest take any odd céntimos.
+// have passed get what they fell due at, as far as the total reaches. The others share the rest
+// equally, and the earliest take any odd céntimos.
 pub fn replan(plan: [Installment], total: Soles, today: Date) -> List<Installment> {
   require total >= 0
   require every at, each in plan {
@@ -21,16 +25,16 @@ pub fn replan(plan: [Installment], total: Soles, today: Date) -> List<Installmen
   claim plan.size <= result.size <= plan.size + 1
   claim every at, before in plan {
     result[at].due_on == before.due_on
-      and if before.due_on < today { result[at].amount <= before.amount }
+      and if before.due_on < today { fell_due_at(result[at]) == fell_due_at(before) }
   }
 
-  // No change hides an overdue debt. A past installment only shrinks once the later ones are zero.
-  claim fallen_due(result, today) == min(fallen_due(plan, today), total)
-  claim every at, before in plan {
-    if before.due_on < today and result[at].amount < before.amount {
-      every later in at + 1..result.size { result[later].amount == 0 }
-    }
+  claim every each in result {
+    if each.due_on >= today { each.reduced_by == 0 }
   }
+
+  // No change hides an overdue debt.
+  claim past_amount(result, today) == min(fallen_due(plan, today), total)
+  claim puts_nothing_off(result)
 
   // Those to come differ by at most a céntimo, and the earlier one has it.
   claim every at, before in plan {
@@ -54,13 +58,13 @@ pub fn replan(plan: [Installment], total: Soles, today: Date) -> List<Installmen
       and left >= 0
       and replanned.sum(each => each.amount) + left == total
     invariant dates_left == plan[at..].count(each => each.due_on >= today)
-    invariant fallen_due(replanned, today) == min(fallen_due(plan[..at], today), total)
+    invariant past_amount(replanned, today) == min(fallen_due(plan[..at], today), total)
     invariant if at == 0 or plan[at - 1].due_on < today {
-      fallen_due(replanned, today) + left == total
+      past_amount(replanned, today) + left == total
     }
 
     invariant every done in 0..at {
-      if plan[done].due_on < today and replanned[done].amount < plan[done].amount {
+      if replanned[done].reduced_by > 0 {
         left == 0 and every later in done + 1..at { replanned[later].amount == 0 }
       }
     }
@@ -77,14 +81,18 @@ pub fn replan(plan: [Installment], total: Soles, today: Date) -> List<Installmen
       }
     }
 
-    var amount = min(before.amount, left)
-    if before.due_on >= today {
+    var amount = Soles(0), reduced_by = Soles(0)
+    if before.due_on < today {
+      whole = before.amount + before.reduced_by
+      amount = min(whole, left)
+      reduced_by = whole - amount
+    } else {
       amount = Soles.units(left.units.ceil_div(dates_left))
       proof next_part(left, dates_left, amount)
       dates_left -= 1
     }
 
-    replanned.push(Installment { due_on: before.due_on, amount })
+    replanned.push(Installment { due_on: before.due_on, amount, reduced_by })
     left -= amount
   }
 
@@ -96,8 +104,36 @@ pub fn replan(plan: [Installment], total: Soles, today: Date) -> List<Installmen
   replanned
 }
 
+spec fn fell_due_at(past: Installment) -> Soles { past.amount + past.reduced_by }
+
 spec fn fallen_due(plan: [Installment], today: Date) -> Soles {
+  plan.sum(each => if each.due_on < today { fell_due_at(each) } else { 0 })
+}
+
+spec fn past_amount(plan: [Installment], today: Date) -> Soles {
   plan.sum(each => if each.due_on < today { each.amount } else { 0 })
+}
+
+// Whether an installment is only reduced if all the later ones are zero.
+spec fn puts_nothing_off(plan: [Installment]) -> Bool {
+  every at, each in plan {
+    if each.reduced_by > 0 {
+      every later in at + 1..plan.size { plan[later].amount == 0 }
+    }
+  }
+}
+
+// What `replan` claims of today stays true on each day until the next change, so no run of changes
+// hides an overdue debt.
+pub proof fn no_day_hides_a_debt(plan: [Installment], day: Date) {
+  require every at, each in plan {
+    every earlier in 0..at { plan[earlier].due_on < each.due_on }
+  }
+
+  require puts_nothing_off(plan)
+  claim past_amount(plan, day) == min(fallen_due(plan, day), plan.sum(each => each.amount))
+
+  if plan.size > 0 { no_day_hides_a_debt(plan[1..], day) }
 }
 
 // Whether `left` can go on that many dates, with each at `part` or a céntimo under it.

@@ -18,7 +18,10 @@ test "a rise goes on the dates that haven't passed, including today" {
 
 test "a fall comes off the dates to come, and then off the latest that has passed" {
   expect replan(plan_of([100, 100, 100]), 150, on(3, 21)) == plan_of([100, 25, 25])
-  expect replan(plan_of([100, 100, 100]), 150, on(4, 21)) == plan_of([100, 50, 0])
+
+  var reduced = plan_of([100, 50, 0])
+  reduced[1].reduced_by = 50
+  expect replan(plan_of([100, 100, 100]), 150, on(4, 21)) == reduced
 }
 
 test "a rise after the last date is due 30 days later" {
