@@ -1,8 +1,8 @@
 import keys
 import server/scenarios
 import ./scenes {
-  TestBill, bursar, new_bill, new_open_term, new_sponsor, new_term, overdue_students, skip_to,
-  test_keys, with_server, withdraw,
+  Account, TestBill, bursar, new_bill, new_open_term, new_sponsor, new_term, overdue_students,
+  skip_to, test_keys, with_server, withdraw,
 }
 
 with scenarios, Keys, keys.KeyChecks = test_keys()
@@ -166,18 +166,55 @@ test "a course that's dropped before a due date ends, and added after it, is a n
   })
 }
 
-// ## Open questions
-// This shows what NOTES.md asks the owner about, and may change with the answer.
+// ## Late charges
 
-test "a second late charge shares the first one's date, however near that is (question 7)" {
+// Her two letters paid for everything, and were withdrawn a month apart after the last due date.
+fn bill_with_late_charges(fund: Account) -> TestBill {
+  ana = new_bill("ana", new_open_term([1000, 200, 50]))
+  ana.take_courses(["C1000"])
+  (small, large) = (ana.file_up_to(fund, 100), ana.file_up_to(fund, 900))
+  skip_to("2027-06-10T08:00:00-05:00")
+  withdraw(small)
+  skip_to("2027-07-10T08:00:00-05:00")
+  withdraw(large)
+  ana
+}
+
+fn TestBill.late(self) -> List<Text> {
+  all = @installments()
+  expect all[..3] == ["2027-03-31 0.00", "2027-04-30 0.00", "2027-05-31 0.00"]
+  copy all[3..]
+}
+
+test "a second late charge gets its own 30 days" {
   with_server(() => {
-    ana = new_bill("ana", new_term())
-    for (moment, course) in [("2027-06-01T08:00:00", "FIS"), ("2027-07-01T23:00:00", "MAT")] {
-      skip_to("{moment}-05:00")
+    ana = bill_with_late_charges(new_sponsor("fund"))
+    expect ana.late() == ["2027-07-10 100.00", "2027-08-09 900.00"]
+    skip_to("2027-07-11T08:00:00-05:00")
+    expect ana.overdue() == ["2027-07-10 100.00"]
+  })
+}
+
+test "one day's late charges share a date, and a fall comes off the latest" {
+  with_server(() => {
+    fund = new_sponsor("fund")
+    ana = bill_with_late_charges(fund)
+    skip_to("2027-07-11T08:00:00-05:00")
+    for course in ["C200", "C50"] {
       expect bursar().put(ana.path("courses/{course}"), "").status() == 204
     }
 
-    skip_to("2027-07-02T00:00:00-05:00")
-    expect ana.overdue() == ["2027-07-01 1800.00"]
+    expect ana.late() == ["2027-07-10 100.00", "2027-08-09 900.00", "2027-08-10 250.00"]
+
+    skip_to("2027-07-12T08:00:00-05:00")
+    _ = ana.file_up_to(fund, 300)
+    expect ana.late() == ["2027-07-10 100.00", "2027-08-09 850.00", "2027-08-10 0.00"]
+    last = ana.file_up_to(fund, 900)
+    expect ana.late() == ["2027-07-10 50.00", "2027-08-09 0.00", "2027-08-10 0.00"]
+
+    skip_to("2027-07-13T08:00:00-05:00")
+    withdraw(last)
+    expect ana.late()
+      == ["2027-07-10 100.00", "2027-08-09 0.00", "2027-08-10 0.00", "2027-08-12 850.00"]
   })
 }
