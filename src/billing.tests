@@ -29,9 +29,11 @@ type Action =
   | void(Term, u8)
   | skip_days
 
-// These fall on both sides of the due dates, and of the one that a charge on June 1st would get.
+// These fall on both sides of the due dates, and of those that charges on June 1st and July 1st
+// get.
 const days: List<Text> = [
   "2027-03-01", "2027-03-31", "2027-04-01", "2027-05-01", "2027-06-01", "2027-07-01", "2027-07-02",
+  "2027-07-31", "2027-08-01",
 ]
 
 type Actions = List<Action> where it.size <= 20
@@ -55,6 +57,13 @@ test "every payer's bill agrees with the model after each change" (actions: Acti
 test "the model agrees once a fall has emptied an overdue installment" (actions: Actions) {
   set_time_limit(5m)
   play(opening + [:skip_days, :skip_days, :add_or_drop(:first, :chemistry)] + actions)
+}
+
+test "the model agrees once there are two late charges" (actions: Actions) {
+  set_time_limit(5m)
+  until_june = List.filled(4, Action.skip_days)
+  late: List<Action> = [:add_or_drop(:first, :physics), :skip_days, :add_or_drop(:first, :calculus)]
+  play(opening + until_june + late + actions)
 }
 
 // Generated actions seldom line up this well.
@@ -143,7 +152,8 @@ fn World.new() -> World {
 
   installments =
     ["2027-03-31", "2027-04-30", "2027-05-31"].map(day => model.Installment { due_on: date(day) })
-  World { bills: [first, second], sponsors, models: List.filled(2, model.Bill { installments }) }
+  empty = model.Bill { installments, last_due_on: date("2027-05-31") }
+  World { bills: [first, second], sponsors, models: [empty, empty] }
 }
 
 fn World.act(edit self, action: Action) {

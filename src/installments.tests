@@ -64,3 +64,25 @@ test "no run of changes hides an overdue debt, or makes one up" (changes: List<C
     expect past.sum(each => each.amount) == min(change.total, fell_due_at.values().sum())
   }
 }
+
+fn owed_by(plan: [Installment], day: Date) -> Soles {
+  plan.filter(each => each.due_on <= day).sum(each => each.amount)
+}
+
+test "a late rise always gets 30 days, and nothing else is moved" (changes: List<Change>) {
+  var plan = plan_of([0, 0, 0]), today = on(6, 1)
+  for change in changes {
+    today = days_after(today, change.wait.days)
+    before = plan
+    plan = replan(before, change.total, today)
+
+    // Apart from what refills the past, no more is owed within 30 days, and no less unless it fell.
+    past = owed_by(plan, days_after(today, -1))
+    for day in today.through(days_after(today, 29)) {
+      expect owed_by(plan, day) == max(past, min(owed_by(before, day), change.total))
+    }
+
+    expect owed_by(plan, days_after(today, 30)) == change.total
+    expect before.all(listed => plan.count(each => each.due_on == listed.due_on) == 1)
+  }
+}

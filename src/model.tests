@@ -69,6 +69,7 @@ pub data Bill {
   letters: List<Letter> = [],
   payments: List<Payment> = [],
   installments: List<Installment>,
+  last_due_on: Date,  // The term's own.
 }
 
 pub fn Bill.lines(self) -> List<Line> {
@@ -134,19 +135,29 @@ pub fn Bill.spread(edit self, today: Date) {
     rise -= refill
   }
 
-  var past = @installments.filter(each => each.due_on < today)
+  for edit each in reverse @installments {
+    cut = (-rise).clamp(0, each.amount)
+    each.amount -= cut
+    rise += cut
+  }
+
+  if today > @last_due_on {
+    if rise == 0 { return }
+    due_on = Date.from_day_number(today.day_number() + 30)
+    if not @installments.any(each => each.due_on == due_on) {
+      @installments.push(Installment { due_on })
+    }
+
+    for edit each in @installments {
+      if each.due_on == due_on { each.amount += rise }
+    }
+
+    return
+  }
+
+  past = @installments.filter(each => each.due_on < today)
   var coming = @installments.filter(each => each.due_on >= today)
-  var rest = share - past.sum(each => each.amount)
-  for at in reverse 0..past.size {
-    cut = min(past[at].amount, max(-rest, 0))
-    past[at].amount -= cut
-    rest += cut
-  }
-
-  if coming.is_empty() and rest > 0 {
-    coming.push(Installment { due_on: Date.from_day_number(today.day_number() + 30) })
-  }
-
+  rest = share - past.sum(each => each.amount)
   for at in 0..coming.size {
     odd = if at < rest.units % coming.size { 1 } else { 0 }
     coming[at].amount = Soles.units(rest.units / coming.size + odd)
