@@ -8,7 +8,6 @@ SPEC.md is silent on these. Each says what the program does until the owner deci
 3. **Is a late drop refunded in full?** Yes, and it doesn't count as an attempt. So after the term's last day for changes, only the bursar can add or drop.
 4. **Does freed sponsorship need the sponsor's consent?** No. It goes at once to the remaining lines that the letter covers.
 5. **May ids show how many letters and accounts there are?** Yes. They're numbered across the university, so a student or a sponsor can tell how many came before theirs, but not whose they are. The alternative is random ids, which would change every path.
-7. **Does every late charge get 30 days?** No, only one that comes after all of the bill's dates. Its date then counts as a due date, so a second charge shares it, even on the day itself. The alternative is a new date for each.
 8. **Can a payment bounce once it's been refunded?** No. It can't be voided while its refund stands, and voiding both leaves a balance of zero, so the bill can't show that the payer owes the refund back. The alternative is to let what's paid go below zero.
 9. **Does a corrected letter keep what its sponsor has paid?** No. The withdrawn letter has the credit and the new one is `unpaid`, until the bursar records a refund on one and a payment on the other. The alternative is to move the credit when the same sponsor files again.
 
@@ -31,8 +30,10 @@ SPEC.md is silent on these. Each says what the program does until the owner deci
 - Only the bursar is shown a payment's `id`. Each history numbers its own changes from 1.
 - A course is a repeat if the student has it in a term that starts earlier, or in their earlier attempts. Of terms that start on the same day, the one added first counts as earlier. A change to their courses or attempts reworks the bills that it affects.
 - A new price applies only to those who add the course afterward. A term can't be edited.
-- The student's share is spread equally over the due dates that haven't passed, with odd céntimos on the earliest. A fall comes off those first, and then off the latest past ones. A rise after the last date gets a new one, 30 days away (question 7).
+- Up to and on the term's last due date, the student's share is spread equally over the due dates that haven't passed, with odd céntimos on the earliest. A fall comes off those first, and then off the latest past ones.
 - Any rise first refills the past installments, earliest first, each up to what it fell due at, so even a different course can be overdue at once. One that was stored before this rule counts as having fallen due at the amount that it had at the upgrade.
+- After the term's last due date, what's left of a rise after that refilling is a late installment, due 30 days from that day. Rises on the same day share one. No rise on another day goes on one that's still to come, and they're never evened out. A fall comes off the latest first, and one that falls to zero stays listed.
+- If the copies' clocks disagree at midnight, a rise goes on the late installment that a copy on the later day has already made.
 - Payments go to the earliest installments. Days end at midnight in Lima.
 - A payment may be more than is due. A credit stays with its payer, in its term or on its letter, and counts toward any later charge there until the bursar refunds it.
 - A student's payments in one term, or a sponsor's on one letter, each have a different reference, and so do their refunds, unless one is voided. A payment can't be voided if that would leave more refunded than paid.

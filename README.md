@@ -60,6 +60,8 @@ A `promise` has these fields, and only the first is required.
 ## Overdue debts
 An installment falls due at the amount that it has when its date ends. If the student's share falls and later rises, the past installments are refilled first, so dropping a course and adding it again doesn't put off a debt. That has a limit: a course that's dropped before a due date ends, and added after it, is a new charge, and goes on the dates to come.
 
+After the term's last due date, each day's rises get a late installment of their own, due in 30 days. The same limit applies to those: if one falls and the share rises on another day before its date has ended, the rise gets a new 30 days.
+
 ## What's proved, checked and tested
 **Proved,** of the calculations, whenever they return. Once the entries that rework a bill are posted:
 - The shares of each charge add up exactly to it, and none is negative.
@@ -70,10 +72,11 @@ An installment falls due at the amount that it has when its date ends. If the st
 The first two rest on a check of each move that the search proposes, which runs on every call. Of the student's installments:
 - They add up to the student's share. No change alters what a past one fell due at, or makes it more than that.
 - No run of changes hides an overdue debt. After a change, and on each day until the next, the past ones add up to the share or to all that they fell due at, whichever is less. One is only below what it fell due at if all the later ones are zero.
-- Those to come differ by at most a céntimo. A date is only added when all the others have passed, and it's 30 days away.
+- Until there's a late installment, those to come differ by at most a céntimo. The first late one is only added when all the term's dates have passed.
+- Each new late installment is 30 days away, and later than all the others. Once there is one, a fall comes off the latest first, none is removed, and none to come grows unless it's the last and at least 30 days away.
 - Payments go to the earliest, and what's unpaid on them adds up to what the student still owes.
 
-The proofs stop at the SQL. They don't say that the right charges, letters, shares or date are passed in, that the result is saved, or what a reply shows. That the ids are distinct and the dates are in order is checked on every call.
+The proofs stop at the SQL. They don't say that the right charges, letters, shares, installments or date are passed in, that the result is saved, or what a reply shows. That the ids are distinct and the dates are in order is checked on every call.
 
 **Checked by the database at each commit,** by rules written apart from that code, so they also cover a new route:
 - Shares add up to their charge, or are all zero once it's dropped. No ledger entry is changed or deleted.
@@ -83,7 +86,7 @@ The proofs stop at the SQL. They don't say that the right charges, letters, shar
 - Installments add up, and one is only below what it fell due at if all the later ones are zero. Once its date has been past for five minutes, it can't be deleted, added above zero or made more than it fell due at, and what it fell due at can't change.
 - No refund is more than its payer's credit.
 
-Those rules say nothing of which term has a course's first attempt, or of which letter pays first.
+Those rules say nothing of which term has a course's first attempt, of which letter pays first, or of which date to come a rise goes on.
 
 **Only tested:**
 - Which term has the first attempt, the order in which letters pay, loading bills, and the amounts that bills, invoices, histories and lists show. A model follows two terms through adds, drops, letters, earlier attempts, payments, refunds, voids and passing days.

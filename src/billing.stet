@@ -58,10 +58,13 @@ fn rework_installments(edit tx: Tx, locked: LockedFile, term_id: Int) {
 // Returns the student's installments in order. A due date with nothing on it yet has one of zero.
 pub fn plan(edit tx: Tx, file: StudentFile, term_id: Int) -> List<Installment> {
   tx.all<Installment>("""
-    select due_on, sum(amount) as amount, sum(reduced_by) as reduced_by from (
-      select due_on, amount, reduced_by from {file.installments()} where term_id = {term_id}
+    select due_on, sum(amount) as amount, sum(reduced_by) as reduced_by,
+      not bool_or(is_term_date) as is_late
+    from (
+      select due_on, amount, reduced_by, false as is_term_date from {file.installments()}
+      where term_id = {term_id}
       union all
-      select unnest(due_dates), 0, 0 from {access.terms()} where id = {term_id}) as dates
+      select unnest(due_dates), 0, 0, true from {access.terms()} where id = {term_id}) as dates
     group by due_on order by due_on
     """)
 }

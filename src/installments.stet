@@ -7,14 +7,16 @@ pub data Installment is Row {
   due_on: Date,
   amount: Soles,
   reduced_by: Soles = 0,  // How far it's below what it was when its date ended.
+  is_late: Bool = false,  // Its date isn't one of the term's, and comes after them.
 } where amount >= 0 and reduced_by >= 0
 
-// How far away a new date is, for something that's billed after all of the plan's have passed.
+// How far away a late installment is, for something that's billed after the term's last due date.
 const days_for_late_charge = 30
 
 // Returns `plan`, which is in order of date, with amounts that add up to `total`. Those whose dates
-// have passed get what they fell due at, as far as the total reaches. The others share the rest
-// equally, and the earliest take any odd céntimos.
+// have passed get what they fell due at, as far as the total reaches. The term's dates to come
+// share the rest equally, and the earliest take any odd céntimos. Once there are none, the late
+// installments keep what they have, as far as the rest reaches, and any more is due in 30 days.
 pub fn replan(plan: [Installment], total: Soles, today: Date) -> List<Installment> {
   require total >= 0
   require every at, each in plan {
@@ -25,6 +27,7 @@ pub fn replan(plan: [Installment], total: Soles, today: Date) -> List<Installmen
   claim plan.size <= result.size <= plan.size + 1
   claim every at, before in plan {
     result[at].due_on == before.due_on
+      and result[at].is_late == before.is_late
       and if before.due_on < today { fell_due_at(result[at]) == fell_due_at(before) }
   }
 
@@ -36,45 +39,65 @@ pub fn replan(plan: [Installment], total: Soles, today: Date) -> List<Installmen
   claim past_amount(result, today) == min(fallen_due(plan, today), total)
   claim puts_nothing_off(result)
 
-  // Those to come differ by at most a céntimo, and the earlier one has it.
+  // Until there's a late one, those to come differ by at most a céntimo, and the earlier has it.
   claim every at, before in plan {
-    if before.due_on >= today {
+    if before.due_on >= today and not has_late(plan) {
       every later in at + 1..plan.size { 0 <= result[at].amount - result[later].amount <= 0.01 }
     }
   }
 
-  // A date is only added if every other has passed, and it leaves 30 days to pay.
+  // After that, a fall comes off the latest first, and a rise only goes on one that's 30 days away.
+  claim every at, before in plan {
+    if before.due_on >= today and has_late(plan) and result[at].amount < before.amount {
+      every later in at + 1..result.size { result[later].amount == 0 }
+    }
+  }
+
+  claim every at, before in plan {
+    if before.due_on >= today and has_late(plan) and result[at].amount > before.amount {
+      at == result.size - 1 and before.due_on.day_number() >= today.day_number() + 30
+    }
+  }
+
+  // A date is only added once the term's have passed. It's the last, and leaves 30 days to pay.
   claim if result.size > plan.size {
-    plan.all(each => each.due_on < today)
+    (has_late(plan) or plan.all(each => each.due_on < today))
+      and plan.all(each => each.due_on < result[plan.size].due_on)
+      and result[plan.size].is_late
       and result[plan.size].amount > 0
       and result[plan.size].due_on > today
       and result[plan.size].due_on.day_number() == today.day_number() + 30
   }
 
+  // A late installment shows that the term's dates have passed, even if this copy's clock is slow.
+  has_late_one = plan.any(each => each.is_late)
   var replanned = List<Installment>(), left = total
   var dates_left = plan.count(each => each.due_on >= today)
   for at, before in plan {
     invariant replanned.size == at
       and left >= 0
       and replanned.sum(each => each.amount) + left == total
-    invariant dates_left == plan[at..].count(each => each.due_on >= today)
+    invariant has_late_one or dates_left == plan[at..].count(each => each.due_on >= today)
     invariant past_amount(replanned, today) == min(fallen_due(plan[..at], today), total)
     invariant if at == 0 or plan[at - 1].due_on < today {
       past_amount(replanned, today) + left == total
     }
 
     invariant every done in 0..at {
-      if replanned[done].reduced_by > 0 {
+      if replanned[done].reduced_by > 0
+          or (has_late_one and replanned[done].amount < plan[done].amount) {
         left == 0 and every later in done + 1..at { replanned[later].amount == 0 }
       }
     }
 
     invariant every done in 0..at {
-      if plan[done].due_on >= today { is_fair_part(replanned[done].amount, left, dates_left) }
+      if plan[done].due_on >= today and not has_late_one {
+        is_fair_part(replanned[done].amount, left, dates_left)
+      }
     }
 
     invariant every done in 0..at {
-      if plan[done].due_on >= today {
+      if plan[done].due_on >= today and not has_late_one {
         every later in done + 1..at {
           0 <= replanned[done].amount - replanned[later].amount <= 0.01
         }
@@ -86,22 +109,34 @@ pub fn replan(plan: [Installment], total: Soles, today: Date) -> List<Installmen
       whole = before.amount + before.reduced_by
       amount = min(whole, left)
       reduced_by = whole - amount
+    } else if has_late_one {
+      amount = min(before.amount, left)
     } else {
       amount = Soles.units(left.units.ceil_div(dates_left))
       proof next_part(left, dates_left, amount)
       dates_left -= 1
     }
 
-    replanned.push(Installment { due_on: before.due_on, amount, reduced_by })
+    replanned.push(Installment { ..before, amount, reduced_by })
     left -= amount
   }
 
   if left > 0 {
     due_on = today.plus_days(days_for_late_charge) else panic("today is long before the year 9999")
-    replanned.push(Installment { due_on, amount: left })
+
+    // One day's rises share a date. It's only later if another copy's clock has passed midnight.
+    if edit replanned.last() is some(last) and last.due_on >= due_on {
+      last.amount += left
+    } else {
+      replanned.push(Installment { due_on, amount: left, is_late: true })
+    }
   }
 
   replanned
+}
+
+spec fn has_late(plan: [Installment]) -> Bool {
+  any each in plan { each.is_late }
 }
 
 spec fn fell_due_at(past: Installment) -> Soles { past.amount + past.reduced_by }

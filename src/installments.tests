@@ -24,9 +24,24 @@ test "a fall comes off the dates to come, and then off the latest that has passe
   expect replan(plan_of([100, 100, 100]), 150, on(4, 21)) == reduced
 }
 
+fn late(due_on: Date, amount: Soles) -> Installment {
+  Installment { due_on, amount, is_late: true }
+}
+
 test "a rise after the last date is due 30 days later" {
-  expect replan(plan_of([100, 100, 100]), 350, on(6, 1))
-    == plan_of([100, 100, 100]) + [Installment { due_on: on(7, 1), amount: 50 }]
+  plan = plan_of([100, 100, 100])
+  expect replan(plan, 350, on(5, 20)) == plan_of([100, 100, 150])
+  expect replan(plan, 350, on(5, 21)) == plan + [late(on(6, 20), 50)]
+  expect replan(plan, 350, on(6, 1)) == plan + [late(on(7, 1), 50)]
+}
+
+test "a copy whose clock hasn't reached midnight adds to the late installment of one that has" {
+  plan = plan_of([100, 100, 100])
+  for today in [on(5, 20), on(6, 1)] {
+    tomorrow = days_after(today, 1)
+    expect replan(replan(plan, 350, tomorrow), 400, today)
+      == plan + [late(days_after(tomorrow, 30), 100)]
+  }
 }
 
 test "the same total leaves a plan alone on any later day" (total: money.Amount) {
