@@ -2,7 +2,8 @@ import keys
 import tasks
 import server/scenarios
 import ./scenes {
-  bursar, listed, new_bill, new_sponsor, new_term, pay, refund, skip_to, test_keys, with_server,
+  bursar, listed, new_bill, new_open_term, new_sponsor, new_term, overdue_students, pay, refund,
+  skip_to, test_keys, with_server, withdraw,
 }
 
 with scenarios, Keys, keys.KeyChecks = test_keys()
@@ -64,6 +65,59 @@ test "a mistaken payment is voided, but not while its refund stands" {
 
     expect pay(path, 10).status() == 201
     expect ana.show().json_at("balance.paid") == "10.00" and ana.show().int_at("payments.size") == 3
+  })
+}
+
+test "a student's check can bounce after part of it is refunded" {
+  with_server(() => {
+    ana = new_bill("ana", new_open_term([700, 300]))
+    path = ana.path("payments")
+    ana.take_courses(["C700", "C300"])
+
+    skip_to("2027-03-02T08:00:00-05:00")
+    bounced = pay(path, 1000).int_at("id")
+    expect ana.drop("C300").status() == 204 and refund(path, 300).status() == 201
+    expect bursar().post("/payments/{bounced}/void", "").status() == 204
+    expect ana.show().json_at("balance")
+      == `{"billed":700.00,"paid":-300.00,"due":1000.00,"credit":0.00}`
+    expect listed(ana.show(), "installments", ["amount", "unpaid", "is_overdue"])
+      == ["233.34 233.34 false", "233.33 233.33 false", "233.33 233.33 false"]
+    expect overdue_students(ana.term) == ["ana"]
+    expect refund(path, 0.01, "R2").status() == 409
+
+    expect pay(path, 400, "P2").status() == 201
+    expect ana.show().json_at("balance")
+      == `{"billed":700.00,"paid":100.00,"due":600.00,"credit":0.00}`
+    expect listed(ana.show(), "installments", ["unpaid"]) == ["133.34", "233.33", "233.33"]
+    expect overdue_students(ana.term).is_empty()
+  })
+}
+
+fn letters_that_are(status: Str) -> List<Text> {
+  listed(bursar().get("/letters?status={status}"), "items", [
+    "balance.billed", "balance.paid", "balance.due",
+  ])
+}
+
+test "a sponsor's payment can bounce after it's refunded" {
+  with_server(() => {
+    ana = new_bill("ana", new_open_term([600]))
+    ana.take_courses(["C600"])
+    letter = ana.file(new_sponsor("fund"), `{"covers":["tuition"]}`).int_at("id")
+    path = "/letters/{letter}/payments"
+    bounced = pay(path, 600).int_at("id")
+    expect ana.drop("C600").status() == 204
+    refunded = refund(path, 600).int_at("id")
+
+    expect bursar().post("/payments/{bounced}/void", "").status() == 204
+    expect letters_that_are("unpaid") == ["0.00 -600.00 600.00"]
+    expect letters_that_are("unused").is_empty()
+    expect ana.show().json_at("balance.due") == "0.00" and overdue_students(ana.term).is_empty()
+
+    withdraw(letter)
+    expect letters_that_are("withdrawn") == ["0.00 -600.00 600.00"]
+    expect bursar().post("/payments/{refunded}/void", "").status() == 204
+    expect letters_that_are("withdrawn") == ["0.00 0.00 0.00"]
   })
 }
 
