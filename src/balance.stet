@@ -13,12 +13,12 @@ pub fn Balance.new(billed: Soles, paid: Soles) -> Balance {
   Balance { billed, paid, due: max(billed - paid, 0), credit: max(paid - billed, 0) }
 }
 
-// Returns what's left to pay on each installment. Payments go to the earliest first.
+// Returns what's left to pay on each installment. Payments go to the earliest first. If `paid` is
+// below zero, that part is owed at once, and is on none of them.
 pub fn unpaid(plan: [Installment], paid: Soles) -> List<Soles> {
-  require paid >= 0
   claim result.size == plan.size
   claim every at, installment in plan { 0 <= result[at] <= installment.amount }
-  claim result.sum() == max(plan.sum(installment => installment.amount) - paid, 0)
+  claim result.sum() + max(-paid, 0) == max(plan.sum(installment => installment.amount) - paid, 0)
   claim every at, installment in plan {
     result[at] == min(installment.amount, max(plan[..at + 1].sum(each => each.amount) - paid, 0))
   }

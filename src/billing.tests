@@ -66,6 +66,19 @@ test "the model agrees once there are two late charges" (actions: Actions) {
   play(opening + until_june + late + actions)
 }
 
+test "the model agrees once refunded payments have bounced" (actions: Actions) {
+  set_time_limit(5m)
+  bounces: List<Action> = [
+    :add_or_drop(:second, :calculus),
+    :add_or_drop(:second, :physics),
+    :refund(:second, :student, :half),
+    :refund(:second, :letter(1), :all),
+    :void(:second, 0),
+    :void(:second, 1),
+  ]
+  play(opening + bounces + actions)
+}
+
 // Generated actions seldom line up this well.
 test "the model agrees through a year of drops, refunds, voids and late charges" {
   play([
@@ -253,14 +266,8 @@ fn World.void(edit self, term: Term, number: u8) {
   if bill.payments.is_empty() { return }
 
   at = Int(number) % bill.payments.size
-  payment = bill.payments[at]
-  reply = bursar().post("/payments/{payment.id}/void", "")
-  if not payment.is_void and payment.amount > bill.paid(payment.payer) {
-    expect reply.text_at("code") == "already_refunded"
-  } else {
-    expect reply.status() == 204
-    bill.payments[at].is_void = true
-  }
+  expect bursar().post("/payments/{bill.payments[at].id}/void", "").status() == 204
+  bill.payments[at].is_void = true
 }
 
 // ## Comparing them
@@ -331,7 +338,8 @@ fn expect_receivable(bill: TestBill, expected: model.Bill, today: Date, is_liste
   expect listed(list, "items", ["name"]).has("ana") == is_listed
   if not is_listed { return }
 
-  is_overdue = any at in 0..expected.installments.size { expected.is_overdue(at, today) }
+  is_overdue = expected.paid(none) < 0
+    or any at in 0..expected.installments.size { expected.is_overdue(at, today) }
   expect list.json_at("items.0.balance") == balance_json(expected, none)
   expect list.json_at("items.0.is_overdue") == "{is_overdue}"
 

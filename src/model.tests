@@ -111,8 +111,8 @@ pub fn Bill.credit(self, payer: Int?) -> Soles { max(@paid(payer) - @billed(paye
 
 pub fn Bill.status(self, letter: Letter) -> Text {
   if letter.is_withdrawn { return "withdrawn" }
-  if @billed(letter.id) == 0 { return "unused" }
-  if @due(letter.id) > 0 { "unpaid" } else { "paid" }
+  if @due(letter.id) > 0 { return "unpaid" }
+  if @billed(letter.id) == 0 { "unused" } else { "paid" }
 }
 
 // ## Installments
