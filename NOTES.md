@@ -8,13 +8,12 @@ SPEC.md is silent on these. Each says what the program does until the owner deci
 3. **Is a late drop refunded in full?** Yes, and it doesn't count as an attempt. So after the term's last day for changes, only the bursar can add or drop.
 4. **Does freed sponsorship need the sponsor's consent?** No. It goes at once to the remaining lines that the letter covers.
 5. **May ids show how many letters and accounts there are?** Yes. They're numbered across the university, so a student or a sponsor can tell how many came before theirs, but not whose they are. The alternative is random ids, which would change every path.
-8. **Can a payment bounce once it's been refunded?** No. It can't be voided while its refund stands, and voiding both leaves a balance of zero, so the bill can't show that the payer owes the refund back. The alternative is to let what's paid go below zero.
 9. **Does a corrected letter keep what its sponsor has paid?** No. The withdrawn letter has the credit and the new one is `unpaid`, until the bursar records a refund on one and a payment on the other. The alternative is to move the credit when the same sponsor files again.
 
 ## Rules that must always hold
 1. The payers' shares of every charge add up exactly to that charge.
 2. A sponsor never pays for a line that its letter excludes, nor more than its percentage or its ceiling.
-3. A dropped course's refund goes to those who paid for it, and nobody is refunded more than they overpaid.
+3. A dropped course's refund goes to those who paid for it, and no refund is more than its payer's credit when it's recorded.
 4. A student never pays for something that a letter could still cover, so freed sponsorship goes to the remaining courses.
 5. A student's installments add up exactly to their share, and one whose date has passed is never more than it fell due at, which is the amount that it had when its date ended.
 6. A student sees only their own bill, and a sponsor only its own invoices.
@@ -25,7 +24,7 @@ SPEC.md is silent on these. Each says what the program does until the owner deci
 - A letter with a ceiling pays for the earliest lines first, but moves to others if that lets a later letter pay more. So the student pays the least that the letters allow.
 - A percentage is rounded down to the céntimo on each line, and the student pays the difference.
 - A letter can't be edited or restored. Withdraw it and file another. Its payments stay with it as credit.
-- A letter is `withdrawn` if it has been, `unused` if it's billed nothing, `unpaid` if it's billed more than it has paid, and otherwise `paid`.
+- A letter is `withdrawn` if it has been, `unpaid` if it has anything due, `unused` if it's billed nothing, and otherwise `paid`. A withdrawn one still shows its `due`.
 - An invoice is a live statement of one letter, and not a tax document. It doesn't name the other payers or show what they've paid, though its own shares depend on their letters.
 - Only the bursar is shown a payment's `id`. Each history numbers its own changes from 1.
 - A course is a repeat if the student has it in a term that starts earlier, or in their earlier attempts. Of terms that start on the same day, the one added first counts as earlier. A change to their courses or attempts reworks the bills that it affects.
@@ -36,7 +35,8 @@ SPEC.md is silent on these. Each says what the program does until the owner deci
 - If the copies' clocks disagree at midnight, a rise goes on the late installment that a copy on the later day has already made.
 - Payments go to the earliest installments. Days end at midnight in Lima.
 - A payment may be more than is due. A credit stays with its payer, in its term or on its letter, and counts toward any later charge there until the bursar refunds it.
-- A student's payments in one term, or a sponsor's on one letter, each have a different reference, and so do their refunds, unless one is voided. A payment can't be voided if that would leave more refunded than paid.
+- A student's payments in one term, or a sponsor's on one letter, each have a different reference, and so do their refunds, unless one is voided.
+- A payment can be voided even if a refund stands. `paid` may then be below zero, and `due` is still what's billed less what's paid. A student's installments keep their amounts, each wholly unpaid. The part below zero is owed at once, so the bursar's list shows them as overdue, and later payments settle it first.
 - A reference, a student's code and the name of a term or a sponsor are compared exactly, so case and accents count. One is refused if it has a space at either end, or any invisible character but a plain space.
 - A course's code is 1 to 16 capital letters or digits. The codes in a letter or in earlier attempts needn't be in the catalog.
 - In one term, a student may have 30 courses and 10 letters in force, and may add courses 200 times, after which only the bursar can. A term has 1 to 12 due dates, a list of courses has at most 200, and an amount is at most 1,000,000,000.

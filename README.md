@@ -44,7 +44,7 @@ Every route but `GET /healthz` needs a bearer token. `…` stands for `/students
 | `GET /letters` | sponsor, bursar | Each letter's balance. Filter by `status` (`unused`, `unpaid`, `paid` or `withdrawn`), `has_credit`, `term_id`, `sponsor_id` or `student_id` |
 | `GET /letters/:id/invoice`, `GET /letters/:id/history` | sponsor, bursar | What a letter is billed for, and every change to that |
 | `POST …/payments`, `POST /letters/:id/payments` | bursar | The student's or the sponsor's money: a `kind` of `payment` or `refund`, an `amount` and a `reference` |
-| `POST /payments/:id/void` | bursar | Cancels a mistaken payment or refund. The bursar sees its `id` on the bill or the invoice |
+| `POST /payments/:id/void` | bursar | Cancels a mistaken or bounced payment, even if it's been refunded, or a mistaken refund. The bursar sees its `id` on the bill or the invoice |
 | `GET /terms/:term/bills` | bursar | Each student's balance. Filter by `is_overdue` or `has_credit` |
 
 A `promise` has these fields, and only the first is required.
@@ -74,7 +74,7 @@ The first two rest on a check of each move that the search proposes, which runs 
 - No run of changes hides an overdue debt. After a change, and on each day until the next, the past ones add up to the share or to all that they fell due at, whichever is less. One is only below what it fell due at if all the later ones are zero.
 - Until there's a late installment, those to come differ by at most a céntimo. The first late one is only added when all the term's dates have passed.
 - Each new late installment is 30 days away, and later than all the others. Once there is one, a fall comes off the latest first, none is removed, and none to come grows unless it's the last and at least 30 days away.
-- Payments go to the earliest, and what's unpaid on them adds up to what the student still owes.
+- Payments go to the earliest, and what's unpaid on them adds up to what the student still owes, apart from any part of `paid` that's below zero. While there is one, each is wholly unpaid.
 
 The proofs stop at the SQL. They don't say that the right charges, letters, shares, installments or date are passed in, that the result is saved, or what a reply shows. That the ids are distinct and the dates are in order is checked on every call.
 
@@ -84,7 +84,7 @@ The proofs stop at the SQL. They don't say that the right charges, letters, shar
 - Each course that a student has is a first attempt in exactly one term, or in none if it's among their earlier attempts.
 - The student pays for nothing that a letter could pay, even by taking over from another letter that could then pay elsewhere.
 - Installments add up, and one is only below what it fell due at if all the later ones are zero. Once its date has been past for five minutes, it can't be deleted, added above zero or made more than it fell due at, and what it fell due at can't change.
-- No refund is more than its payer's credit.
+- No refund is more than its payer's credit when it's recorded. A payment or a refund is never deleted, and is only changed as it's voided.
 
 Those rules say nothing of which term has a course's first attempt, of which letter pays first, or of which date to come a rise goes on.
 

@@ -3,7 +3,8 @@ import json { Json }
 import ./installments { Installment }
 import ./money { Soles }
 
-// `paid` is after refunds. `credit` is what the university owes back.
+// `paid` is after refunds, so it's below zero if a refunded payment has bounced. `credit` is what
+// the university owes back.
 pub data Balance is Json { billed: Soles, paid: Soles, due: Soles, credit: Soles }
 
 pub fn Balance.new(billed: Soles, paid: Soles) -> Balance {
@@ -23,10 +24,10 @@ pub fn unpaid(plan: [Installment], paid: Soles) -> List<Soles> {
     result[at] == min(installment.amount, max(plan[..at + 1].sum(each => each.amount) - paid, 0))
   }
 
-  var amounts = List<Soles>(), left = paid
+  var amounts = List<Soles>(), left = max(paid, 0)
   for at, installment in plan {
     invariant left >= 0 and min(left, amounts.sum()) == 0
-    invariant amounts.sum() - left == plan[..at].sum(done => done.amount) - paid
+    invariant amounts.sum() - left == plan[..at].sum(done => done.amount) - max(paid, 0)
 
     applied = min(installment.amount, left)
     amounts.push(installment.amount - applied)

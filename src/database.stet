@@ -372,5 +372,14 @@ pub Migrations is db.Schema {
         """,
     ),
     db_rules.drop("past_installment_never_grows"),
+    // A refund is checked as it's recorded, by `refund_within_credit`. With these, only a void can
+    // later leave more refunded than paid.
+    db_rules.on_update(
+      "payment_is_only_voided",
+      "payment",
+      "old.voided_at is null and new.voided_at is not null",
+    ),
+    db_rules.on_delete("payment_is_kept", "payment", "false"),
+    db_rules.drop("refunds_within_payments"),
   ]
 }

@@ -215,11 +215,15 @@ test "the database refuses to refund what a payer hasn't overpaid" {
         """,
     )
 
-    expect scenes.refund("/letters/1/payments", 100).status() == 201
+    refunded = scenes.refund("/letters/1/payments", 100).int_at("id")
     expect_refused(
-      "refunds_within_payments",
-      "update payment set voided_at = now() where kind = 'payment'",
+      "payment_is_only_voided",
+      "update payment set amount = 101 where kind = 'refund'",
     )
+    expect_refused("payment_is_kept", "delete from payment where kind = 'payment'")
+
+    expect bursar().post("/payments/{refunded}/void", "").status() == 204
+    expect_refused("payment_is_only_voided", "update payment set voided_at = null where net = 0")
   })
 }
 

@@ -51,8 +51,8 @@ fn standings(reader: InvoiceReader) -> sql.Rows<Standing> {
       billed, paid,
       case
         when withdrawn_at is not null then 'withdrawn'
-        when billed = 0 then 'unused'
         when paid < billed then 'unpaid'
+        when billed = 0 then 'unused'
         else 'paid' end as status
     from {reader.letters()}
       join {access.sponsors()} on sponsor.id = letter.sponsor_id

@@ -77,16 +77,13 @@ fn record(edit tx: Tx, bursar: Bursar, payer: Payer, new: NewPayment) -> Created
 }
 
 // Cancels a payment or a refund that was recorded by mistake, or that bounced. It stays listed.
+// Any refund of it stands, so the payer then owes that back.
 fn void(bursar: Bursar, edit tx: Tx, id: Int) {
   payer = error.found(tx.one<Payer>("select * from {access.all_payments(bursar)} where id = {id}"))
   locked = access.lock_for_bursar(edit tx, bursar, payer.student_id)
   tx.execute(
     "update {locked.payments(bursar)} set voided_at = now() where id = {id} and voided_at is null"
   )
-
-  if balance_of(edit tx, locked.file, payer.term_id, payer.letter_id).paid < 0 {
-    fail error.conflict("Void the refund of this payment first.", code: "already_refunded")
-  }
 }
 
 pub fn balance_of(edit tx: Tx, file: StudentFile, term_id: Int, letter_id: Int?) -> Balance {

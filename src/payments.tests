@@ -51,15 +51,14 @@ test "a payment is recorded once, and two refunds at once can't both take the cr
   })
 }
 
-test "a mistaken payment is voided, but not while its refund stands" {
+test "a mistaken payment and its refund are voided, in either order" {
   with_server(() => {
     ana = new_bill("ana", new_term())
     path = ana.path("payments")
     (paid, refunded) = (pay(path, 100).int_at("id"), refund(path, 100).int_at("id"))
     expect refund(path, 100).text_at("code") == "already_recorded"
-    expect bursar().post("/payments/{paid}/void", "").text_at("code") == "already_refunded"
     expect ana.student.client.post("/payments/{refunded}/void", "").status() == 403
-    for id in [refunded, paid, paid] {
+    for id in each([refunded, paid, paid], [paid, paid, refunded]) {
       expect bursar().post("/payments/{id}/void", "").status() == 204
     }
 
@@ -90,6 +89,26 @@ test "a student's check can bounce after part of it is refunded" {
       == `{"billed":700.00,"paid":100.00,"due":600.00,"credit":0.00}`
     expect listed(ana.show(), "installments", ["unpaid"]) == ["133.34", "233.33", "233.33"]
     expect overdue_students(ana.term).is_empty()
+  })
+}
+
+test "a refund that races with a bounce is either refused or owed back" {
+  with_server(() => {
+    ana = new_bill("ana", new_term())
+    path = ana.path("payments")
+    bounced = pay(path, 100).int_at("id")
+    refunding = each(0, 1)
+    statuses = tasks.map_index(2, n => {
+      if n == refunding {
+        refund(path, 60).status()
+      } else {
+        bursar().post("/payments/{bounced}/void", "").status()
+      }
+    })
+
+    expect statuses[1 - refunding] == 204
+    expect (statuses[refunding], ana.show().json_at("balance.due")) is (201, "60.00")
+      | (409, "0.00")
   })
 }
 

@@ -42,6 +42,8 @@ fn list_bills(
   paging: Paging,
 ) -> Page<Receivable> {
   _ = catalog.find_term(edit tx, term)
+
+  // If `paid` is below zero, that part is owed at once, so it's overdue even if nothing fell due.
   var rows: sql.Rows<Totals> = """
     select bill.student_id, code, name, billed, paid, paid < fallen_due as is_overdue
     from {access.all_bills(bursar)}
