@@ -1,14 +1,7 @@
 # Notes
 
 ## Open questions
-SPEC.md is silent on these. Each says what the program does until the owner decides.
-
-1. **Does a withdrawal undo what the sponsor has already paid?** Yes. A withdrawn letter pays for nothing, its shares go to the other letters and the student, and its payments can be refunded. So only the bursar records a withdrawal.
-2. **Who pays first when letters overlap?** Scholarships before employers, and then in the order they were filed. A percentage is of the line's full price, so two letters of 50% cover all of it.
-3. **Is a late drop refunded in full?** Yes, and it doesn't count as an attempt. So after the term's last day for changes, only the bursar can add or drop.
-4. **Does freed sponsorship need the sponsor's consent?** No. It goes at once to the remaining lines that the letter covers.
-5. **May ids show how many letters and accounts there are?** Yes. They're numbered across the university, so a student or a sponsor can tell how many came before theirs, but not whose they are. The alternative is random ids, which would change every path.
-9. **Does a corrected letter keep what its sponsor has paid?** No. The withdrawn letter has the credit and the new one is `unpaid`, until the bursar records a refund on one and a payment on the other. The alternative is to move the credit when the same sponsor files again.
+None.
 
 ## Rules that must always hold
 1. The payers' shares of every charge add up exactly to that charge.
@@ -21,12 +14,17 @@ SPEC.md is silent on these. Each says what the program does until the owner deci
 
 ## Other rules
 - A letter is for one student and one term. It covers courses that were added before it was filed too.
+- Where letters overlap, scholarships pay before employers, and then in the order they were filed. A percentage is of the line's full price, so two letters of 50% cover all of it.
+- Freed sponsorship goes at once to the remaining lines that the letter covers, with no need for the sponsor's consent.
 - A letter with a ceiling pays for the earliest lines first, but moves to others if that lets a later letter pay more. So the student pays the least that the letters allow.
 - A percentage is rounded down to the céntimo on each line, and the student pays the difference.
-- A letter can't be edited or restored. Withdraw it and file another. Its payments stay with it as credit.
+- A withdrawn letter pays for nothing, even if its sponsor has already paid. Its shares go to the other letters and the student, and its payments can be refunded. So only the bursar records a withdrawal.
+- A letter can't be edited or restored. Withdraw it and file another. Its payments stay with it as credit, so the new one is `unpaid` until the bursar records a refund on the old one and a payment on the new.
 - A letter is `withdrawn` if it has been, `unpaid` if it has anything due, `unused` if it's billed nothing, and otherwise `paid`. A withdrawn one still shows its `due`.
 - An invoice is a live statement of one letter, and not a tax document. It doesn't name the other payers or show what they've paid, though its own shares depend on their letters.
+- Letters and accounts are numbered across the university, so a student or a sponsor can tell how many came before theirs, but not whose they are.
 - Only the bursar is shown a payment's `id`. Each history numbers its own changes from 1.
+- A drop is refunded in full, however late, and doesn't count as an attempt. So after the term's last day for changes, only the bursar can add or drop.
 - A course is a repeat if the student has it in a term that starts earlier, or in their earlier attempts. Of terms that start on the same day, the one added first counts as earlier. A change to their courses or attempts reworks the bills that it affects.
 - A new price applies only to those who add the course afterward. A term can't be edited.
 - Up to and on the term's last due date, the student's share is spread equally over the due dates that haven't passed, with odd céntimos on the earliest. A fall comes off those first, and then off the latest past ones.
