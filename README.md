@@ -3,7 +3,7 @@
 An HTTP service on Postgres that divides each course charge among scholarships, employers and the student, and reworks the bills as courses are added and dropped. Students see their installments, sponsors see their invoices, and the bursar sees which promises are unused, unpaid or withdrawn. It records payments and refunds, and moves no money itself. NOTES.md has the rules.
 
 ## Running it
-Postgres 14 or later has to be installed. `stet build` writes the program to tmp/main, which creates its own tables. Any number of copies can share a database.
+Postgres 14 or later has to be installed. `stet build` writes the program to tmp/main, which creates its own tables. Any number of copies can share a database. Stop any copy that predates the migration `add_installment_reduced_by` before starting this one, since it can't lower a past installment or show a bill whose `paid` is below zero.
 
     export BURSAR_TOKEN=$(openssl rand -hex 16)
     DATABASE_URL=postgres://tuition@localhost/tuition tmp/main &
@@ -89,7 +89,7 @@ The proofs stop at the SQL. They don't say that the right charges, letters, shar
 Those rules say nothing of which term has a course's first attempt, of which letter pays first, or of which date to come a rise goes on.
 
 **Only tested:**
-- Which term has the first attempt, the order in which letters pay, loading bills, and the amounts that bills, invoices, histories and lists show. A model follows two terms through adds, drops, letters, earlier attempts, payments, refunds, voids and passing days.
+- Which term has the first attempt, the order in which letters pay, loading bills, which installments are late ones, who is listed as overdue, a letter's status, and the amounts that bills, invoices, histories and lists show. A model follows two terms through adds, drops, letters, earlier attempts, payments, refunds, voids and passing days.
 - That the search ends with the least possible share for the student, against brute force.
 - Who may see what. Every route is called as each kind of caller. Scenes are also played with and without a secret, and must send outsiders the same bytes: a student's payments, a sponsor's payments, and another student's courses and letters. That leaves out how long a reply takes, and the ids of later letters and accounts.
 - Deadlines, races, retries and crashes. test/enrollment_week.py runs two real copies through a rush and the largest bill.

@@ -24,7 +24,7 @@ test "a bill shows who pays for each line, and the student's installments" {
   })
 }
 
-test "a withdrawal adds nothing to an installment whose date has passed" {
+test "a withdrawal doesn't raise a past installment above what it fell due at" {
   with_server(() => {
     ana = new_bill("ana", new_term())
     ana.take_courses(["MAT"])
