@@ -1,7 +1,7 @@
 # Notes
 
 ## Open questions
-None.
+- May one reference be on transfers in two terms? The ticket says that a transfer can't share its reference with "another transfer". Today that means another of the same sponsor's in the same term, as it does for the letters' payments. So one bank transfer can be recorded in two pieces for two terms, but nothing stops it from being recorded in full in both.
 
 ## Rules that must always hold
 1. The payers' shares of every charge add up exactly to that charge.
@@ -9,8 +9,10 @@ None.
 3. A dropped course's refund goes to those who paid for it, and no refund is more than its payer's credit when it's recorded.
 4. A student never pays for something that a letter could still cover, so freed sponsorship goes to the remaining courses.
 5. A student's installments add up exactly to their share, and one whose date has passed is never more than it fell due at, which is the amount that it had when its date ended.
-6. A student sees only their own bill, and a sponsor only its own invoices.
+6. A student sees only their own bill, and a sponsor only its own statements, invoices and transfers.
 7. No run of changes hides an overdue debt: the past installments always add up to the student's share or to all that they fell due at, whichever is less.
+8. An issued invoice's number, dates and lines never change. With the earlier ones, it adds up exactly to the letters' shares at one moment, so nothing is billed twice or missed.
+9. A transfer's parts add up exactly to it, stay within its sponsor and term, and never take more than a letter's credit.
 
 ## Other rules
 - A letter is for one student and one term. It covers courses that were added before it was filed too.
@@ -19,11 +21,16 @@ None.
 - A letter with a ceiling pays for the earliest lines first, but moves to others if that lets a later letter pay more. So the student pays the least that the letters allow.
 - A percentage is rounded down to the céntimo on each line, and the student pays the difference.
 - A withdrawn letter pays for nothing, even if its sponsor has already paid. Its shares go to the other letters and the student, and its payments can be refunded. So only the bursar records a withdrawal.
-- A letter can't be edited or restored. Withdraw it and file another. Its payments stay with it as credit, so the new one is `unpaid` until the bursar records a refund on the old one and a payment on the new.
+- A letter can't be edited or restored. Withdraw it and file another. Its payments stay with it as credit, so the new one is `unpaid` until a transfer moves that credit, or the bursar records a refund on the old one and a payment on the new.
 - A letter is `withdrawn` if it has been, `unpaid` if it has anything due, `unused` if it's billed nothing, and otherwise `paid`. A withdrawn one still shows its `due`.
-- An invoice is a live statement of one letter, and not a tax document. It doesn't name the other payers or show what they've paid, though its own shares depend on their letters.
+- A letter's statement is live, and an invoice is issued. Neither is a tax document. They don't name the other payers or show what they've paid, though their own shares depend on those letters.
+- An invoice is for all of one sponsor's letters in one term, withdrawn ones included. It has a line for each letter, course and kind of charge whose share differs from what's been invoiced, and can't be issued with none. It's due today or later. Each sponsor's are numbered from 1, across terms, without gaps.
+- What those letters have paid and the term's credit notes together settle its other invoices, lowest number first, or nothing if they come to less than zero. An invoice is overdue if any of it is unpaid after its due date ends.
+- A transfer needs an invoice in its term. For each invoice in order, it raises each letter's `paid`, by id, to what that letter had been invoiced up to then or in all, whichever is less. If it runs out, it takes what's needed of the letters' spare credit, lowest id first, which is what one has paid beyond both its `billed` and its `invoiced`. Money left over goes to the letter with the lowest id, even if that's withdrawn.
+- A transfer of 0 that finds nothing to move is still recorded, with no parts.
+- A transfer's parts are only voided together, and can be even if they've since been refunded or moved. Voiding a transfer again does nothing.
 - Letters and accounts are numbered across the university, so a student or a sponsor can tell how many came before theirs, but not whose they are.
-- Only the bursar is shown a payment's `id`. Each history numbers its own changes from 1.
+- Only the bursar is shown a payment's or a transfer's `id`. Each history numbers its own changes from 1.
 - A drop is refunded in full, however late, and doesn't count as an attempt. So after the term's last day for changes, only the bursar can add or drop.
 - A course is a repeat if the student has it in a term that starts earlier, or in their earlier attempts. Of terms that start on the same day, the one added first counts as earlier. A change to their courses or attempts reworks the bills that it affects.
 - A new price applies only to those who add the course afterward. A term can't be edited.
@@ -32,11 +39,11 @@ None.
 - After the term's last due date, what's left of a rise after that refilling is a late installment, due 30 days from that day. Rises on the same day share one. No rise on another day goes on one that's still to come, and they're never evened out. A fall comes off the latest first, and one that falls to zero stays listed.
 - If the copies' clocks disagree at midnight, a rise goes on the late installment that a copy on the later day has already made.
 - Payments go to the earliest installments. Days end at midnight in Lima.
-- A payment may be more than is due. A credit stays with its payer, in its term or on its letter, and counts toward any later charge there until the bursar refunds it.
-- A student's payments in one term, or a sponsor's on one letter, each have a different reference, and so do their refunds, unless one is voided.
+- A payment may be more than is due. A credit stays with its payer, in its term or on its letter, and counts toward any later charge there until the bursar refunds it or a transfer moves it.
+- A student's payments in one term, or a sponsor's on one letter, each have a different reference, and so do their refunds, unless one is voided. A transfer's differs from those of its sponsor's other transfers and letters' payments in that term, unless one is voided. A refund may have a transfer's reference.
 - A payment can be voided even if a refund stands. `paid` may then be below zero, and `due` is still what's billed less what's paid. A student's installments keep their amounts, each wholly unpaid. The part below zero is owed at once, so the bursar's list shows them as overdue, and later payments settle it first.
 - A reference, a student's code and the name of a term or a sponsor are compared exactly, so case and accents count. One is refused if it has a space at either end, or any invisible character but a plain space.
 - A course's code is 1 to 16 capital letters or digits. The codes in a letter or in earlier attempts needn't be in the catalog.
-- In one term, a student may have 30 courses and 10 letters in force, and may add courses 200 times, after which only the bursar can. A term has 1 to 12 due dates, a list of courses has at most 200, and an amount is at most 1,000,000,000.
-- Each copy of the server works on one list of letters at a time for each sponsor. One that waits 20 s for its turn gets 429.
+- In one term, a student may have 30 courses and 10 letters in force, and may add courses 200 times, after which only the bursar can. A term has 1 to 12 due dates, a list of courses has at most 200, and an amount in a request is at most 1,000,000,000. An invoice's total or a transfer's part may be more.
+- Each copy of the server works on one list of letters, list of invoices or balance at a time for each sponsor. One that waits 20 s for its turn gets 429.
 - A student may send each copy of the server 500 adds and drops at once, and then one a minute. Retries and refusals count. Past that they get 429, and the bursar can still make the change.
