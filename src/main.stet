@@ -15,10 +15,10 @@ import ./bills
 import ./catalog
 import ./database
 import ./enrollment
-import ./invoices
 import ./letters
 import ./payments
 import ./receivables
+import ./statements
 
 fn add_routes(edit router: http.Router<Text>) {
   catalog.add_routes(edit router)
@@ -28,7 +28,7 @@ fn add_routes(edit router: http.Router<Text>) {
   attempts.add_routes(edit router)
   bills.add_routes(edit router)
   payments.add_routes(edit router)
-  invoices.add_routes(edit router)
+  statements.add_routes(edit router)
   receivables.add_routes(edit router)
   router.health("/healthz", () => true)
 }

@@ -1,5 +1,5 @@
-// Each letter has one invoice, which follows the student's courses. A sponsor sees its own, and
-// the bursar sees everyone's, and so which promises are unused, unpaid or withdrawn.
+// Each letter has one live statement, which follows the student's courses. A sponsor sees its own,
+// and the bursar sees everyone's, and so which promises are unused, unpaid or withdrawn.
 import error
 import format
 import json { Json }
@@ -18,7 +18,7 @@ import ./promise { Kind, Promise }
 
 pub fn add_routes(edit router: http.Router<Text>) {
   router.read("GET /letters", list_letters)
-  router.query("GET /letters/:id/invoice", show_invoice)
+  router.query("GET /letters/:id/invoice", show_statement)
   router.query("GET /letters/:id/history", show_history)
 }
 
@@ -113,21 +113,21 @@ fn find_standing(edit tx: Tx, reader: InvoiceReader, id: Int) -> Standing {
   error.found(tx.find<Standing>(standings(reader), id))
 }
 
-// ## Invoices
+// ## Statements
 // A sponsor sees only the lines that it's billed for, and nothing of the other payers.
 
-data Invoice is Json {
+data Statement is Json {
   summary: format.Flat<Summary>,
-  lines: List<InvoiceLine>,
+  lines: List<StatementLine>,
   payments: List<Payment>,
 }
 
-data InvoiceLine is Json, Row { course: Text, kind: Kind, price: Soles, amount: Soles }
+data StatementLine is Json, Row { course: Text, kind: Kind, price: Soles, amount: Soles }
 
-fn show_invoice(reader: InvoiceReader, edit tx: Tx, id: Int) -> Invoice {
-  Invoice {
+fn show_statement(reader: InvoiceReader, edit tx: Tx, id: Int) -> Statement {
+  Statement {
     summary: format.Flat(find_standing(edit tx, reader, id).summary()),
-    lines: tx.all<InvoiceLine>("""
+    lines: tx.all<StatementLine>("""
       select course, kind, charge.amount as price, sum(entry.amount) as amount
       from {reader.entries()}
         join {reader.charges(id)} on charge.id = entry.charge_id
