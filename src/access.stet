@@ -184,6 +184,9 @@ pub fn StudentFile.payments(self) -> sql.Rows<Payments> {
 }
 
 pub fn all_letters(_: Bursar) -> sql.Rows<Letters> { Letters.rows().read_only() }
+pub fn all_enrollments(_: Bursar) -> sql.Rows<Enrollments> { Enrollments.rows().read_only() }
+pub fn all_charges(_: Bursar) -> sql.Rows<Charges> { Charges.rows().read_only() }
+pub fn all_entries(_: Bursar) -> sql.Rows<Entries> { Entries.rows().read_only() }
 pub fn all_bills(_: Bursar) -> sql.Rows<Bills> { Bills.rows().read_only() }
 pub fn all_installments(_: Bursar) -> sql.Rows<Installments> { Installments.rows().read_only() }
 pub fn all_payments(_: Bursar) -> sql.Rows<Payments> { Payments.rows().read_only() }
@@ -233,7 +236,13 @@ pub fn LockedFile.payments(self, _: Bursar) -> sql.Writable<Payments, sql.Everyo
   Payments.rows().restrict_to("student_id = {@file.student_id}")
 }
 
-// ## Invoices
+// ## Statements and invoices
+
+pub type Invoices {}
+Invoices is tables.Shared { name = "invoice" }
+
+pub type InvoiceLines {}
+InvoiceLines is tables.Shared { name = "invoice_line" }
 
 // A sponsor, who reads its own letters and the rows that they lead to, or the bursar, who has no
 // `sponsor_id` and reads everyone's.
@@ -278,4 +287,35 @@ pub fn InvoiceReader.charges(self, letter_id: Int) -> sql.Rows<Charges> {
 pub fn InvoiceReader.enrollments(self, letter_id: Int) -> sql.Rows<Enrollments> {
   charges = @charges(letter_id)
   Enrollments.rows().where("id in (select charge.enrollment_id from {charges})").read_only()
+}
+
+pub fn InvoiceReader.invoices(self) -> sql.Rows<Invoices> {
+  id = @sponsor_id else return Invoices.rows().read_only()
+  Invoices.rows().where("sponsor_id = {id}").read_only()
+}
+
+pub fn InvoiceReader.invoice_lines(self) -> sql.Rows<InvoiceLines> {
+  id = @sponsor_id else return InvoiceLines.rows().read_only()
+  InvoiceLines.rows().where("sponsor_id = {id}").read_only()
+}
+
+// ## Changing a sponsor's invoices
+// These changes take turns for each sponsor. Its students don't wait for this lock, so what its
+// letters are billed can still change.
+
+pub check LockedSponsor { pub readonly id: Int }
+
+pub fn lock_sponsor(edit tx: Tx, _: Bursar, id: Int) -> LockedSponsor {
+  _ = error.found(tx.one<Int>("select id from {Sponsors.rows()} where id = {id} for no key update"))
+  LockedSponsor { id }
+}
+
+pub fn LockedSponsor.reader(self) -> InvoiceReader { InvoiceReader { sponsor_id: @id } }
+
+pub fn LockedSponsor.invoices(self) -> sql.Writable<Invoices, sql.Everyone> {
+  Invoices.rows().restrict_to("sponsor_id = {@id}")
+}
+
+pub fn LockedSponsor.invoice_lines(self) -> sql.Writable<InvoiceLines, sql.Everyone> {
+  InvoiceLines.rows().restrict_to("sponsor_id = {@id}")
 }

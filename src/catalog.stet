@@ -35,7 +35,7 @@ fn list_terms(_: SignedIn<Text>, paging: Paging) -> Page<Term> {
 }
 
 // The database has no year 0, which a Date allows.
-type Day = Date where 2000 <= it.year <= 2999, "must be in the years 2000 to 2999"
+pub type Day = Date where 2000 <= it.year <= 2999, "must be in the years 2000 to 2999"
 
 type DueDates = List<Day>
   where 1 <= it.size <= 12 and is_rising(it), "must be 1 to 12 dates, each later than the last"

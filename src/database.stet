@@ -381,5 +381,56 @@ pub Migrations is db.Schema {
     ),
     db_rules.on_delete("payment_is_kept", "payment", "false"),
     db_rules.drop("refunds_within_payments"),
+    // `previous` leaves no gap in the numbers. The lines are written before their invoice, whose
+    // total comes from them, and they keep their own copy of the words that they show.
+    db.step(
+      "create_invoice",
+      """
+        create unique index letter_by_sponsor_term on letter (sponsor_id, term_id, id);
+        create table invoice (
+          sponsor_id bigint not null references sponsor,
+          number bigint not null,
+          previous bigint generated always as (nullif(number - 1, 0)) stored,
+          term_id bigint not null references term,
+          issued_on date not null,
+          due_on date not null check (due_on >= issued_on),
+          total numeric(18, 2) not null,
+          line_count bigint not null check (line_count > 0),
+          primary key (sponsor_id, number),
+          unique (sponsor_id, term_id, number),
+          foreign key (sponsor_id, previous) references invoice (sponsor_id, number));
+        create table invoice_line (
+          sponsor_id bigint not null,
+          number bigint not null,
+          position bigint not null,
+          term_id bigint not null,
+          letter_id bigint not null,
+          reference text not null,
+          student_code text not null,
+          student text not null,
+          course text not null,
+          kind text not null,
+          amount numeric(12, 2) not null check (amount <> 0),
+          primary key (sponsor_id, number, position),
+          foreign key (sponsor_id, term_id, number) references invoice (sponsor_id, term_id, number)
+            deferrable initially deferred,
+          foreign key (sponsor_id, term_id, letter_id) references letter (sponsor_id, term_id, id));
+        create index invoice_line_by_letter on invoice_line (letter_id, sponsor_id)
+        """,
+    ),
+    // With the count, no line can be added later, even along with one that cancels it.
+    db_rules.always(
+      "lines_add_up",
+      "invoice",
+      """
+        (select sum(invoice_line.amount) = invoice.total and count(*) = invoice.line_count
+          from invoice_line
+          where invoice_line.sponsor_id = invoice.sponsor_id and invoice_line.number = invoice.number)
+        """,
+    ),
+    db_rules.on_update("invoice_is_final", "invoice", "false"),
+    db_rules.on_delete("invoice_is_kept", "invoice", "false"),
+    db_rules.on_update("invoice_line_is_final", "invoice_line", "false"),
+    db_rules.on_delete("invoice_line_is_kept", "invoice_line", "false"),
   ]
 }

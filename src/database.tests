@@ -227,6 +227,40 @@ test "the database refuses to refund what a payer hasn't overpaid" {
   })
 }
 
+// Adds an invoice whose only line is 1 sol for letter 1.
+fn issuing(sponsor: Sql, number: Sql, total: Sql = "1") -> Sql {
+  """
+    with line as (
+      insert into invoice_line
+      values ({sponsor}, {number}, 1, 1, 1, 'L-1', 'ana', 'ana', 'MAT', 'tuition', 1))
+    insert into invoice (sponsor_id, number, term_id, issued_on, due_on, total, line_count)
+    values ({sponsor}, {number}, 1, '2027-03-01', '2027-03-20', {total}, 1)
+    """
+}
+
+test "the database refuses a gap in invoices, a wrong total, and any change to one" {
+  with_server(() => {
+    set_up()
+    expect new_sponsor("mine").id == 3
+    expect bursar().post("/sponsors/2/terms/1/invoices", `{"due_on":"2027-03-20"}`).status() == 201
+
+    expect_refused("previous_fkey", issuing(sponsor: "2", number: "3"))
+    expect_refused("letter_id_fkey", issuing(sponsor: "3", number: "1"))
+    expect_refused("lines_add_up", issuing(sponsor: "2", number: "2", total: "1.01"))
+    expect_refused(
+      "lines_add_up",
+      """
+        insert into invoice_line values
+          (2, 1, 3, 1, 1, 'L-1', 'ana', 'ana', 'QUI', 'tuition', 1),
+          (2, 1, 4, 1, 1, 'L-1', 'ana', 'ana', 'QUI', 'lab', -1)
+        """,
+    )
+    expect_refused("invoice_is_final", "update invoice set due_on = due_on + 1")
+    expect_refused("invoice_line_is_final", "update invoice_line set course = 'QUI'")
+    expect_refused("invoice_is_kept", "with gone as (delete from invoice_line) delete from invoice")
+  })
+}
+
 // ## Rows from an older build
 
 // She owes 100, all of it on the first of two dates.

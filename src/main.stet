@@ -15,6 +15,7 @@ import ./bills
 import ./catalog
 import ./database
 import ./enrollment
+import ./invoices
 import ./letters
 import ./payments
 import ./receivables
@@ -29,6 +30,7 @@ fn add_routes(edit router: http.Router<Text>) {
   bills.add_routes(edit router)
   payments.add_routes(edit router)
   statements.add_routes(edit router)
+  invoices.add_routes(edit router)
   receivables.add_routes(edit router)
   router.health("/healthz", () => true)
 }

@@ -70,6 +70,7 @@ fn set_up_customer(name: Str) -> Customer {
   bill.take_courses(["MAT", "FIS", "QUI"])
   _ = pay(bill.path("payments"), 2000, "{name} receipt")
   _ = pay("/letters/{letter}/payments", 700, "{name} transfer")
+  _ = scenes.Sponsorship { sponsor, term: 1 }.issue()
   _ = bill.drop("FIS")
   _ = refund(bill.path("payments"), 10, "{name} refund")
   _ = bursar().put("/students/{bill.student.id}/earlier-attempts", `{"courses":["FIS"]}`)
@@ -90,6 +91,7 @@ fn set_up_customer(name: Str) -> Customer {
       "POST /letters/:id/withdrawal",
       "POST /letters/:id/payments",
       "/payments/*",
+      "POST /sponsors/:sponsor/terms/:term/invoices",
     ],
   }
 }

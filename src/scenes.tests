@@ -166,3 +166,49 @@ pub fn pay(path: Str, amount: Soles, reference: Str = "P1") -> Reply {
 pub fn refund(path: Str, amount: Soles, reference: Str = "R1") -> Reply {
   post_payment(path, "refund", amount, reference)
 }
+
+// ## Invoices
+
+// One sponsor in one term.
+pub data Sponsorship { sponsor: Account, term: Int }
+
+pub fn Sponsorship.path(self, rest: Str) -> Text { "/sponsors/{@sponsor.id}/terms/{@term}/{rest}" }
+
+// Files a letter for all of the student's tuition, and returns its id.
+pub fn Sponsorship.file(self, bill: TestBill, reference: Str) -> Int {
+  TestBill { ..bill, term: @term }.file(@sponsor, `{"covers":["tuition"]}`, reference).int_at("id")
+}
+
+pub fn Sponsorship.issue(self, due_on: Str = "2027-03-20") -> Reply {
+  bursar().post(@path("invoices"), json.object().put("due_on", due_on).finish())
+}
+
+pub fn Sponsorship.lines_path(self, number: Int) -> Text {
+  "/sponsors/{@sponsor.id}/invoices/{number}/lines"
+}
+
+pub fn Sponsorship.lines(self, number: Int) -> List<Text> {
+  listed(@sponsor.client.get(@lines_path(number)), "items", ["reference", "course", "amount"])
+}
+
+// One sponsor has letters A for Ana, B for Beto and C for Carla, whose ids are 1, 2 and 3.
+pub data Trio { fund: Sponsorship, ana: TestBill, beto: TestBill, carla: TestBill }
+
+pub fn Trio.new(ceiling_of_a: Soles? = none) -> Trio {
+  fund = Sponsorship { sponsor: new_sponsor("fund"), term: new_term() }
+  (ana, beto) = (new_bill("ana", fund.term), new_bill("beto", fund.term))
+  carla = new_bill("carla", fund.term)
+  promise = json.object().put("covers", [Text("tuition")]).put("ceiling", ceiling_of_a).finish()
+  expect ana.file(fund.sponsor, promise, "A").int_at("id") == 1
+  expect fund.file(beto, "B") == 2 and fund.file(carla, "C") == 3
+  Trio { fund, ana, beto, carla }
+}
+
+// Ana takes MAT and Beto FIS, and invoice 1 is issued for 1,800.
+pub fn Trio.invoiced() -> Trio {
+  trio = Trio.new()
+  trio.ana.take_courses(["MAT"])
+  trio.beto.take_courses(["FIS"])
+  expect trio.fund.issue().int_at("number") == 1
+  trio
+}

@@ -1,0 +1,117 @@
+// The bursar issues an invoice for all of a sponsor's letters in a term. It never changes, so each
+// one bills the difference between the letters' shares and what the earlier ones billed.
+import error
+import json { Json }
+import sql { Row }
+import server/db { Page, Tx }
+import server/http { Created }
+import server/row
+import server/verbs { Verbs }
+import ./access { Bursar, InvoiceReader, LockedSponsor }
+import ./api { Paging }
+import ./catalog { Day }
+import ./lima
+import ./money { Soles }
+import ./promise { Kind }
+
+pub fn add_routes(edit router: http.Router<Text>) {
+  router.change("POST /sponsors/:sponsor/terms/:term/invoices", issue)
+  router.query("GET /sponsors/:sponsor/invoices/:number/lines", list_lines)
+}
+
+// ## Issuing
+
+data NewInvoice is Json { due_on: Day }
+data Issued is Json { number: Int }
+data Totals is Row { total: Soles, line_count: Int }
+
+fn issue(bursar: Bursar, edit tx: Tx, sponsor: Int, term: Int, new: NewInvoice) -> Created<Issued> {
+  _ = catalog.find_term(edit tx, term)
+  locked = access.lock_sponsor(edit tx, bursar, sponsor)
+  today = lima.today()
+  if new.due_on < today {
+    fail error.with_field(error.bad_request("The due date has passed."), "due_on")
+  }
+
+  reader = locked.reader()
+  number = row.required(tx.one<Int>("select coalesce(max(number), 0) + 1 from {reader.invoices()}"))
+
+  add_lines(edit tx, bursar, locked, term, number)
+  totals = row.required(tx.one<Totals>("""
+    select coalesce(sum(amount), 0) as total, count(*) as line_count from {reader.invoice_lines()}
+    where number = {number}
+    """))
+  if totals.line_count == 0 {
+    fail error.conflict("There's nothing new to invoice.", code: "nothing_to_invoice")
+  }
+
+  tx.execute("""
+    insert into {locked.invoices()} (
+      sponsor_id, number, term_id, issued_on, due_on, total, line_count)
+    values (
+      {sponsor}, {number}, {term}, {today}, {new.due_on}, {totals.total}, {totals.line_count})
+    """)
+  Created(Issued { number })
+}
+
+// Students go on adding and dropping. This has to stay one statement, so that it sees all of their
+// shares at one moment.
+fn add_lines(edit tx: Tx, bursar: Bursar, locked: LockedSponsor, term_id: Int, number: Int) {
+  reader = locked.reader()
+  kinds = Kind.all.map(kind => Text(kind.name))
+  tx.execute("""
+    insert into {locked.invoice_lines()} (
+      sponsor_id, number, position, term_id, letter_id, reference, student_code, student, course,
+      kind, amount)
+    select letter.sponsor_id, {number},
+      row_number() over (
+        order by letter.id, owed.course collate "C", array_position({kinds}::text[], owed.kind)),
+      letter.term_id, letter.id, letter.reference, student.code, student.name, owed.course,
+      owed.kind, owed.amount
+    from {reader.letters()}
+      join {access.all_students(bursar)} on student.id = letter.student_id
+      cross join lateral (
+        select change.course, change.kind, sum(change.amount) as amount
+        from (
+          select enrollment.course, charge.kind, entry.amount
+          from {access.all_entries(bursar)}
+            join {access.all_charges(bursar)} on charge.id = entry.charge_id
+            join {access.all_enrollments(bursar)} on enrollment.id = charge.enrollment_id
+          where entry.letter_id = letter.id
+          union all
+          select invoice_line.course, invoice_line.kind, -invoice_line.amount
+          from {reader.invoice_lines()} where invoice_line.letter_id = letter.id) as change
+        group by change.course, change.kind having sum(change.amount) <> 0) as owed
+    where letter.term_id = {term_id}
+    """)
+}
+
+// ## Lines
+
+data Line is Json, Row {
+  letter_id: Int,
+  reference: Text,
+  student_code: Text,
+  student: Text,
+  course: Text,
+  kind: Kind,
+  amount: Soles,
+}
+
+data PlacedLine is Row { position: Int, line: Line }
+
+// Another sponsor's invoice gets 404, as if it didn't exist.
+fn list_lines(
+  reader: InvoiceReader,
+  edit tx: Tx,
+  sponsor: Int,
+  number: Int,
+  paging: Paging,
+) -> Page<Line> {
+  _ = error.found(tx.one<Int>("""
+    select number from {reader.invoices()} where sponsor_id = {sponsor} and number = {number}
+    """))
+  lines = reader.invoice_lines().where("sponsor_id = {sponsor} and number = {number}")
+  page = tx.page<PlacedLine>(lines, "position", paging.page())
+  Page { items: page.items.map(placed => placed.line), next: page.next }
+}

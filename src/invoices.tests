@@ -1,0 +1,108 @@
+import keys
+import tasks
+import server/scenarios
+import ./scenes {
+  Sponsorship, TestBill, Trio, bursar, listed, new_sponsor, new_term, skip_to, test_keys,
+  with_server, withdraw,
+}
+
+with scenarios, Keys, keys.KeyChecks = test_keys()
+
+// ## Issuing
+
+test "an invoice bills each share once, even if its course is dropped and added again" {
+  with_server(() => {
+    Trio { fund, ana, beto, .. } = Trio.new()
+    expect fund.issue().text_at("code") == "nothing_to_invoice"
+    ana.take_courses(["MAT"])
+    beto.take_courses(["FIS"])
+    expect fund.issue("2027-02-28").status() == 400
+
+    issued = fund.issue()
+    expect issued.status() == 201 and issued.int_at("number") == 1
+    expect fund.lines(1) == ["A MAT 1000.00", "B FIS 800.00"]
+    expect fund.issue().status() == 409
+
+    expect ana.drop("MAT").status() == 204
+    ana.take_courses(["MAT"])
+    expect fund.issue().status() == 409
+  })
+}
+
+test "an invoice may be due on the day that it's issued in Lima" {
+  with_server(() => {
+    Trio { fund, ana, .. } = Trio.new()
+    ana.take_courses(["MAT"])
+    skip_to("2027-03-02T23:50:00-05:00")
+    expect fund.issue("2027-03-01").text_at("field") == "due_on"
+    expect fund.issue("3000-01-01").status() == 400
+    expect fund.issue("2027-03-02").int_at("number") == 1
+  })
+}
+
+test "a later invoice bills the differences, a withdrawn letter's too, and the first stays" {
+  with_server(() => {
+    Trio { fund, ana, carla, .. } = Trio.invoiced()
+    expect ana.drop("MAT").status() == 204
+    withdraw(2)
+    carla.take_courses(["QUI", "MAT"])
+    expect fund.issue().int_at("number") == 2
+    expect fund.lines(2) == ["A MAT -1000.00", "B FIS -800.00", "C MAT 1000.00", "C QUI 600.00"]
+    expect fund.lines(1) == ["A MAT 1000.00", "B FIS 800.00"]
+  })
+}
+
+test "lines are paged by letter, course and kind" {
+  with_server(() => {
+    Trio { fund, .. } = Trio.new()
+    id = bursar().post("/students", `{"code":"2027-4","name":"Dora"}`).int_at("id")
+    dora = TestBill { student: scenes.Account { id, client: bursar() }, term: fund.term }
+    _ = dora.file(fund.sponsor, `{"covers":["materials","lab","tuition"],"percent":50}`, "D")
+    dora.take_courses(["QUI", "MAT", "FIS"])
+    _ = fund.issue()
+
+    first = bursar().get("{fund.lines_path(1)}?limit=3")
+    rest = bursar().get("{fund.lines_path(1)}?after={first.text_at("next")}")
+    expect [first, rest].flat_map(page => listed(page, "items", ["course", "kind", "amount"])) == [
+      "FIS tuition 400.00",
+      "MAT tuition 500.00",
+      "QUI tuition 300.00",
+      "QUI lab 75.25",
+      "QUI materials 24.75",
+    ]
+    expect listed(rest, "items", ["letter_id", "reference", "student_code", "student"])[0]
+      == "4 D 2027-4 Dora"
+  })
+}
+
+test "each sponsor's invoices are numbered from 1, across terms, and only it reads them" {
+  with_server(() => {
+    Trio { fund, ana, beto, carla } = Trio.invoiced()
+    mine = Sponsorship { sponsor: new_sponsor("mine", "employer"), term: fund.term }
+    _ = carla.file(mine.sponsor, `{"covers":["lab"]}`, "M")
+    carla.take_courses(["QUI"])
+    expect mine.issue().int_at("number") == 1 and mine.lines(1) == ["M QUI 150.50"]
+
+    later = Sponsorship { ..fund, term: new_term("2027-II") }
+    _ = later.file(beto, "E")
+    TestBill { ..beto, term: later.term }.take_courses(["FIS"])
+    expect later.issue().int_at("number") == 2 and later.lines(2) == ["E FIS 800.00"]
+
+    expect mine.sponsor.client.get(fund.lines_path(1)).status() == 404
+    expect ana.student.client.get(fund.lines_path(1)).status() == 403
+    expect fund.sponsor.client.post(fund.path("invoices"), `{"due_on":"2027-03-20"}`).status()
+      == 403
+    expect bursar().get(fund.lines_path(3)).status() == 404
+    expect Sponsorship { ..fund, term: 99 }.issue().status() == 404
+    expect Sponsorship { ..fund, sponsor: ana.student }.issue().status() == 404
+  })
+}
+
+test "of two invoices at once, only one is issued" {
+  with_server(() => {
+    Trio { fund, ana, .. } = Trio.new()
+    ana.take_courses(["MAT"])
+    expect tasks.map_index(2, _ => fund.issue().status()).sorted() == [201, 409]
+    expect fund.lines(1) == ["A MAT 1000.00"]
+  })
+}

@@ -1,0 +1,160 @@
+#!/usr/bin/env python3
+"""Runs two copies of the built server for a sponsor of 3,000 students, while they add and drop."""
+import contextlib
+import http.client
+import itertools
+import json
+import os
+import random
+import subprocess
+import threading
+import time
+from collections import Counter
+from concurrent.futures import ThreadPoolExecutor
+from decimal import Decimal
+
+BURSAR = "the-bursars-token-for-this-script"
+PORTS = [int(os.environ["PORT"]), int(os.environ["PORT"]) + 1]
+STUDENTS = 3000
+SPONSOR = STUDENTS + 1
+TERM = f"/sponsors/{SPONSOR}/terms/1"
+DUE = dict(due_on="2999-01-01")
+
+# Student n takes three courses, and letter n pays half of each line. The rules are off, only to
+# save time. Nothing is analyzed, since Postgres may not have caught up with a new term.
+UNIVERSITY = f"""
+    begin;
+    alter table letter disable trigger user; alter table enrollment disable trigger user;
+    alter table charge disable trigger user; alter table entry disable trigger user;
+    alter table bill disable trigger user; alter table installment disable trigger user;
+
+    insert into term values (1, 'large', '2999-01-01', '2999-01-01', array[date '2999-02-01']);
+    insert into course values
+      (1, 'MAT', 'Cálculo', 1000, 0, 0), (1, 'FIS', 'Física', 800, 0, 0),
+      (1, 'QUI', 'Química', 600, 150.50, 49.50);
+    insert into account (role)
+      select case n when {SPONSOR} then 'sponsor' else 'student' end
+      from generate_series(1, {SPONSOR}) as n;
+    insert into sponsor values ({SPONSOR}, 'fund', 'scholarship');
+    insert into student (id, code, name) select id, id, id from account where role = 'student';
+    insert into bill select id, 1 from student;
+    insert into letter (
+        id, student_id, term_id, sponsor_id, reference, covers, percent, first_attempts_only,
+        except_courses)
+      select id, id, 1, {SPONSOR}, 'L', array['tuition', 'lab', 'materials'], 50, false, array[]::text[]
+      from student;
+    insert into enrollment (student_id, term_id, course) select student.id, 1, course.code from student, course;
+    insert into charge (student_id, term_id, enrollment_id, kind, amount)
+      select student_id, 1, enrollment.id, kind, price
+      from enrollment join course on code = enrollment.course,
+        unnest(array['tuition', 'lab', 'materials'], array[tuition, lab, materials]) as line (kind, price)
+      where price > 0;
+    insert into entry (student_id, term_id, charge_id, letter_id, amount, reason)
+      select student_id, 1, id, unnest(array[null, student_id]), amount / 2, 'added' from charge;
+    insert into installment select id, 1, '2999-02-01', 1300 from student;
+
+    alter table letter enable trigger user; alter table enrollment enable trigger user;
+    alter table charge enable trigger user; alter table entry enable trigger user;
+    alter table bill enable trigger user; alter table installment enable trigger user;
+    commit;
+    """
+
+SHARES = [
+    ("FIS", "tuition", 400), ("MAT", "tuition", 500), ("QUI", "tuition", 300),
+    ("QUI", "lab", Decimal("75.25")), ("QUI", "materials", Decimal("24.75"))]
+
+PSQL = ["psql", "--no-psqlrc", "-qAt", "-v", "ON_ERROR_STOP=1", os.environ["DATABASE_URL"]]
+
+
+def call(method, path, body=None, expect=(200, 201, 204), port=None):
+    connection = http.client.HTTPConnection("127.0.0.1", port or random.choice(PORTS), timeout=60)
+    headers = {"authorization": f"Bearer {BURSAR}", "content-type": "application/json"}
+    connection.request(method, path, None if body is None else json.dumps(body), headers)
+    reply = connection.getresponse()
+    text = reply.read()
+    connection.close()
+    assert reply.status in expect, (method, path, reply.status, text)
+    return json.loads(text, parse_float=Decimal) if text else None
+
+
+def timed(method, path, body=None, **options):
+    began = time.monotonic()
+    reply = call(method, path, body, **options)
+    print(f"{method} {path} took {time.monotonic() - began:.2f} s")
+    return reply
+
+
+def every_item(path):
+    page = call("GET", f"{path}?limit=200")
+    yield from page["items"]
+    while page.get("next"):
+        page = call("GET", f"{path}?limit=200&after={page['next']}")
+        yield from page["items"]
+
+
+def lines_of(number):
+    return list(every_item(f"/sponsors/{SPONSOR}/invoices/{number}/lines"))
+
+
+@contextlib.contextmanager
+def running_server(port):
+    settings = dict(os.environ, PORT=str(port), BURSAR_TOKEN=BURSAR)
+    with subprocess.Popen([os.environ["PROGRAM"]], env=settings, stdout=subprocess.PIPE) as server:
+        try:
+            assert server.stdout.readline().startswith(b"ready")
+            yield
+        finally:
+            server.terminate()
+
+
+def one_of_two_invoices_is_issued():
+    with ThreadPoolExecutor(2) as pool:
+        replies = pool.map(lambda port: timed("POST", f"{TERM}/invoices", DUE, expect=[201, 409], port=port), PORTS)
+        assert {reply.get("number") or reply["code"] for reply in replies} == {1, "nothing_to_invoice"}
+
+    lines = [(line["letter_id"], line["course"], line["kind"], line["amount"]) for line in lines_of(1)]
+    assert lines == [(letter, *share) for letter in range(1, STUDENTS + 1) for share in SHARES]
+
+
+@contextlib.contextmanager
+def students_changing():
+    """Eight students at a time drop QUI, and every other one adds it again."""
+    is_over, students, waits = threading.Event(), itertools.count(1), []
+
+    def change():
+        while not is_over.is_set() and (student := next(students)) <= STUDENTS:
+            for method in ["DELETE", "PUT"][:1 + student % 2]:
+                began = time.monotonic()
+                call(method, f"/students/{student}/terms/1/courses/QUI")
+                waits.append(time.monotonic() - began)
+
+    with ThreadPoolExecutor(8) as pool:
+        changing = [pool.submit(change) for _ in range(8)]
+        try:
+            yield
+        finally:
+            is_over.set()
+    for each in changing:
+        each.result()
+    print(f"the slowest of {len(waits)} adds and drops took {max(waits):.2f} s")
+
+
+def nothing_is_billed_twice_or_missed():
+    with students_changing():
+        replies = [timed("POST", f"{TERM}/invoices", DUE, expect=[201, 409]) for _ in range(4)]
+    replies.append(call("POST", f"{TERM}/invoices", DUE, expect=[201, 409]))
+    numbers = [1] + [reply["number"] for reply in replies if "number" in reply]
+    assert len(numbers) > 1 and numbers == list(range(1, len(numbers) + 1)), numbers
+
+    invoiced = Counter()
+    for number in numbers:
+        for line in lines_of(number):
+            invoiced[line["letter_id"]] += line["amount"]
+        assert set(invoiced.values()) <= {900, 1300}, f"invoice {number} has part of a change"
+    assert invoiced == {letter["id"]: letter["balance"]["billed"] for letter in every_item("/letters")}
+
+
+with running_server(PORTS[0]), running_server(PORTS[1]):
+    subprocess.run(PSQL, input=UNIVERSITY, text=True, check=True)
+    one_of_two_invoices_is_issued()
+    nothing_is_billed_twice_or_missed()
