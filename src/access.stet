@@ -261,6 +261,11 @@ pub InvoiceReader is verbs.Caller<Text> {
 
 pub fn InvoiceReader.is_bursar(self) -> Bool { @sponsor_id is none }
 
+pub fn InvoiceReader.sponsors(self) -> sql.Rows<Sponsors> {
+  id = @sponsor_id else return Sponsors.rows().read_only()
+  Sponsors.rows().where("id = {id}").read_only()
+}
+
 pub fn InvoiceReader.letters(self) -> sql.Rows<Letters> {
   id = @sponsor_id else return Letters.rows().read_only()
   Letters.rows().where("sponsor_id = {id}").read_only()

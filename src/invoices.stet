@@ -3,6 +3,7 @@
 import error
 import json { Json }
 import sql { Row }
+import time { Date }
 import server/db { Page, Tx }
 import server/http { Created }
 import server/row
@@ -13,10 +14,13 @@ import ./catalog { Day }
 import ./lima
 import ./money { Soles }
 import ./promise { Kind }
+import ./statements
 
 pub fn add_routes(edit router: http.Router<Text>) {
   router.change("POST /sponsors/:sponsor/terms/:term/invoices", issue)
   router.query("GET /sponsors/:sponsor/invoices/:number/lines", list_lines)
+  router.read("GET /invoices", list_invoices)
+  router.read("GET /sponsors/:sponsor/terms/:term/balance", show_balance)
 }
 
 // ## Issuing
@@ -114,4 +118,81 @@ fn list_lines(
   lines = reader.invoice_lines().where("sponsor_id = {sponsor} and number = {number}")
   page = tx.page<PlacedLine>(lines, "position", paging.page())
   Page { items: page.items.map(placed => placed.line), next: page.next }
+}
+
+// ## What's unpaid
+
+data Invoice is Json, Row {
+  sponsor_id: Int,
+  number: Int,
+  term_id: Int,
+  issued_on: Date,
+  due_on: Date,
+  total: Soles,
+  unpaid: Soles,
+  is_overdue: Bool,
+}
+
+// What a sponsor has paid in a term, and its credit notes there, settle the lowest numbers first.
+// This starts from the terms, so that each one's payments are added up once.
+fn settled_invoices(reader: InvoiceReader) -> sql.Rows<Invoice> {
+  """
+    select account.sponsor_id, number, account.term_id, issued_on, due_on, total, unpaid,
+      unpaid > 0 and due_on < {lima.today()} as is_overdue
+    from (
+      select invoice.sponsor_id, invoice.term_id,
+        sum(greatest(-invoice.total, 0)) + (
+          select coalesce(sum(payments.paid), 0) from {reader.letters()}
+            cross join lateral (
+              select sum(payment.net) as paid from {reader.payments()}
+              where payment.letter_id = letter.id) as payments
+          where letter.sponsor_id = invoice.sponsor_id and letter.term_id = invoice.term_id
+        ) as settles
+      from {reader.invoices()} group by invoice.sponsor_id, invoice.term_id) as account
+      cross join lateral (
+        select invoice.number, invoice.issued_on, invoice.due_on, invoice.total,
+          greatest(0, least(invoice.total,
+            sum(greatest(invoice.total, 0)) over (order by invoice.number) - account.settles))
+            as unpaid
+        from {reader.invoices()}
+        where invoice.sponsor_id = account.sponsor_id and invoice.term_id = account.term_id
+      ) as invoices
+    """
+}
+
+data Filter is http.Query {
+  sponsor_id: Int? = none,
+  term_id: Int? = none,
+  is_overdue: Bool? = none,
+}
+
+fn list_invoices(reader: InvoiceReader, filter: Filter, paging: Paging) -> Page<Invoice> {
+  statements.in_turn(reader, () => {
+    var rows = settled_invoices(reader)
+    if filter.sponsor_id is some(id) { rows = rows.where("sponsor_id = {id}") }
+    if filter.term_id is some(id) { rows = rows.where("term_id = {id}") }
+    if filter.is_overdue is some(is_overdue) { rows = rows.where("is_overdue = {is_overdue}") }
+    db.page<Invoice>(rows, "sponsor_id, number", paging.page())
+  })
+}
+
+// Fails with 404 unless both exist, and the reader is the bursar or that sponsor.
+pub fn find_sponsor_and_term(edit tx: Tx, reader: InvoiceReader, sponsor_id: Int, term_id: Int) {
+  _ = error.found(tx.one<Int>("select id from {reader.sponsors()} where id = {sponsor_id}"))
+  _ = catalog.find_term(edit tx, term_id)
+}
+
+data TermBalance is Json, Row { billed: Soles, invoiced: Soles, paid: Soles }
+
+// This isn't a `query`, so that it holds no transaction while it waits for its turn.
+fn show_balance(reader: InvoiceReader, sponsor: Int, term: Int) -> TermBalance {
+  letters = statements.standings(reader).where("sponsor_id = {sponsor} and term_id = {term}")
+  statements.in_turn(reader, () => db.snapshot(tx => {
+    find_sponsor_and_term(edit tx, reader, sponsor, term)
+    row.required(tx.one<TermBalance>("""
+      select coalesce(sum(billed), 0) as billed, coalesce(sum(invoiced), 0) as invoiced,
+        coalesce(sum(paid), 0) as paid
+      from {letters}
+      """))
+  }))
 }

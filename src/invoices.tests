@@ -1,9 +1,9 @@
 import keys
 import tasks
-import server/scenarios
+import server/scenarios { TestClient }
 import ./scenes {
-  Sponsorship, TestBill, Trio, bursar, listed, new_sponsor, new_term, skip_to, test_keys,
-  with_server, withdraw,
+  Sponsorship, TestBill, Trio, bursar, listed, new_sponsor, new_term, pay, refund, skip_to,
+  test_keys, with_server, withdraw,
 }
 
 with scenarios, Keys, keys.KeyChecks = test_keys()
@@ -104,5 +104,99 @@ test "of two invoices at once, only one is issued" {
     ana.take_courses(["MAT"])
     expect tasks.map_index(2, _ => fund.issue().status()).sorted() == [201, 409]
     expect fund.lines(1) == ["A MAT 1000.00"]
+  })
+}
+
+// ## What's unpaid
+
+fn invoices(reader: TestClient, query: Str) -> List<Text> {
+  listed(reader.get("/invoices?{query}"), "items", ["sponsor_id", "number"])
+}
+
+test "an invoice is overdue if any of it is unpaid once its due date ends" {
+  with_server(() => {
+    Trio { fund, .. } = Trio.invoiced()
+    skip_to("2027-03-20T23:50:00-05:00")
+    expect listed(fund.sponsor.client.get("/invoices"), "items", [
+      "sponsor_id", "number", "term_id", "issued_on", "due_on", "total", "unpaid", "is_overdue",
+    ]) == ["1 1 1 2027-03-01 2027-03-20 1800.00 1800.00 false"]
+    expect invoices(bursar(), "is_overdue=true").is_empty()
+
+    skip_to("2027-03-21T00:00:00-05:00")
+    expect pay("/letters/3/payments", 1799.99).status() == 201
+    expect listed(bursar().get("/invoices?is_overdue=true"), "items", ["unpaid", "is_overdue"])
+      == ["0.01 true"]
+    expect invoices(bursar(), "is_overdue=false").is_empty()
+
+    expect pay("/letters/1/payments", 0.01).status() == 201
+    expect invoices(bursar(), "is_overdue=false") == ["1 1"]
+  })
+}
+
+test "a drop leaves an invoice as it is, until a credit note settles part of it" {
+  with_server(() => {
+    Trio { fund, beto, .. } = Trio.invoiced()
+    expect beto.drop("FIS").status() == 204
+    expect fund.balance() == `{"billed":1000.00,"invoiced":1800.00,"paid":0.00}`
+    expect fund.unpaid() == ["1800.00"]
+    expect listed(fund.sponsor.client.get("/letters"), "items", ["balance.billed", "invoiced"])
+      == ["1000.00 1000.00", "0.00 800.00", "0.00 0.00"]
+    expect fund.sponsor.client.get("/letters/2/invoice").json_at("invoiced") == "800.00"
+
+    expect fund.issue().int_at("number") == 2
+    expect listed(bursar().get("/invoices"), "items", ["total", "unpaid"])
+      == ["1800.00 1000.00", "-800.00 0.00"]
+  })
+}
+
+test "payments that come to less than zero settle nothing, and add nothing to an invoice" {
+  with_server(() => {
+    Trio { fund, ana, beto, carla } = Trio.invoiced()
+    bounced = pay("/letters/3/payments", 900).int_at("id")
+    expect refund("/letters/3/payments", 900).status() == 201
+    expect bursar().post("/payments/{bounced}/void", "").status() == 204
+    expect pay(ana.path("payments"), 5000).status() == 201
+    expect beto.drop("FIS").status() == 204 and fund.issue().status() == 201
+    carla.take_courses(["QUI"])
+    expect fund.issue().status() == 201
+
+    expect fund.balance() == `{"billed":1600.00,"invoiced":1600.00,"paid":-900.00}`
+    expect fund.unpaid() == ["1800.00", "0.00", "600.00"]
+    expect pay("/letters/1/payments", 2000).status() == 201
+    expect fund.unpaid() == ["0.00", "0.00", "500.00"]
+  })
+}
+
+test "invoices are listed by sponsor and number, and each sponsor and term is settled apart" {
+  with_server(() => {
+    Trio { fund, ana, beto, .. } = Trio.invoiced()
+    later = Sponsorship { ..fund, term: new_term("2027-II") }
+    mine = Sponsorship { ..later, sponsor: new_sponsor("mine") }
+    for (sponsorship, bill) in [(mine, ana), (later, beto)] {
+      _ = sponsorship.file(bill, "L")
+      TestBill { ..bill, term: later.term }.take_courses(["FIS"])
+      expect sponsorship.issue().status() == 201
+    }
+
+    expect pay("/letters/1/payments", 5000).status() == 201
+    expect pay("/letters/4/payments", 100).status() == 201
+    expect listed(bursar().get("/invoices"), "items", ["sponsor_id", "number", "unpaid"])
+      == ["1 1 0.00", "1 2 800.00", "5 1 700.00"]
+    expect invoices(bursar(), "sponsor_id=5") == ["5 1"]
+    expect invoices(bursar(), "term_id=2") == ["1 2", "5 1"]
+    next = bursar().get("/invoices?limit=1").text_at("next")
+    expect invoices(bursar(), "after={next}") == ["1 2", "5 1"]
+    expect bursar().get(later.path("balance")).body
+      == `{"billed":800.00,"invoiced":800.00,"paid":0.00}`
+
+    expect invoices(mine.sponsor.client, "") == ["5 1"]
+    expect invoices(mine.sponsor.client, "sponsor_id=1").is_empty()
+    expect mine.sponsor.client.get(fund.path("balance")).status() == 404
+    expect Sponsorship { ..mine, term: 1 }.balance()
+      == `{"billed":0.00,"invoiced":0.00,"paid":0.00}`
+    expect bursar().get(Sponsorship { ..fund, term: 99 }.path("balance")).status() == 404
+    for path in [Text("/invoices"), fund.path("balance")] {
+      expect ana.student.client.get(path).status() == 403
+    }
   })
 }

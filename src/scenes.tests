@@ -191,6 +191,13 @@ pub fn Sponsorship.lines(self, number: Int) -> List<Text> {
   listed(@sponsor.client.get(@lines_path(number)), "items", ["reference", "course", "amount"])
 }
 
+// Returns what's unpaid on each of the term's invoices.
+pub fn Sponsorship.unpaid(self) -> List<Text> {
+  listed(@sponsor.client.get("/invoices?term_id={@term}"), "items", ["unpaid"])
+}
+
+pub fn Sponsorship.balance(self) -> Text { @sponsor.client.get(@path("balance")).body }
+
 // One sponsor has letters A for Ana, B for Beto and C for Carla, whose ids are 1, 2 and 3.
 pub data Trio { fund: Sponsorship, ana: TestBill, beto: TestBill, carla: TestBill }
 

@@ -43,12 +43,12 @@ data Details is Json, Row {
   status: Status,
 }
 
-data Standing is Row { details: Details, billed: Soles, paid: Soles }
+pub data Standing is Row { details: Details, billed: Soles, invoiced: Soles, paid: Soles }
 
-fn standings(reader: InvoiceReader) -> sql.Rows<Standing> {
+pub fn standings(reader: InvoiceReader) -> sql.Rows<Standing> {
   """
     select letter.*, sponsor.name as sponsor, student.code as student_code, student.name as student,
-      billed, paid,
+      billed, invoiced, paid,
       case
         when withdrawn_at is not null then 'withdrawn'
         when paid < billed then 'unpaid'
@@ -61,12 +61,20 @@ fn standings(reader: InvoiceReader) -> sql.Rows<Standing> {
         select coalesce(sum(entry.amount), 0) as billed from {reader.entries()}
         where entry.letter_id = letter.id) as entries
       cross join lateral (
+        select coalesce(sum(invoice_line.amount), 0) as invoiced from {reader.invoice_lines()}
+        where invoice_line.letter_id = letter.id) as lines
+      cross join lateral (
         select coalesce(sum(payment.net), 0) as paid from {reader.payments()}
         where payment.letter_id = letter.id) as payments
     """
 }
 
-data Summary is Json { letter: format.Flat<Details>, ceiling_left: Soles?, balance: Balance }
+data Summary is Json {
+  letter: format.Flat<Details>,
+  ceiling_left: Soles?,
+  balance: Balance,
+  invoiced: Soles,
+}
 
 fn Standing.summary(self) -> Summary {
   ceiling = if @details.status is :withdrawn { none } else { @details.promise.ceiling }
@@ -74,6 +82,7 @@ fn Standing.summary(self) -> Summary {
     letter: format.Flat(@details),
     ceiling_left: ceiling.map(most => most - @billed),
     balance: Balance(@billed, @paid),
+    invoiced: @invoiced,
   }
 }
 
@@ -97,12 +106,9 @@ fn list_letters(reader: InvoiceReader, filter: Filter, paging: Paging) -> Page<S
   Page { items: page.items.map(standing => standing.summary()), next: page.next }
 }
 
-// A filter may have to total all of a sponsor's letters, and many such lists at once would keep the
-// database from the students. The bursar's clerks share one token, so they don't take turns.
-fn in_turn(
-  reader: InvoiceReader,
-  list: fn() -> Page<Standing> fails error.Error,
-) -> Page<Standing> {
+// For a read that may have to total all of a sponsor's letters. Many of those at once would keep
+// the database from the students. The bursar's clerks share one token, so they don't take turns.
+pub fn in_turn<T>(reader: InvoiceReader, list: fn() -> T fails error.Error) -> T {
   sponsor_id = reader.sponsor_id else return list()
   slots.run_when_free("letters of sponsor {sponsor_id}", () => 1, 20s, list)
     else fail error.new(429, "Your other lists are still running.", code: "busy")

@@ -16,6 +16,7 @@ from decimal import Decimal
 BURSAR = "the-bursars-token-for-this-script"
 PORTS = [int(os.environ["PORT"]), int(os.environ["PORT"]) + 1]
 STUDENTS = 3000
+TOTAL = 3_900_000
 SPONSOR = STUDENTS + 1
 TERM = f"/sponsors/{SPONSOR}/terms/1"
 DUE = dict(due_on="2999-01-01")
@@ -114,6 +115,8 @@ def one_of_two_invoices_is_issued():
 
     lines = [(line["letter_id"], line["course"], line["kind"], line["amount"]) for line in lines_of(1)]
     assert lines == [(letter, *share) for letter in range(1, STUDENTS + 1) for share in SHARES]
+    assert [(each["total"], each["unpaid"]) for each in timed("GET", "/invoices")["items"]] == [(TOTAL, TOTAL)]
+    assert timed("GET", f"{TERM}/balance") == dict(billed=TOTAL, invoiced=TOTAL, paid=0)
 
 
 @contextlib.contextmanager

@@ -140,7 +140,8 @@ def one_bill_costs_only_its_own_rows(tokens):
 def one_sponsors_lists_take_turns(tokens):
     """A filter by status may read all of a sponsor's letters. Here a lock makes each list slow."""
     path, is_blocked = "/letters?status=unused", "wait_event_type = 'Lock'"
-    with running_server(), ThreadPoolExecutor(13) as pool:
+    totals = ["/invoices", "/sponsors/1/terms/1/balance"]
+    with running_server(), ThreadPoolExecutor(15) as pool:
         other = call("POST", "/sponsors", body=dict(name="mine", kind="employer"))["id"]
         others = [call("POST", f"/accounts/{other}/token")["token"], BURSAR, BURSAR]
         with subprocess.Popen(PSQL, stdin=subprocess.PIPE, stdout=subprocess.PIPE, text=True) as holder:
@@ -148,6 +149,7 @@ def one_sponsors_lists_take_turns(tokens):
             assert holder.stdout.readline() == "locked\n"
 
             lists = [pool.submit(call, "GET", path, tokens["sponsor"]) for _ in range(10)]
+            sums = [pool.submit(call, "GET", each, tokens["sponsor"]) for each in totals]
             wait_until(lambda: sessions(is_blocked) > 0)
             time.sleep(1)
             at_once = sessions(is_blocked)
@@ -158,6 +160,7 @@ def one_sponsors_lists_take_turns(tokens):
             wait_until(lambda: sessions(is_blocked) == 4)
 
         assert [each.result()["items"] for each in lists] == [[]] * 13
+        assert all(each.result() for each in sums)
 
 
 with running_server():
