@@ -156,7 +156,7 @@ pub type Payments {}
 
 Payments is tables.Shared {
   name = "payment"
-  fixed = ["student_id", "term_id", "letter_id"]
+  fixed = ["student_id", "term_id", "letter_id", "sponsor_id", "transfer_id"]
 }
 
 pub fn StudentFile.letters(self) -> sql.Rows<Letters> {
@@ -192,8 +192,9 @@ pub fn all_installments(_: Bursar) -> sql.Rows<Installments> { Installments.rows
 pub fn all_payments(_: Bursar) -> sql.Rows<Payments> { Payments.rows().read_only() }
 
 // ## Changing a student's file
-// Only a LockedFile has rows that can be written. So changes to one student take turns, across all
-// copies of the server, and what's read after the lock is still true at the commit.
+// Apart from a transfer's parts, only a LockedFile has rows that can be written. So changes to one
+// student take turns, across all copies of the server, and what's read after the lock is still true
+// at the commit.
 
 pub check LockedFile { pub readonly file: StudentFile }
 
@@ -206,6 +207,13 @@ pub fn lock(edit tx: Tx, take file: StudentFile) -> LockedFile {
 
 pub fn lock_for_bursar(edit tx: Tx, _: Bursar, student_id: Int) -> LockedFile {
   lock(edit tx, file_for_bursar(edit tx, student_id))
+}
+
+// Keeps these students' bills from changing. The order keeps two callers out of a deadlock.
+pub fn lock_students(edit tx: Tx, _: Bursar, ids: [Int]) {
+  _ = tx.all<Int>(
+    "select id from {Students.rows()} where id = any({ids}) order by id for no key update"
+  )
 }
 
 pub fn LockedFile.letters(self, _: Bursar) -> sql.Writable<Letters, sql.Everyone> {
@@ -236,13 +244,20 @@ pub fn LockedFile.payments(self, _: Bursar) -> sql.Writable<Payments, sql.Everyo
   Payments.rows().restrict_to("student_id = {@file.student_id}")
 }
 
-// ## Statements and invoices
+// ## Statements, invoices and transfers
 
 pub type Invoices {}
 Invoices is tables.Shared { name = "invoice" }
 
 pub type InvoiceLines {}
 InvoiceLines is tables.Shared { name = "invoice_line" }
+
+pub type Transfers {}
+
+Transfers is tables.Shared {
+  name = "transfer"
+  fixed = ["sponsor_id", "term_id", "amount", "reference"]
+}
 
 // A sponsor, who reads its own letters and the rows that they lead to, or the bursar, who has no
 // `sponsor_id` and reads everyone's.
@@ -304,9 +319,14 @@ pub fn InvoiceReader.invoice_lines(self) -> sql.Rows<InvoiceLines> {
   InvoiceLines.rows().where("sponsor_id = {id}").read_only()
 }
 
-// ## Changing a sponsor's invoices
-// These changes take turns for each sponsor. Its students don't wait for this lock, so what its
-// letters are billed can still change.
+pub fn InvoiceReader.transfers(self) -> sql.Rows<Transfers> {
+  id = @sponsor_id else return Transfers.rows().read_only()
+  Transfers.rows().where("sponsor_id = {id}").read_only()
+}
+
+// ## Changing a sponsor's invoices and payments
+// Whatever changes what a letter has been invoiced or has paid takes this lock, before any
+// student's. Students don't wait for it, so what the letters are billed can still change.
 
 pub check LockedSponsor { pub readonly id: Int }
 
@@ -323,4 +343,13 @@ pub fn LockedSponsor.invoices(self) -> sql.Writable<Invoices, sql.Everyone> {
 
 pub fn LockedSponsor.invoice_lines(self) -> sql.Writable<InvoiceLines, sql.Everyone> {
   InvoiceLines.rows().restrict_to("sponsor_id = {@id}")
+}
+
+pub fn LockedSponsor.transfers(self) -> sql.Writable<Transfers, sql.Everyone> {
+  Transfers.rows().restrict_to("sponsor_id = {@id}")
+}
+
+// Of all payments, only a transfer's parts have a `sponsor_id`.
+pub fn LockedSponsor.parts(self) -> sql.Writable<Payments, sql.Everyone> {
+  Payments.rows().restrict_to("sponsor_id = {@id}")
 }

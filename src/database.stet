@@ -432,5 +432,76 @@ pub Migrations is db.Schema {
     db_rules.on_delete("invoice_is_kept", "invoice", "false"),
     db_rules.on_update("invoice_line_is_final", "invoice_line", "false"),
     db_rules.on_delete("invoice_line_is_kept", "invoice_line", "false"),
+    db.step(
+      "create_transfer",
+      """
+        create table transfer (
+          id bigserial primary key,
+          sponsor_id bigint not null references sponsor,
+          term_id bigint not null references term,
+          amount numeric(12, 2) not null check (amount >= 0),
+          reference text not null,
+          recorded_at timestamptz not null default now(),
+          voided_at timestamptz,
+          unique (sponsor_id, term_id, id));
+        create unique index transferred_once on transfer (sponsor_id, term_id, reference)
+          where voided_at is null
+        """,
+    ),
+    // A transfer's parts are payments. One may gather many letters' credit, so its columns are
+    // widened, and the rule that reads them is added again below. An older build can't show a part.
+    db_rules.drop("refund_within_credit"),
+    db.step(
+      "add_transfer_parts",
+      """
+        alter table payment drop column net;
+        alter table payment
+          alter column amount type numeric(18, 2),
+          add column transfer_id bigint,
+          add column sponsor_id bigint,
+          drop constraint payment_kind_check,
+          add constraint payment_kind_check check (kind in ('payment', 'refund', 'transfer')),
+          drop constraint payment_amount_check,
+          add constraint payment_amount_check check (amount > 0 or kind = 'transfer' and amount < 0),
+          add constraint part_of_transfer check (case kind
+            when 'transfer' then num_nulls(transfer_id, sponsor_id, letter_id) = 0
+            else num_nonnulls(transfer_id, sponsor_id) = 0 end),
+          add foreign key (sponsor_id, term_id, transfer_id)
+            references transfer (sponsor_id, term_id, id),
+          add foreign key (sponsor_id, term_id, letter_id) references letter (sponsor_id, term_id, id);
+        alter table payment add column net numeric(18, 2) not null generated always as (case
+          when voided_at is not null then 0 when kind = 'refund' then -amount else amount end) stored;
+        create unique index one_part_each on payment (transfer_id, letter_id)
+          where transfer_id is not null
+        """,
+    ).block_rollback(),
+    db_rules.on_insert(
+      "taken_within_credit",
+      "payment",
+      """
+        new.kind <> 'refund' and new.amount > 0 or
+          (select sum(payment.net) from payment
+            where payment.student_id = new.student_id and payment.term_id = new.term_id
+              and payment.letter_id is not distinct from new.letter_id)
+          >= (select coalesce(sum(entry.amount), 0) from entry
+            where entry.student_id = new.student_id and entry.term_id = new.term_id
+              and entry.letter_id is not distinct from new.letter_id)
+        """,
+    ),
+    db_rules.always(
+      "parts_add_up",
+      "transfer",
+      """
+        (select coalesce(sum(payment.amount), 0) = transfer.amount
+            and count(*) filter (where payment.voided_at is distinct from transfer.voided_at) = 0
+          from payment where payment.transfer_id = transfer.id)
+        """,
+    ),
+    db_rules.on_update(
+      "transfer_is_only_voided",
+      "transfer",
+      "old.voided_at is null and new.voided_at is not null",
+    ),
+    db_rules.on_delete("transfer_is_kept", "transfer", "false"),
   ]
 }

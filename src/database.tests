@@ -208,7 +208,7 @@ test "the database refuses to refund what a payer hasn't overpaid" {
     set_up()
     _ = scenes.pay("/letters/1/payments", 700)
     expect_refused(
-      "refund_within_credit",
+      "taken_within_credit",
       """
         insert into payment (student_id, term_id, letter_id, kind, amount, reference)
         values (1, 1, 1, 'refund', 100.01, 'R1')
@@ -258,6 +258,50 @@ test "the database refuses a gap in invoices, a wrong total, and any change to o
     expect_refused("invoice_is_final", "update invoice set due_on = due_on + 1")
     expect_refused("invoice_line_is_final", "update invoice_line set course = 'QUI'")
     expect_refused("invoice_is_kept", "with gone as (delete from invoice_line) delete from invoice")
+  })
+}
+
+// Adds a transfer whose parts are each (letter, amount).
+fn transferring(sponsor: Sql, amount: Sql, parts: Sql) -> Sql {
+  """
+    with added as (
+      insert into transfer (sponsor_id, term_id, amount, reference)
+      values ({sponsor}, 1, {amount}, 'T2') returning id)
+    insert into payment (
+      student_id, term_id, letter_id, kind, amount, reference, sponsor_id, transfer_id)
+    select 1, 1, letter, 'transfer', amount, 'T2', {sponsor}, id
+    from added, (values {parts}) as part (letter, amount)
+    """
+}
+
+test "the database refuses parts that don't add up, leave their sponsor or take too much" {
+  with_server(() => {
+    set_up()
+    expect new_sponsor("mine").id == 3
+    other = `{"sponsor_id":2,"reference":"L-2","promise":{"covers":["lab"]}}`
+    expect bursar().post("/students/1/terms/1/letters", other).int_at("id") == 2
+    expect bursar().post("/sponsors/2/terms/1/invoices", `{"due_on":"2027-03-20"}`).status() == 201
+    expect bursar()
+        .post("/sponsors/2/terms/1/transfers", `{"amount":700,"reference":"T1"}`)
+        .status()
+      == 201
+
+    expect_refused("parts_add_up", transferring(sponsor: "2", amount: "1", "(1, 1.01)"))
+    expect_refused("letter_id_fkey", transferring(sponsor: "3", amount: "1", "(1, 1)"))
+    expect_refused(
+      "taken_within_credit",
+      transferring(sponsor: "2", amount: "0", "(1, -100.01), (2, 100.01)"),
+    )
+    expect_refused(
+      "part_of_transfer",
+      """
+        insert into payment (student_id, term_id, letter_id, kind, amount, reference)
+        values (1, 1, 1, 'transfer', 1, 'T2')
+        """,
+    )
+    expect_refused("parts_add_up", "update payment set voided_at = now()")
+    expect_refused("parts_add_up", "update transfer set voided_at = now()")
+    expect_refused("transfer_is_only_voided", "update transfer set reference = 'T2'")
   })
 }
 

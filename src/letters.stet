@@ -53,7 +53,7 @@ fn file_letter(
   Created(row.required(tx.one<Added>("select id from {same}")))
 }
 
-pub data Letter is Row { id: Int, student_id: Int, term_id: Int }
+pub data Letter is Row { id: Int, student_id: Int, term_id: Int, sponsor_id: Int }
 
 pub fn find_letter(edit tx: Tx, bursar: Bursar, id: Int) -> Letter {
   error.found(tx.find<Letter>(access.all_letters(bursar), id))

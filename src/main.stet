@@ -20,6 +20,7 @@ import ./letters
 import ./payments
 import ./receivables
 import ./statements
+import ./transfers
 
 fn add_routes(edit router: http.Router<Text>) {
   catalog.add_routes(edit router)
@@ -31,6 +32,7 @@ fn add_routes(edit router: http.Router<Text>) {
   payments.add_routes(edit router)
   statements.add_routes(edit router)
   invoices.add_routes(edit router)
+  transfers.add_routes(edit router)
   receivables.add_routes(edit router)
   router.health("/healthz", () => true)
 }

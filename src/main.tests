@@ -70,7 +70,9 @@ fn set_up_customer(name: Str) -> Customer {
   bill.take_courses(["MAT", "FIS", "QUI"])
   _ = pay(bill.path("payments"), 2000, "{name} receipt")
   _ = pay("/letters/{letter}/payments", 700, "{name} transfer")
-  _ = scenes.Sponsorship { sponsor, term: 1 }.issue()
+  fund = scenes.Sponsorship { sponsor, term: 1 }
+  _ = fund.issue()
+  _ = fund.transfer(100, "{name} wire")
   _ = bill.drop("FIS")
   _ = refund(bill.path("payments"), 10, "{name} refund")
   _ = bursar().put("/students/{bill.student.id}/earlier-attempts", `{"courses":["FIS"]}`)
@@ -92,6 +94,7 @@ fn set_up_customer(name: Str) -> Customer {
       "POST /letters/:id/payments",
       "/payments/*",
       "POST /sponsors/:sponsor/terms/:term/invoices",
+      "POST /sponsors/:sponsor/terms/:term/transfers",
     ],
   }
 }

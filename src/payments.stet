@@ -28,6 +28,11 @@ pub type Direction = payment | refund
 pub Direction is Json
 pub Direction is Row
 
+// A `transfer` is one letter's part of one. It's below zero where credit was taken.
+pub type PaymentKind = payment | refund | transfer
+pub PaymentKind is Json
+pub PaymentKind is Row
+
 type Paid = Soles where 0 < it <= 1_000_000_000
 
 // `reference` is the bank's or the cashier's number, which stops it from being recorded twice.
@@ -46,12 +51,26 @@ fn record_for_student(
 
 fn record_for_sponsor(bursar: Bursar, edit tx: Tx, id: Int, new: NewPayment) -> Created<Added> {
   letter = letters.find_letter(edit tx, bursar, id)
+  locked = access.lock_sponsor(edit tx, bursar, letter.sponsor_id)
+  if new.kind is :payment
+      and tx.one<Int>("""
+        select id from {locked.reader().transfers()}
+        where term_id = {letter.term_id} and reference = {new.reference} and voided_at is null
+        """)
+        is not none {
+    fail already_recorded()
+  }
+
   record(
     edit tx,
     bursar,
     Payer { student_id: letter.student_id, term_id: letter.term_id, letter_id: id },
     new,
   )
+}
+
+pub fn already_recorded() -> error.Error {
+  error.conflict("That's already recorded.", code: "already_recorded")
 }
 
 // A payment may be more than is due, since the bill may have changed after the money was sent.
@@ -66,7 +85,7 @@ fn record(edit tx: Tx, bursar: Bursar, payer: Payer, new: NewPayment) -> Created
       {payer.student_id}, {payer.term_id}, {payer.letter_id}, {new.kind}, {new.amount}, {new.reference})
     on conflict do nothing returning id
     """)
-    else fail error.conflict("That's already recorded.", code: "already_recorded")
+    else fail already_recorded()
 
   // This comes second, so that a refund that's sent again is told that it was recorded.
   if new.kind is :refund and new.amount > credit {
@@ -76,10 +95,22 @@ fn record(edit tx: Tx, bursar: Bursar, payer: Payer, new: NewPayment) -> Created
   Created(added)
 }
 
+data Recorded is Row { payer: Payer, kind: PaymentKind }
+
 // Cancels a payment or a refund that was recorded by mistake, or that bounced. It stays listed.
 // Any refund of it stands, so the payer then owes that back.
 fn void(bursar: Bursar, edit tx: Tx, id: Int) {
-  payer = error.found(tx.one<Payer>("select * from {access.all_payments(bursar)} where id = {id}"))
+  Recorded { payer, kind } =
+    error.found(tx.one<Recorded>("select * from {access.all_payments(bursar)} where id = {id}"))
+  if kind is :transfer {
+    fail error.conflict("That's part of a transfer, so void all of it.", code: "part_of_transfer")
+  }
+
+  if payer.letter_id is some(letter_id) {
+    sponsor_id = letters.find_letter(edit tx, bursar, letter_id).sponsor_id
+    _ = access.lock_sponsor(edit tx, bursar, sponsor_id)
+  }
+
   locked = access.lock_for_bursar(edit tx, bursar, payer.student_id)
   tx.execute(
     "update {locked.payments(bursar)} set voided_at = now() where id = {id} and voided_at is null"
@@ -98,10 +129,10 @@ pub fn balance_of(edit tx: Tx, file: StudentFile, term_id: Int, letter_id: Int?)
   Balance(billed, paid)
 }
 
-// A payment or a refund, as its payer sees it.
+// A payment, a refund or a part, as its payer sees it.
 pub data Payment is Json, Row {
   id: Int?,  // Only the bursar gets this, to void it. Its gaps would count other payers' payments.
-  kind: Direction,
+  kind: PaymentKind,
   amount: Soles,
   reference: Text,
   recorded_at: Moment,

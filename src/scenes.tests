@@ -167,7 +167,7 @@ pub fn refund(path: Str, amount: Soles, reference: Str = "R1") -> Reply {
   post_payment(path, "refund", amount, reference)
 }
 
-// ## Invoices
+// ## Invoices and transfers
 
 // One sponsor in one term.
 pub data Sponsorship { sponsor: Account, term: Int }
@@ -197,6 +197,11 @@ pub fn Sponsorship.unpaid(self) -> List<Text> {
 }
 
 pub fn Sponsorship.balance(self) -> Text { @sponsor.client.get(@path("balance")).body }
+
+pub fn Sponsorship.transfer(self, amount: Soles, reference: Str) -> Reply {
+  body = json.object().put("amount", amount).put("reference", reference).finish()
+  bursar().post(@path("transfers"), body)
+}
 
 // One sponsor has letters A for Ana, B for Beto and C for Carla, whose ids are 1, 2 and 3.
 pub data Trio { fund: Sponsorship, ana: TestBill, beto: TestBill, carla: TestBill }

@@ -119,6 +119,16 @@ def one_of_two_invoices_is_issued():
     assert timed("GET", f"{TERM}/balance") == dict(billed=TOTAL, invoiced=TOTAL, paid=0)
 
 
+def statuses():
+    return Counter(letter["status"] for letter in every_item("/letters"))
+
+
+def one_transfer_pays_every_letter():
+    timed("POST", f"{TERM}/transfers", dict(amount=TOTAL, reference="T1"))
+    assert statuses() == dict(paid=STUDENTS)
+    assert timed("GET", "/invoices")["items"][0]["unpaid"] == 0
+
+
 @contextlib.contextmanager
 def students_changing():
     """Eight students at a time drop QUI, and every other one adds it again."""
@@ -160,4 +170,5 @@ def nothing_is_billed_twice_or_missed():
 with running_server(PORTS[0]), running_server(PORTS[1]):
     subprocess.run(PSQL, input=UNIVERSITY, text=True, check=True)
     one_of_two_invoices_is_issued()
+    one_transfer_pays_every_letter()
     nothing_is_billed_twice_or_missed()
