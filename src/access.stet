@@ -259,6 +259,8 @@ Transfers is tables.Shared {
   fixed = ["sponsor_id", "term_id", "amount", "reference"]
 }
 
+pub fn all_transfers(_: Bursar) -> sql.Rows<Transfers> { Transfers.rows().read_only() }
+
 // A sponsor, who reads its own letters and the rows that they lead to, or the bursar, who has no
 // `sponsor_id` and reads everyone's.
 pub check InvoiceReader { pub readonly sponsor_id: Int? }

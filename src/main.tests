@@ -95,6 +95,7 @@ fn set_up_customer(name: Str) -> Customer {
       "/payments/*",
       "POST /sponsors/:sponsor/terms/:term/invoices",
       "POST /sponsors/:sponsor/terms/:term/transfers",
+      "/transfers/*",
     ],
   }
 }

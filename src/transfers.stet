@@ -2,13 +2,14 @@
 import error
 import json { Json }
 import sql { Row }
-import server/db { Tx }
+import server/db { Page, Tx }
 import server/http { Created }
 import server/verbs { Verbs }
 import ./access { Bursar, InvoiceReader, LockedSponsor }
-import ./api { Added, Reference }
+import ./api { Added, Paging, Reference }
 import ./billing
 import ./catalog
+import ./invoices
 import ./money { Amount, Soles }
 import ./parts { Step }
 import ./payments { PaymentKind }
@@ -16,6 +17,8 @@ import ./statements
 
 pub fn add_routes(edit router: http.Router<Text>) {
   router.change("POST /sponsors/:sponsor/terms/:term/transfers", record)
+  router.query("GET /sponsors/:sponsor/terms/:term/transfers", list_transfers)
+  router.change("POST /transfers/:id/void", void_transfer)
 }
 
 // ## Recording
@@ -124,4 +127,48 @@ fn steps(edit tx: Tx, reader: InvoiceReader, first_invoice: Int, letters: [Lette
         group by line.number) as so_far
     order by so_far.number, listed.place
     """)
+}
+
+// ## Listing and voiding
+
+data Transfer is Json, Row {
+  id: Int?,  // Only the bursar gets this. Its gaps would count other sponsors' transfers.
+  amount: Soles,
+  reference: Text,
+  recorded_at: Moment,
+  voided_at: Moment?,
+}
+
+// A page's `next` shows what it's sorted by, so that can't be the id.
+data PlacedTransfer is Row { position: Int, transfer: Transfer }
+
+fn list_transfers(
+  reader: InvoiceReader,
+  edit tx: Tx,
+  sponsor: Int,
+  term: Int,
+  paging: Paging,
+) -> Page<Transfer> {
+  invoices.find_sponsor_and_term(edit tx, reader, sponsor, term)
+  rows: sql.Rows<PlacedTransfer> = """
+    select row_number() over (order by id) as position,
+      case when {reader.is_bursar()} then id end as id, amount, reference, recorded_at, voided_at
+    from {reader.transfers()} where sponsor_id = {sponsor} and term_id = {term}
+    """
+  page = tx.page<PlacedTransfer>(rows, "position", paging.page())
+  Page { items: page.items.map(placed => placed.transfer), next: page.next }
+}
+
+// Refunds and later transfers stand, so a letter may then have paid less than zero.
+fn void_transfer(bursar: Bursar, edit tx: Tx, id: Int) {
+  sponsor_id = error.found(
+    tx.one<Int>("select sponsor_id from {access.all_transfers(bursar)} where id = {id}")
+  )
+  locked = access.lock_sponsor(edit tx, bursar, sponsor_id)
+  tx.execute(
+    "update {locked.transfers()} set voided_at = now() where id = {id} and voided_at is null"
+  )
+  tx.execute(
+    "update {locked.parts()} set voided_at = now() where transfer_id = {id} and voided_at is null"
+  )
 }

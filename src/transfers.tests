@@ -1,9 +1,10 @@
 import keys
+import tasks
 import server/scenarios
 import ./money { Soles }
 import ./scenes {
-  Sponsorship, TestBill, Trio, bursar, listed, new_term, pay, refund, test_keys, with_server,
-  withdraw,
+  Sponsorship, TestBill, Trio, bursar, listed, new_sponsor, new_term, pay, refund, test_keys,
+  with_server, withdraw,
 }
 
 with scenarios, Keys, keys.KeyChecks = test_keys()
@@ -146,5 +147,141 @@ test "only the bursar records a transfer, and its reference can't be a payment's
     expect pay(ana.path("payments"), 5, "T1").status() == 201
     expect fund.transfer(2000, "T1").status() == 201
     expect refund("/letters/1/payments", 200, "T1").status() == 201
+  })
+}
+
+// ## Listing and voiding
+
+fn void(id: Int) -> Int { bursar().post("/transfers/{id}/void", "").status() }
+
+test "a transfer is voided whole, even after its money has been moved" {
+  with_server(() => {
+    fund = pay_two_invoices().fund
+    part = bursar().get("/letters/3/invoice").int_at("payments.0.id")
+    expect bursar().post("/payments/{part}/void", "").status() == 409
+    expect fund.sponsor.client.post("/transfers/1/void", "").status() == 403
+
+    first = bursar().get(fund.path("transfers")).int_at("items.0.id")
+    expect void(first) == 204 and void(first) == 204 and void(99) == 404
+    expect letters_of(fund, ["balance.paid"]) == ["-1000.00", "0.00", "1600.00"]
+    expect fund.unpaid() == ["1200.00", "600.00"]
+    expect parts_of(fund, 1800, "T1") == ["A 1000.00", "B 800.00"]
+    expect fund.unpaid() == ["0.00", "0.00"]
+  })
+}
+
+test "a refund of a voided transfer is owed back, even on a letter that was never invoiced" {
+  with_server(() => {
+    Trio { fund, beto, .. } = Trio.new()
+    beto.take_courses(["FIS"])
+    expect fund.issue().status() == 201
+    bounced = fund.transfer(900, "T1").int_at("id")
+    expect refund("/letters/1/payments", 100).status() == 201 and void(bounced) == 204
+    expect pay("/letters/2/payments", 1, "T1").status() == 201
+    expect parts_of(fund, 800, "T2") == ["A 100.00", "B 700.00"]
+  })
+}
+
+test "a sponsor's list has its own transfers in the term, and no ids" {
+  with_server(() => {
+    Trio { fund, ana, .. } = Trio.invoiced()
+    ids = [fund.transfer(10, "T1"), fund.transfer(0, "T2")].map(reply => reply.int_at("id"))
+    expect void(ids[0]) == 204
+    expect listed(bursar().get(fund.path("transfers")), "items", ["id", "amount", "reference"])
+      == ["{ids[0]} 10.00 T1", "{ids[1]} 0.00 T2"]
+
+    first = fund.sponsor.client.get(fund.path("transfers?limit=1"))
+    rest = fund.sponsor.client.get(fund.path("transfers?after={first.text_at("next")}"))
+    expect first.contains("voided_at") and not first.contains(`"id"`)
+    expect listed(rest, "items", ["reference"]) == ["T2"]
+    expect rest.contains("recorded_at") and not rest.contains("voided_at")
+
+    mine = Sponsorship { ..fund, sponsor: new_sponsor("mine") }
+    for other in [mine, Sponsorship { ..fund, term: new_term("2027-II") }] {
+      expect bursar().get(other.path("transfers")).int_at("items.size") == 0
+    }
+
+    expect mine.sponsor.client.get(fund.path("transfers")).status() == 404
+    expect ana.student.client.get(fund.path("transfers")).status() == 403
+  })
+}
+
+// ## Several callers at once
+
+// Starts each before the other, and returns their statuses.
+fn race(
+  one: concurrent fn() -> scenarios.Reply,
+  other: concurrent fn() -> scenarios.Reply,
+) -> (Int, Int) {
+  first = each(0, 1)
+  statuses = tasks.map_index(2, n => if n == first { one().status() } else { other().status() })
+  (statuses[first], statuses[1 - first])
+}
+
+// A has 1,000 of spare credit, and B owes 800.
+fn with_spare_credit() -> Trio {
+  trio = Trio.invoiced()
+  expect pay("/letters/1/payments", 1000).status() == 201
+  expect trio.ana.drop("MAT").status() == 204 and trio.fund.issue().status() == 201
+  trio
+}
+
+test "a transfer and a payment at once can't both have a reference" {
+  with_server(() => {
+    fund = Trio.invoiced().fund
+    expect race(() => fund.transfer(1, "T1"), () => pay("/letters/3/payments", 1, "T1")) is (
+      201,
+      409,
+    ) | (409, 201)
+  })
+}
+
+test "two transfers at once don't pay the same letter" {
+  with_server(() => {
+    fund = Trio.invoiced().fund
+    expect race(() => fund.transfer(900, "T1"), () => fund.transfer(900, "T2")) == (201, 201)
+    expect letters_of(fund, ["balance.paid"]) == ["1000.00", "800.00", "0.00"]
+  })
+}
+
+test "a transfer and a refund at once can't both take a credit" {
+  with_server(() => {
+    fund = with_spare_credit().fund
+    statuses = race(() => fund.transfer(0, "T1"), () => refund("/letters/1/payments", 1000))
+    expect (statuses, letters_of(fund, ["balance.paid"]).join(" ")) is (
+      (201, 409),
+      "200.00 800.00 0.00",
+    ) | ((201, 201), "0.00 0.00 0.00")
+  })
+}
+
+test "a transfer takes only the credit that's left, if a course is added just before it" {
+  with_server(() => {
+    Trio { fund, ana, .. } = with_spare_credit()
+    expect race(() => fund.transfer(0, "T1"), () => ana.add("QUI")) == (201, 204)
+    expect letters_of(fund, ["balance.paid"]).join(" ") is "200.00 800.00 0.00"
+      | "600.00 400.00 0.00"
+  })
+}
+
+test "whatever fails, an invoice and a transfer that are sent again happen once" {
+  set_time_limit(5m)
+  with_server(() => {
+    Trio { fund, carla, .. } = Trio.invoiced()
+    carla.take_courses(["QUI"])
+    (issuing, paying) = (
+      bursar().with_header("idempotency-key", "invoice"),
+      bursar().with_header("idempotency-key", "transfer"),
+    )
+    (invoice, transfer) = (`{"due_on":"2027-03-20"}`, `{"amount":1500,"reference":"T1"}`)
+    simulate(() => {
+      _ = issuing.post(fund.path("invoices"), invoice)
+      _ = paying.post(fund.path("transfers"), transfer)
+    })
+
+    expect issuing.post(fund.path("invoices"), invoice).int_at("number") == 2
+    expect paying.post(fund.path("transfers"), transfer).status() == 201
+    expect fund.unpaid() == ["300.00", "600.00"]
+    expect letters_of(fund, ["balance.paid"]) == ["1000.00", "500.00", "0.00"]
   })
 }

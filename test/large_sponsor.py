@@ -124,25 +124,33 @@ def statuses():
 
 
 def one_transfer_pays_every_letter():
-    timed("POST", f"{TERM}/transfers", dict(amount=TOTAL, reference="T1"))
+    transfer = timed("POST", f"{TERM}/transfers", dict(amount=TOTAL, reference="T1"))
     assert statuses() == dict(paid=STUDENTS)
     assert timed("GET", "/invoices")["items"][0]["unpaid"] == 0
+    timed("POST", f"/transfers/{transfer['id']}/void")
+    assert statuses() == dict(unpaid=STUDENTS)
+
+
+dropped = set()
 
 
 @contextlib.contextmanager
 def students_changing():
-    """Eight students at a time drop QUI, and every other one adds it again."""
-    is_over, students, waits = threading.Event(), itertools.count(1), []
+    """Eight students at a time add or drop QUI. Each does so three times, and then it's the next's turn."""
+    is_over, waits = threading.Event(), []
 
-    def change():
-        while not is_over.is_set() and (student := next(students)) <= STUDENTS:
-            for method in ["DELETE", "PUT"][:1 + student % 2]:
+    def change(first):
+        for student in itertools.cycle(range(first, STUDENTS + 1, 8)):
+            for _ in range(3):
+                if is_over.is_set():
+                    return
                 began = time.monotonic()
-                call(method, f"/students/{student}/terms/1/courses/QUI")
+                call("PUT" if student in dropped else "DELETE", f"/students/{student}/terms/1/courses/QUI")
                 waits.append(time.monotonic() - began)
+                dropped.symmetric_difference_update([student])
 
     with ThreadPoolExecutor(8) as pool:
-        changing = [pool.submit(change) for _ in range(8)]
+        changing = [pool.submit(change, first) for first in range(1, 9)]
         try:
             yield
         finally:
@@ -167,8 +175,21 @@ def nothing_is_billed_twice_or_missed():
     assert invoiced == {letter["id"]: letter["balance"]["billed"] for letter in every_item("/letters")}
 
 
+def credit_is_moved_while_students_change():
+    """The database would refuse a transfer that took credit which a new course had just used up."""
+    for letter in range(1, 101):
+        call("POST", f"/letters/{letter}/payments", dict(kind="payment", amount=1500, reference="P"))
+    with students_changing():
+        for _ in range(3):
+            transfer = timed("POST", f"{TERM}/transfers", dict(amount=3_000_000, reference="T2"))
+            assert call("GET", f"{TERM}/balance")["paid"] == 3_150_000
+            timed("POST", f"/transfers/{transfer['id']}/void")
+    assert call("GET", f"{TERM}/balance")["paid"] == 150_000
+
+
 with running_server(PORTS[0]), running_server(PORTS[1]):
     subprocess.run(PSQL, input=UNIVERSITY, text=True, check=True)
     one_of_two_invoices_is_issued()
     one_transfer_pays_every_letter()
     nothing_is_billed_twice_or_missed()
+    credit_is_moved_while_students_change()
