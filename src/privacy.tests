@@ -4,7 +4,8 @@ import keys
 import server/scenarios
 import server/two_worlds
 import ./scenes {
-  Account, TestBill, bursar, new_bill, new_sponsor, new_term, pay, refund, test_keys, with_server,
+  Account, Sponsorship, TestBill, bursar, new_bill, new_sponsor, new_term, pay, refund, test_keys,
+  with_server,
 }
 
 with scenarios, Keys, keys.KeyChecks = test_keys()
@@ -41,11 +42,17 @@ fn file(bill: TestBill, sponsor: Account, percent: Int) -> Text {
   "/letters/{id}"
 }
 
-// Gives every payer new entries and a new payment.
+// Gives every payer new entries and a new payment, and each sponsor an invoice and two transfers.
 fn Campus.go_on(self) {
   for bill in [@ana, @beto] {
     bill.take_courses(["FIS"])
     expect bill.drop("FIS").status() == 204
+  }
+
+  for sponsor in [@fund, @mine] {
+    sponsorship = Sponsorship { sponsor, term: @ana.term }
+    _ = sponsorship.issue()  // There's nothing to invoice if the secret has done it.
+    for reference in ["T1", "T2"] { expect sponsorship.transfer(5, reference).status() == 201 }
   }
 
   letters = [@fund_for_ana, @mine_for_ana, @fund_for_beto].map(letter => "{letter}/payments")
@@ -77,7 +84,8 @@ fn compare_worlds(keep_secret: concurrent fn(edit two_worlds.Worlds, Campus)) {
       worlds.also_get([
         "/letters?status=unpaid", "/letters?status=paid", "/letters?has_credit=true",
         "/letters?limit=1", "/letters/:id/history?limit=1",
-        "/students/:student/terms/:term/history?limit=1",
+        "/students/:student/terms/:term/history?limit=1", "/invoices?limit=1",
+        "/sponsors/:sponsor/terms/:term/transfers?limit=1",
       ])
     },
     except: sent_in_scene.map(route => route[..]),
@@ -101,7 +109,14 @@ test "nobody else can tell what a sponsor has paid" {
     _ = worlds.secretly(
       owner: campus.mine.client,
       outsiders: [campus.fund.client, campus.ana.student.client, campus.beto.student.client],
-      () => move_money("{campus.mine_for_ana}/payments"),
+      () => {
+        // It's invoiced too, and its transfer has the reference that the other sponsor's will.
+        mine = Sponsorship { sponsor: campus.mine, term: campus.ana.term }
+        expect mine.issue().status() == 201
+        bounced = mine.transfer(300, "T1").int_at("id")
+        expect bursar().post("/transfers/{bounced}/void", "").status() == 204
+        move_money("{campus.mine_for_ana}/payments")
+      },
     )
   })
 }
