@@ -52,14 +52,11 @@ fn record_for_student(
 fn record_for_sponsor(bursar: Bursar, edit tx: Tx, id: Int, new: NewPayment) -> Created<Added> {
   letter = letters.find_letter(edit tx, bursar, id)
   locked = access.lock_sponsor(edit tx, bursar, letter.sponsor_id)
-  if new.kind is :payment
-      and tx.one<Int>("""
-        select id from {locked.reader().transfers()}
-        where term_id = {letter.term_id} and reference = {new.reference} and voided_at is null
-        """)
-        is not none {
-    fail already_recorded()
-  }
+  same_transfer = tx.one<Int>("""
+    select id from {locked.reader().transfers()}
+    where term_id = {letter.term_id} and reference = {new.reference} and voided_at is null
+    """)
+  if new.kind is :payment and same_transfer is not none { fail already_recorded() }
 
   record(
     edit tx,
