@@ -302,6 +302,10 @@ test "the database refuses parts that don't add up, leave their sponsor or take 
     expect_refused("parts_add_up", "update payment set voided_at = now()")
     expect_refused("parts_add_up", "update transfer set voided_at = now()")
     expect_refused("transfer_is_only_voided", "update transfer set reference = 'T2'")
+
+    empty = `{"amount":0,"reference":"T0"}`
+    expect bursar().post("/sponsors/2/terms/1/transfers", empty).status() == 201
+    expect_refused("transfer_is_kept", "delete from transfer where amount = 0")
   })
 }
 
@@ -336,5 +340,43 @@ test "a past installment that an older build stored fell due at its present amou
     expect bursar().put("{path}/courses/B", "").status() == 204
     expect scenes.listed(bursar().get("{path}/bill"), "installments", ["amount"])
       == ["100.00", "700.00"]
+  })
+}
+
+// Letter 1 has paid 90, had 20 back, and had a payment of 500 voided. Once the rules have checked
+// that refund, it's billed 100.
+const old_letter: Sql = """
+  do $$ begin
+  insert into term values (1, 'old', '2027-03-15', '2027-04-07', '\{2027-03-31}');
+  insert into course values (1, 'A', 'A', 100, 0, 0);
+  insert into account (role) values ('student'), ('sponsor');
+  insert into student (id, code, name) values (1, 'ana', 'ana');
+  insert into sponsor values (2, 'fund', 'employer');
+  insert into bill values (1, 1);
+  insert into letter (
+      student_id, term_id, sponsor_id, reference, covers, percent, first_attempts_only,
+      except_courses)
+    values (1, 1, 2, 'L', array['tuition'], 100, false, array[]::text[]);
+  insert into payment (student_id, term_id, letter_id, kind, amount, reference, voided_at) values
+    (1, 1, 1, 'payment', 90, 'P1', null), (1, 1, 1, 'refund', 20, 'R1', null),
+    (1, 1, 1, 'payment', 500, 'P2', now());
+  set constraints all immediate;
+  set constraints all deferred;
+  insert into enrollment (student_id, term_id, course) values (1, 1, 'A');
+  insert into charge (student_id, term_id, enrollment_id, kind, amount)
+    values (1, 1, 1, 'tuition', 100);
+  insert into entry (student_id, term_id, charge_id, letter_id, amount, reason)
+    values (1, 1, 1, 1, 100, 'added');
+  end $$
+  """
+
+test "a letter that an older build stored keeps its payments, and has nothing invoiced" {
+  test_db.run(main.main, Migrations.steps[..32], inserts: [old_letter], () => {
+    path = "/sponsors/2/terms/1"
+    expect bursar().get("{path}/balance").body == `{"billed":100.00,"invoiced":0.00,"paid":70.00}`
+    expect bursar().post("{path}/invoices", `{"due_on":"2027-03-20"}`).int_at("number") == 1
+    expect scenes.listed(bursar().get("/invoices"), "items", ["total", "unpaid"])
+      == ["100.00 30.00"]
+    expect bursar().post("{path}/transfers", `{"amount":30,"reference":"P1"}`).status() == 409
   })
 }

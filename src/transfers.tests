@@ -150,6 +150,21 @@ test "only the bursar records a transfer, and its reference can't be a payment's
   })
 }
 
+test "one part may be more than any request could name" {
+  with_server(() => {
+    Trio { fund, ana, .. } = Trio.new()
+    price = `{"title":"Caro","tuition":1000000000}`
+    for n in 0..11 {
+      expect bursar().put("/terms/{fund.term}/courses/C{n}", price).status() == 204
+      ana.take_courses(["C{n}"])
+      expect pay("/letters/2/payments", 1_000_000_000, "P{n}").status() == 201
+    }
+
+    expect fund.issue().status() == 201
+    expect parts_of(fund, 0, "T1") == ["A 11000000000.00", "B -11000000000.00"]
+  })
+}
+
 // ## Listing and voiding
 
 fn void(id: Int) -> Int { bursar().post("/transfers/{id}/void", "").status() }
