@@ -1,9 +1,9 @@
 # Sponsored tuition bills
 
-An HTTP service on Postgres that divides each course charge among scholarships, employers and the student, and reworks the bills as courses are added and dropped. Students see their installments, sponsors see their invoices, and the bursar sees which promises are unused, unpaid or withdrawn. It records payments and refunds, and moves no money itself. NOTES.md has the rules.
+An HTTP service on Postgres that divides each course charge among scholarships, employers and the student, and reworks the bills as courses are added and dropped. Students see their installments, sponsors get invoices that they can pay with one transfer, and the bursar sees which promises are unused, unpaid or withdrawn. It records payments and refunds, and moves no money itself. NOTES.md has the rules.
 
 ## Running it
-Postgres 14 or later has to be installed. `stet build` writes the program to tmp/main, which creates its own tables. Any number of copies can share a database. Stop any copy that predates the migration `add_installment_reduced_by` before starting this one, since it can't lower a past installment or show a bill whose `paid` is below zero.
+Postgres 14 or later has to be installed. `stet build` writes the program to tmp/main, which creates its own tables. Any number of copies can share a database. Stop any copy that predates the migration `add_transfer_parts` before starting this one. That migration rewrites the table of payments, and an older build, which can't show a transfer's parts, won't start after it.
 
     export BURSAR_TOKEN=$(openssl rand -hex 16)
     DATABASE_URL=postgres://tuition@localhost/tuition tmp/main &
@@ -23,6 +23,9 @@ It listens on 127.0.0.1:8080, unless `HOST` and `PORT` say otherwise. `HOSTS` li
     as $ANA DELETE /students/1/terms/1/courses/MAT101    # Now it pays 600 for chemistry.
     as $ANA GET /students/1/terms/1/bill                 # Ana owes the lab: 75.25 twice.
     as $BURSAR_TOKEN GET '/letters?status=unpaid'
+    as $BURSAR_TOKEN POST /sponsors/2/terms/1/invoices --json '{"due_on": "2030-03-31"}'
+    as $BURSAR_TOKEN POST /sponsors/2/terms/1/transfers --json '{"amount": 500, "reference": "OP-881"}'
+    as $BURSAR_TOKEN GET /invoices                       # 100 of the 600 is unpaid.
 
 ## Routes
 Every route but `GET /healthz` needs a bearer token. `…` stands for `/students/:student/terms/:term`. Amounts are soles, as JSON numbers with up to two places. A list has `items` and `next`, which goes in the following request's `after`, and takes a `limit` of up to 200. A write can be retried safely under an `Idempotency-Key` header, except that each request for a token makes a new one. An error is `{"error": "why"}`, often with a `code` or a `field`.
@@ -41,11 +44,17 @@ Every route but `GET /healthz` needs a bearer token. `…` stands for `/students
 | `GET …/history` | student, bursar | Every change to a share |
 | `POST …/letters` | bursar | `sponsor_id`, `reference` and `promise` |
 | `POST /letters/:id/withdrawal` | bursar | Ends a letter |
-| `GET /letters` | sponsor, bursar | Each letter's balance. Filter by `status` (`unused`, `unpaid`, `paid` or `withdrawn`), `has_credit`, `term_id`, `sponsor_id` or `student_id` |
-| `GET /letters/:id/invoice`, `GET /letters/:id/history` | sponsor, bursar | What a letter is billed for, and every change to that |
+| `GET /letters` | sponsor, bursar | Each letter's `balance`, and what it's been `invoiced`. Filter by `status` (`unused`, `unpaid`, `paid` or `withdrawn`), `has_credit`, `term_id`, `sponsor_id` or `student_id` |
+| `GET /letters/:id/invoice`, `GET /letters/:id/history` | sponsor, bursar | A letter's live statement of what it's billed for and has paid, and every change to its shares |
 | `POST …/payments`, `POST /letters/:id/payments` | bursar | The student's or the sponsor's money: a `kind` of `payment` or `refund`, an `amount` and a `reference` |
-| `POST /payments/:id/void` | bursar | Cancels a mistaken or bounced payment, even if it's been refunded, or a mistaken refund. The bursar sees its `id` on the bill or the invoice |
+| `POST /payments/:id/void` | bursar | Cancels a mistaken or bounced payment, even if it's been refunded, or a mistaken refund. The bursar sees its `id` on the bill or the statement. One part of a transfer can't be voided alone |
 | `GET /terms/:term/bills` | bursar | Each student's balance. Filter by `is_overdue` or `has_credit` |
+| `POST /sponsors/:sponsor/terms/:term/invoices` | bursar | Issues an invoice for what hasn't been invoiced yet. It takes `due_on`, and answers with its `number` |
+| `GET /invoices` | sponsor, bursar | Each invoice's dates, `total`, `unpaid` and `is_overdue`. Filter by `sponsor_id`, `term_id` or `is_overdue` |
+| `GET /sponsors/:sponsor/invoices/:number/lines` | sponsor, bursar | What it billed for each letter, course and kind of charge |
+| `GET /sponsors/:sponsor/terms/:term/balance` | sponsor, bursar | `billed`, `invoiced` and `paid`, over all of the sponsor's letters in the term |
+| `POST /sponsors/:sponsor/terms/:term/transfers` | bursar | An `amount` and a `reference`. It's split among the letters, and listed among their payments. The sponsor may `GET` the list |
+| `POST /transfers/:id/void` | bursar | Cancels a transfer and all its parts |
 
 A `promise` has these fields, and only the first is required.
 
@@ -62,6 +71,11 @@ An installment falls due at the amount that it has when its date ends. If the st
 
 After the term's last due date, each day's rises get a late installment of their own, due in 30 days. The same limit applies to those: if one falls and the share rises on another day before its date has ended, the rise gets a new 30 days.
 
+## Invoices and transfers
+An invoice never changes. When courses or letters do, the next one bills the differences, and is a credit note if its total is below zero. What the sponsor has paid in the term, however it was recorded, settles its invoices along with its credit notes, lowest number first.
+
+A transfer pays the earliest invoice on every letter before it pays the next. If it runs out, it uses what other letters have paid beyond both what they're billed and what they've been invoiced, so a transfer of 0 just moves credit. NOTES.md has the exact order.
+
 ## What's proved, checked and tested
 **Proved,** of the calculations, whenever they return. Once the entries that rework a bill are posted:
 - The shares of each charge add up exactly to it, and none is negative.
@@ -76,7 +90,12 @@ The first two rest on a check of each move that the search proposes, which runs 
 - Each new late installment is 30 days away, and later than all the others. Once there is one, a fall comes off the latest first, none is removed, and none to come grows unless it's the last and at least 30 days away.
 - Payments go to the earliest, and what's unpaid on them adds up to what the student still owes, apart from any part of `paid` that's below zero. While there is one, each is wholly unpaid.
 
-The proofs stop at the SQL. They don't say that the right charges, letters, shares, installments or date are passed in, that the result is saved, or what a reply shows. That the ids are distinct and the dates are in order is checked on every call.
+Of a transfer's parts:
+- They add up exactly to it. One that's below zero leaves its letter having paid at least what it's billed, and what it's been invoiced.
+- Only the first letter is raised above what it's been invoiced, and then no credit is taken from any.
+- If a letter is left short of what the transfer should raise it to, then no money was left over, and no letter has spare credit.
+
+The proofs stop at the SQL. They don't say that the right charges, letters, shares, installments, totals or date are passed in, that the result is saved, or what a reply shows. That the ids are distinct and the dates are in order is checked on every call.
 
 **Checked by the database at each commit,** by rules written apart from that code, so they also cover a new route:
 - Shares add up to their charge, or are all zero once it's dropped. No ledger entry is changed or deleted.
@@ -85,12 +104,15 @@ The proofs stop at the SQL. They don't say that the right charges, letters, shar
 - The student pays for nothing that a letter could pay, even by taking over from another letter that could then pay elsewhere.
 - Installments add up, and one is only below what it fell due at if all the later ones are zero. Once its date has been past for five minutes, it can't be deleted, added above zero or made more than it fell due at, and what it fell due at can't change.
 - No refund is more than its payer's credit when it's recorded. A payment or a refund is never deleted, and is only changed as it's voided.
+- A sponsor's invoices are numbered without gaps, and each total is the sum of its lines, which are for that sponsor's letters in that term. No invoice or line is changed or deleted, and no line is added later.
+- A transfer's parts add up to it, are on its sponsor's letters in its term, one at most on each, and are voided with it. None takes more than its letter's credit. A transfer is never deleted, and is only changed as it's voided.
 
 Those rules say nothing of which term has a course's first attempt, of which letter pays first, or of which date to come a rise goes on.
 
 **Only tested:**
-- Which term has the first attempt, the order in which letters pay, loading bills, which installments are late ones, who is listed as overdue, a letter's status, and the amounts that bills, invoices, histories and lists show. A model follows two terms through adds, drops, letters, earlier attempts, payments, refunds, voids and passing days.
+- Which term has the first attempt, the order in which letters pay, loading bills, which installments are late ones, who is listed as overdue, a letter's status, and the amounts that bills, statements, histories and lists show. A model follows two terms through adds, drops, letters, earlier attempts, payments, refunds, voids and passing days.
+- That an invoice bills exactly what the earlier ones haven't, at one moment, what's unpaid on each, and the order in which a transfer pays letters and takes their credit. A second model follows one sponsor through adds, drops, new letters, invoices, transfers, payments, refunds and voids. Scenes check overdue invoices, and that a transfer and a payment don't share a reference.
 - That the search ends with the least possible share for the student, against brute force.
-- Who may see what. Every route is called as each kind of caller. Scenes are also played with and without a secret, and must send outsiders the same bytes: a student's payments, a sponsor's payments, and another student's courses and letters. That leaves out how long a reply takes, and the ids of later letters and accounts.
-- Deadlines, races, retries and crashes. test/enrollment_week.py runs two real copies through a rush and the largest bill.
-- What one caller can cost the others. Among 10,000 students, test/large_university.py counts the rows that a request about one student or letter reads, and checks that a sponsor's lists take turns. It needs `psql`. A scene checks the limit on a student's writes.
+- Who may see what. Every route is called as each kind of caller. Scenes are also played with and without a secret, and must send outsiders the same bytes: a student's payments, a sponsor's invoice, payments and transfer, and another student's courses and letters. That leaves out how long a reply takes, and the ids of later letters and accounts.
+- Deadlines, races, retries and crashes. test/enrollment_week.py runs two real copies through a rush and the largest bill. test/large_sponsor.py has two invoice a sponsor of 3,000 students and record its transfers, while they add and drop. It needs `psql`.
+- What one caller can cost the others. Among 10,000 students, test/large_university.py counts the rows that a request about one student or letter reads, and checks that a sponsor's lists and balances take turns. It needs `psql`. A scene checks the limit on a student's writes.
