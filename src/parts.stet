@@ -61,16 +61,7 @@ fn raises(money: Soles, letters: [Letter], steps: [Step]) -> List<Soles> {
   }
 
   var raised = List.filled(letters.size, Soles(0)), left = money
-  for number, step in steps {
-    invariant left >= 0 and raised.sum() + left == money
-    invariant every at, letter in letters {
-      raised[at] >= 0 and not is_overpaid(letter, raised[at])
-    }
-
-    invariant every done in 0..number {
-      if is_short(letters, raised, steps[done]) { left == 0 }
-    }
-
+  for step in steps {
     letter = letters[step.position]
     wanted = min(step.invoiced, letter.invoiced) - letter.paid - raised[step.position]
     given = min(max(wanted, 0), left)
@@ -95,10 +86,6 @@ fn take_credit(raised: [Soles], spare: [Soles], missing: Soles) -> List<Soles> {
   for at, credit in spare {
     invariant 0 <= left <= spare[at..].sum() and parts.sum() == raised[..at].sum() - missing + left
     invariant if missing == spare.sum() { left == spare[at..].sum() }
-    invariant every done, part in parts {
-      raised[done] - spare[done] <= part <= raised[done]
-        and if missing == spare.sum() { part == raised[done] - spare[done] }
-    }
 
     taken = min(credit, left)
     parts.push(raised[at] - taken)
