@@ -1,7 +1,7 @@
 # Notes
 
 ## Open questions
-- May one reference be on transfers in two terms? The ticket says that a transfer can't share its reference with "another transfer". Today that means another of the same sponsor's in the same term, as it does for the letters' payments. So one bank transfer can be recorded in two pieces for two terms, but nothing stops it from being recorded in full in both.
+- May the bursar move a due date that has already passed, once students owed something on it? The ticket only limits the new date. But that move would hide an overdue debt, against rule 7, and let an installment grow after it fell due, against rule 5. So today it gets 409, and more days have to be given by the end of the old date. Allowing it needs an exception to both rules.
 
 ## Rules that must always hold
 1. The payers' shares of every charge add up exactly to that charge.
@@ -13,6 +13,8 @@
 7. No run of changes hides an overdue debt: the past installments always add up to the student's share or to all that they fell due at, whichever is less.
 8. An issued invoice's number, dates and lines never change. With the earlier ones, it adds up exactly to the letters' shares at one moment, so nothing is billed twice or missed.
 9. A transfer's parts add up exactly to it, stay within its sponsor and term, and never take more than a letter's credit.
+10. Moving a due date changes nobody's share, payments or balance.
+11. A move reaches every bill in its term, or none.
 
 ## Other rules
 - A letter is for one student and one term. It covers courses that were added before it was filed too.
@@ -33,14 +35,17 @@
 - Only the bursar is shown a payment's or a transfer's `id`. Each history numbers its own changes from 1.
 - A drop is refunded in full, however late, and doesn't count as an attempt. So after the term's last day for changes, only the bursar can add or drop.
 - A course is a repeat if the student has it in a term that starts earlier, or in their earlier attempts. Of terms that start on the same day, the one added first counts as earlier. A change to their courses or attempts reworks the bills that it affects.
-- A new price applies only to those who add the course afterward. A term can't be edited.
+- A new price applies only to those who add the course afterward.
+- Nothing about a term can be edited but its due dates, one at a time. The new date is today or later, after the previous one and before the next. Each bill's installment keeps its amount, and invoices keep their own dates.
+- A due date that has passed can only be moved if it fell due at zero on every bill, as a mistyped one may have. One that fell due at more stays, even if it's since been paid or reduced, because a void or a rise would make it overdue again.
+- If the last due date is moved after it has passed, late installments stay as they are, and one on the new date becomes the term's. The next change to a student's share, up to the new date, spreads the late ones still to come over the term's dates too.
 - Up to and on the term's last due date, the student's share is spread equally over the due dates that haven't passed, with odd céntimos on the earliest. A fall comes off those first, and then off the latest past ones.
 - Any rise first refills the past installments, earliest first, each up to what it fell due at, so even a different course can be overdue at once. One that was stored before this rule counts as having fallen due at the amount that it had at the upgrade.
 - After the term's last due date, what's left of a rise after that refilling is a late installment, due 30 days from that day. Rises on the same day share one. No rise on another day goes on one that's still to come, and they're never evened out. A fall comes off the latest first, and one that falls to zero stays listed.
 - If the copies' clocks disagree at midnight, a rise goes on the late installment that a copy on the later day has already made.
 - Payments go to the earliest installments. Days end at midnight in Lima.
 - A payment may be more than is due. A credit stays with its payer, in its term or on its letter, and counts toward any later charge there until the bursar refunds it or a transfer moves it.
-- A student's payments in one term, or a sponsor's on one letter, each have a different reference, and so do their refunds, unless one is voided. A transfer's differs from those of its sponsor's other transfers and letters' payments in that term, unless one is voided. A refund may have a transfer's reference.
+- A student's payments in one term, or a sponsor's on one letter, each have a different reference, and so do their refunds, unless one is voided. A transfer's differs from those of its sponsor's other transfers and letters' payments in that term, unless one is voided. One bank transfer may pay for two terms, so its reference may be used again in another. A refund may have a transfer's reference.
 - A payment can be voided even if a refund stands. `paid` may then be below zero, and `due` is still what's billed less what's paid. A student's installments keep their amounts, each wholly unpaid. The part below zero is owed at once, so the bursar's list shows them as overdue, and later payments settle it first.
 - A reference, a student's code and the name of a term or a sponsor are compared exactly, so case and accents count. One is refused if it has a space at either end, or any invisible character but a plain space.
 - A course's code is 1 to 16 capital letters or digits. The codes in a letter or in earlier attempts needn't be in the catalog.
