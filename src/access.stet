@@ -192,9 +192,9 @@ pub fn all_installments(_: Bursar) -> sql.Rows<Installments> { Installments.rows
 pub fn all_payments(_: Bursar) -> sql.Rows<Payments> { Payments.rows().read_only() }
 
 // ## Changing a student's file
-// Apart from a transfer's parts, only a LockedFile has rows that can be written. So changes to one
-// student take turns, across all copies of the server, and what's read after the lock is still true
-// at the commit.
+// Apart from a transfer's parts and a due date's move, only a LockedFile has rows that can be
+// written. So changes to one student take turns, across all copies of the server, and what's read
+// after the lock is still true at the commit.
 
 pub check LockedFile { pub readonly file: StudentFile }
 
@@ -236,12 +236,42 @@ pub fn LockedFile.bills(self) -> sql.Writable<Bills, sql.Everyone> {
   Bills.rows().restrict_to("student_id = {@file.student_id}")
 }
 
-pub fn LockedFile.installments(self) -> sql.Writable<Installments, sql.Everyone> {
-  Installments.rows().restrict_to("student_id = {@file.student_id}")
+pub fn LockedFile.installments(self, held: HeldDates) -> sql.Writable<Installments, sql.Everyone> {
+  Installments.rows().restrict_to("student_id = {@file.student_id} and term_id = {held.term_id}")
 }
 
 pub fn LockedFile.payments(self, _: Bursar) -> sql.Writable<Payments, sql.Everyone> {
   Payments.rows().restrict_to("student_id = {@file.student_id}")
+}
+
+// ## A term's due dates
+// Any number of students may hold a term's dates while their installments are reworked, and a move
+// has them to itself. So a move finds every bill, and no bill is written with a date that's gone.
+// These are advisory locks because those queue. On the term's row, new holders would keep
+// overtaking a move that waits.
+
+pub check HeldDates { term_id: Int }
+pub check LockedDates { term_id: Int }
+
+type LockKey {}
+
+fn dates_key(term_id: Int) -> sql.Fragment<LockKey> {
+  "hashtextextended(current_schema() || ' due dates', {term_id})"
+}
+
+pub fn hold_dates(edit tx: Tx, term_id: Int) -> HeldDates {
+  _ = tx.one<Int>("select 1 from pg_advisory_xact_lock_shared({dates_key(term_id)})")
+  HeldDates { term_id }
+}
+
+// Take no student's lock after this, since a student who waits for it has their own.
+pub fn lock_dates(edit tx: Tx, _: Bursar, term_id: Int) -> LockedDates {
+  _ = tx.one<Int>("select 1 from pg_advisory_xact_lock({dates_key(term_id)})")
+  LockedDates { term_id }
+}
+
+pub fn LockedDates.installments(self) -> sql.Writable<Installments, sql.Everyone> {
+  Installments.rows().restrict_to("term_id = {@term_id}")
 }
 
 // ## Statements, invoices and transfers

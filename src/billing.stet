@@ -43,11 +43,12 @@ fn rework_installments(edit tx: Tx, locked: LockedFile, term_id: Int) {
     where term_id = {term_id} and letter_id is null
     """))
 
+  dates = access.hold_dates(edit tx, term_id)
   before = plan(edit tx, file, term_id)
   for installment in installments.replan(before, total, lima.today()) {
     if before.has(installment) { continue }
     tx.execute("""
-      insert into {locked.installments()} (student_id, term_id, due_on, amount)
+      insert into {locked.installments(dates)} (student_id, term_id, due_on, amount)
       values ({file.student_id}, {term_id}, {installment.due_on}, {installment.amount})
       on conflict (student_id, term_id, due_on) do update
       set amount = {installment.amount}, reduced_by = {installment.reduced_by}

@@ -40,7 +40,7 @@ pub type Day = Date where 2000 <= it.year <= 2999, "must be in the years 2000 to
 type DueDates = List<Day>
   where 1 <= it.size <= 12 and is_rising(it), "must be 1 to 12 dates, each later than the last"
 
-fn is_rising(dates: [Day]) -> Bool {
+pub fn is_rising(dates: [Date]) -> Bool {
   every at in 1..dates.size { dates[at - 1] < dates[at] }
 }
 

@@ -14,6 +14,7 @@ import ./attempts
 import ./bills
 import ./catalog
 import ./database
+import ./due_dates
 import ./enrollment
 import ./invoices
 import ./letters
@@ -24,6 +25,7 @@ import ./transfers
 
 fn add_routes(edit router: http.Router<Text>) {
   catalog.add_routes(edit router)
+  due_dates.add_routes(edit router)
   accounts.add_routes(edit router)
   letters.add_routes(edit router)
   enrollment.add_routes(edit router)

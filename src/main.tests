@@ -81,6 +81,7 @@ fn set_up_customer(name: Str) -> Customer {
     staff: [bursar()],
     staff_only: [
       "POST /terms",
+      "POST /terms/:term/due-dates/:date/move",
       "PUT /terms/:term/courses/:code",
       "GET /terms/:term/bills",
       "GET /students",

@@ -87,6 +87,10 @@ pub fn new_open_term(prices: [Soles]) -> Int {
   id
 }
 
+pub fn move_date(term: Int, date: Str, to: Str, client: TestClient = bursar()) -> Reply {
+  client.post("/terms/{term}/due-dates/{date}/move", json.object().put("to", to).finish())
+}
+
 // Returns the names of the students whom the bursar sees as overdue.
 pub fn overdue_students(term: Int) -> List<Text> {
   listed(bursar().get("/terms/{term}/bills?is_overdue=true"), "items", ["name"])

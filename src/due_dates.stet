@@ -1,0 +1,53 @@
+// The bursar moves one of a term's due dates, on the term and on all of its bills at once.
+import error
+import json { Json }
+import time { Date }
+import server/db { Tx }
+import server/http
+import server/verbs { Verbs }
+import ./access { Bursar, LockedDates }
+import ./catalog { Day }
+import ./lima
+
+pub fn add_routes(edit router: http.Router<Text>) {
+  router.change("POST /terms/:term/due-dates/:date/move", move)
+}
+
+data Move is Json { to: Day }
+
+fn move(bursar: Bursar, edit tx: Tx, term: Int, date: Date, wanted: Move) {
+  locked = access.lock_dates(edit tx, bursar, term)
+  var dates = catalog.find_term(edit tx, term).due_dates
+  at = error.found(dates.find(date))
+  dates[at] = wanted.to
+
+  today = lima.today()
+  if wanted.to < today {
+    fail error.with_field(error.bad_request("The new date has passed."), "to")
+  }
+
+  if not catalog.is_rising(dates) {
+    fail error.with_field(error.bad_request("The term's due dates have to stay in order."), "to")
+  }
+
+  if wanted.to == date { return }
+  if date < today {
+    fail error.conflict("Installments have already fallen due on that date.", code: "fallen_due")
+  }
+
+  tx.must_change(
+    "update {access.all_terms(bursar)} set due_dates = {dates}::date[] where id = {term}"
+  )
+  move_installments(edit tx, locked, date, wanted.to)
+}
+
+// The database lets no installment change its date, so each is replaced. Its rules then check that
+// every bill still adds up, and that nothing which fell due is gone.
+fn move_installments(edit tx: Tx, locked: LockedDates, from: Date, to: Date) {
+  tx.execute("""
+    insert into {locked.installments()} (student_id, term_id, due_on, amount)
+    select student_id, term_id, {to}::date, amount
+    from {locked.installments()} where due_on = {from}
+    """)
+  tx.execute("delete from {locked.installments()} where due_on = {from}")
+}

@@ -1,0 +1,201 @@
+import json
+import keys
+import server/scenarios { Reply }
+import ./scenes {
+  Sponsorship, TestBill, bursar, listed, move_date, new_bill, new_sponsor, overdue_students, pay,
+  skip_to, term_json, test_keys, with_server,
+}
+
+with scenarios, Keys, keys.KeyChecks = test_keys()
+
+// MAT costs 1,000, and FIS and QUI 800 each.
+fn new_term(name: Str = "2027-I") -> Int {
+  id = bursar().post("/terms", term_json(name)).int_at("id")
+  for (code, price) in [("MAT", 1000), ("FIS", 800), ("QUI", 800)] {
+    body = json.object().put("title", code).put("tuition", price).finish()
+    expect bursar().put("/terms/{id}/courses/{code}", body).status() == 204
+  }
+
+  id
+}
+
+// Her installments are 333.34 on 03-31, and 333.33 on 04-30 and on 05-31.
+fn ana_with_calculus() -> TestBill {
+  ana = new_bill("ana", new_term())
+  ana.take_courses(["MAT"])
+  ana
+}
+
+fn TestBill.add_by_bursar(self, code: Str) {
+  expect bursar().put(@path("courses/{code}"), "").status() == 204
+}
+
+fn TestBill.move(self, date: Str, to: Str) { expect move_date(@term, date, to).status() == 204 }
+fn TestBill.amounts(self) -> Text { listed(@show(), "installments", ["amount"]).join(" ") }
+fn TestBill.dates(self) -> Text { listed(@show(), "installments", ["due_on"]).join(" ") }
+
+fn TestBill.is_overdue(self) -> Bool {
+  on_bill = listed(@show(), "installments", ["is_overdue"]).has("true")
+  expect overdue_students(@term).has("ana") == on_bill
+  on_bill
+}
+
+fn listed_dates(term: Int) -> Text { bursar().get("/terms").json_at("items.{term - 1}.due_dates") }
+
+test "a moved installment keeps its amount and its payments, and is overdue by its new date" {
+  with_server(() => {
+    ana = ana_with_calculus()
+    other = TestBill { ..ana, term: new_term("2027-II") }
+    other.take_courses(["MAT"])
+    expect pay(ana.path("payments"), 100).status() == 201
+
+    (before, history) = (ana.show().body, bursar().get(ana.path("history")).body)
+    ana.move("2027-03-31", "2027-04-07")
+    expect listed_dates(ana.term) == `["2027-04-07","2027-04-30","2027-05-31"]`
+    expect listed(ana.show(), "installments", ["due_on", "amount", "unpaid"])
+      == ["2027-04-07 333.34 233.34", "2027-04-30 333.33 333.33", "2027-05-31 333.33 333.33"]
+    expect ana.show().body == before.replace("2027-03-31", "2027-04-07")
+    expect bursar().get(ana.path("history")).body == history
+    expect bursar().get("/terms").text_at("items.0.changes_until") == "2027-03-07"
+
+    expect listed_dates(other.term) == `["2027-03-31","2027-04-30","2027-05-31"]`
+    expect other.installments() == ["2027-03-31 333.34", "2027-04-30 333.33", "2027-05-31 333.33"]
+
+    skip_to("2027-04-07T23:59:00-05:00")
+    expect not ana.is_overdue() and other.is_overdue()
+    skip_to("2027-04-08T00:00:00-05:00")
+    expect ana.is_overdue()
+  })
+}
+
+test "later adds and new bills go by the new date" {
+  with_server(() => {
+    ana = ana_with_calculus()
+    ana.move("2027-03-31", "2027-04-07")
+    skip_to("2027-04-03T08:00:00-05:00")
+    beto = new_bill("beto", ana.term)
+    for bill in [ana, beto] { bill.add_by_bursar("FIS") }
+    expect ana.amounts() == "600.00 600.00 600.00"
+    expect beto.installments() == ["2027-04-07 266.67", "2027-04-30 266.67", "2027-05-31 266.66"]
+  })
+}
+
+test "a charge is only late after the new last date" {
+  with_server(() => {
+    ana = ana_with_calculus()
+    skip_to("2027-04-10T08:00:00-05:00")
+    ana.add_by_bursar("FIS")
+    expect ana.amounts() == "333.34 733.33 733.33"
+    ana.move("2027-05-31", "2027-06-15")
+
+    day = each("10", "16")
+    skip_to("2027-06-{day}T08:00:00-05:00")
+    ana.add_by_bursar("QUI")
+    last = if day == "10" { "2027-06-15 1533.33" } else { "2027-06-15 733.33, 2027-07-16 800.00" }
+    expect ana.installments().join(", ") == "2027-03-31 333.34, 2027-04-30 733.33, {last}"
+  })
+}
+
+test "a move that's refused, or to the same date, changes nothing" {
+  with_server(() => {
+    ana = ana_with_calculus()
+    (terms, bill) = (bursar().get("/terms").body, ana.show().body)
+
+    for to in ["2027-03-30", "2027-03-31", "2027-05-31", "2027-06-05", "2027-04-31", ""] {
+      expect move_date(ana.term, "2027-04-30", to).status() == 400
+    }
+
+    expect move_date(ana.term, "2027-03-31", "2027-02-28").status() == 400
+    expect move_date(ana.term, "2027-05-31", "3000-01-01").status() == 400
+    for date in ["2027-04-15", "0000-01-01", "soon"] {
+      expect move_date(ana.term, date, "2027-04-20").status() == 404
+    }
+
+    expect move_date(99, "2027-04-30", "2027-05-07").status() == 404
+    for client in [ana.student.client, new_sponsor("fund").client] {
+      expect move_date(ana.term, "2027-04-30", "2027-05-07", client).status() == 403
+    }
+
+    ana.move("2027-04-30", "2027-04-30")
+    expect bursar().get("/terms").body == terms and ana.show().body == bill
+  })
+}
+
+test "a date can be moved to today, and the move can be sent again under its key" {
+  with_server(() => {
+    ana = ana_with_calculus()
+    skip_to("2027-03-01T21:00:00-05:00")  // It's already the next day in UTC.
+    keyed = bursar().with_header("idempotency-key", "move")
+    for _ in 0..2 {
+      expect move_date(ana.term, "2027-03-31", "2027-03-01", keyed).status() == 204
+    }
+
+    expect move_date(ana.term, "2027-03-31", "2027-03-01").status() == 404
+    expect not ana.is_overdue()
+
+    skip_to("2027-03-02T08:00:00-05:00")
+    expect ana.is_overdue()
+    ana.add_by_bursar("FIS")
+    expect ana.amounts() == "333.34 733.33 733.33"
+  })
+}
+
+test "a move leaves invoices alone, and a transfer's reference may be used in another term" {
+  with_server(() => {
+    ana = ana_with_calculus()
+    fund = Sponsorship { sponsor: new_sponsor("fund"), term: ana.term }
+    expect ana.file(fund.sponsor, `{"covers":["tuition"],"percent":50}`).status() == 201
+    expect fund.issue(due_on: "2027-03-31").int_at("number") == 1
+    other = Sponsorship { ..fund, term: new_term("2027-II") }
+    _ = other.file(ana, "L-2")
+    TestBill { ..ana, term: other.term }.take_courses(["FIS"])
+    expect other.issue(due_on: "2027-04-30").int_at("number") == 2
+
+    balance = fund.balance()
+    ana.move("2027-03-31", "2027-04-07")
+    skip_to("2027-04-01T08:00:00-05:00")
+    expect fund.balance() == balance
+    expect listed(bursar().get("/invoices"), "items", ["due_on", "total", "is_overdue"])
+      == ["2027-03-31 500.00 true", "2027-04-30 800.00 false"]
+
+    expect fund.transfer(500, "OP1").status() == 201
+    expect fund.transfer(500, "OP1").status() == 409
+    expect other.transfer(500, "OP1").status() == 201
+  })
+}
+
+// ## Dates that have passed
+
+test "a date can be moved until its last minute" {
+  with_server(() => {
+    ana = ana_with_calculus()
+    skip_to("2027-03-31T23:59:00-05:00")
+    ana.move("2027-03-31", "2027-04-07")
+    expect ana.dates() == "2027-04-07 2027-04-30 2027-05-31"
+  })
+}
+
+test "no move hides an overdue debt, even one that's been paid or dropped for now" {
+  with_server(() => {
+    ana = ana_with_calculus()
+    skip_to("2027-04-01T00:00:00-05:00")
+    expect_stays(ana)
+
+    payment = pay(ana.path("payments"), 1000).int_at("id")
+    expect_stays(ana)
+    expect bursar().delete(ana.path("courses/MAT")).status() == 204
+    expect bursar().post("/payments/{payment}/void", "").status() == 204
+    expect_stays(ana)
+
+    ana.add_by_bursar("MAT")
+    expect ana.is_overdue() and ana.amounts() == "333.34 333.33 333.33"
+    expect move_date(ana.term, "2027-03-31", "2027-03-31").status() == 400
+  })
+}
+
+fn expect_stays(ana: TestBill) {
+  before = ana.show().body
+  refused = move_date(ana.term, "2027-03-31", "2027-04-07")
+  expect refused.status() == 409 and refused.text_at("code") == "fallen_due"
+  expect ana.show().body == before
+}
