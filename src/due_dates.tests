@@ -1,5 +1,6 @@
 import json
 import keys
+import tasks
 import server/scenarios { Reply }
 import ./scenes {
   Sponsorship, TestBill, bursar, listed, move_date, new_bill, new_sponsor, overdue_students, pay,
@@ -198,4 +199,59 @@ fn expect_stays(ana: TestBill) {
   refused = move_date(ana.term, "2027-03-31", "2027-04-07")
   expect refused.status() == 409 and refused.text_at("code") == "fallen_due"
   expect ana.show().body == before
+}
+
+// ## Several callers at once
+
+test "a move reaches the bills that are being changed and opened" {
+  with_server(() => {
+    ana = ana_with_calculus()
+    (beto, carla) = (new_bill("beto", ana.term), new_bill("carla", ana.term))
+    carla.take_courses(["MAT", "FIS"])
+
+    // The move has less to do, so it waits for some reads, to start at each point of the others.
+    delay = each(0..24)
+    statuses = tasks.map_index(4, n => match n {
+      0 => {
+        for _ in 0..delay { _ = bursar().get("/terms") }
+        move_date(ana.term, "2027-04-30", "2027-05-07").status()
+      }
+      1 => ana.add("FIS").status()
+      2 => beto.add("FIS").status()
+      else => carla.drop("FIS").status()
+    })
+
+    expect statuses == [204, 204, 204, 204]
+    expect ana.installments() == ["2027-03-31 600.00", "2027-05-07 600.00", "2027-05-31 600.00"]
+    expect beto.installments() == ["2027-03-31 266.67", "2027-05-07 266.67", "2027-05-31 266.66"]
+    expect carla.installments() == ["2027-03-31 333.34", "2027-05-07 333.33", "2027-05-31 333.33"]
+  })
+}
+
+test "two moves at once can't put the dates out of order" {
+  with_server(() => {
+    ana = ana_with_calculus()
+    moves = [("2027-03-31", "2027-04-20"), ("2027-04-30", "2027-04-10")]
+    statuses = tasks.map_index(2, n => move_date(ana.term, moves[n].0, moves[n].1).status())
+    expect (statuses[0], statuses[1], ana.dates()) is (204, 400, "2027-04-20 2027-04-30 2027-05-31")
+      | (400, 204, "2027-03-31 2027-04-10 2027-05-31")
+  })
+}
+
+test "whatever fails, a move reaches the term and every bill, or none" {
+  set_time_limit(5m)
+  with_server(() => {
+    ana = ana_with_calculus()
+    beto = new_bill("beto", ana.term)
+    beto.take_courses(["MAT"])
+    keyed = bursar().with_header("idempotency-key", "move")
+    simulate(() => { _ = move_date(ana.term, "2027-04-30", "2027-05-07", keyed) })
+
+    middle = bursar().get("/terms").text_at("items.0.due_dates.1")
+    expected: List<Text> = ["2027-03-31 333.34", "{middle} 333.33", "2027-05-31 333.33"]
+    expect ana.installments() == expected and beto.installments() == expected
+
+    expect move_date(ana.term, "2027-04-30", "2027-05-07", keyed).status() == 204
+    for bill in [ana, beto] { expect bill.dates() == "2027-03-31 2027-05-07 2027-05-31" }
+  })
 }
