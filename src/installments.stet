@@ -7,7 +7,7 @@ pub data Installment is Row {
   due_on: Date,
   amount: Soles,
   reduced_by: Soles = 0,  // How far it's below what it was when its date ended.
-  is_late: Bool = false,  // Its date isn't one of the term's, and comes after them.
+  is_late: Bool = false,  // Its date isn't one of the term's, and was added once they'd all passed.
 } where amount >= 0 and reduced_by >= 0
 
 // How far away a late installment is, for something that's billed after the term's last due date.
@@ -17,6 +17,7 @@ const days_for_late_charge = 30
 // have passed get what they fell due at, as far as the total reaches. The term's dates to come
 // share the rest equally, and the earliest take any odd céntimos. Once there are none, the late
 // installments keep what they have, as far as the rest reaches, and any more is due in 30 days.
+// A plan only has both to come if a date was moved after it had passed, and the term's then win.
 pub fn replan(plan: [Installment], total: Soles, today: Date) -> List<Installment> {
   require total >= 0
   require every at, each in plan {
@@ -39,29 +40,42 @@ pub fn replan(plan: [Installment], total: Soles, today: Date) -> List<Installmen
   claim past_amount(result, today) == min(fallen_due(plan, today), total)
   claim puts_nothing_off(result)
 
-  // Until there's a late one, those to come differ by at most a céntimo, and the earlier has it.
+  // Until the term's dates have passed, those to come differ by at most a céntimo, and the earlier
+  // has it. No late one to come has anything.
   claim every at, before in plan {
-    if before.due_on >= today and not has_late(plan) {
-      every later in at + 1..plan.size { 0 <= result[at].amount - result[later].amount <= 0.01 }
+    if before.due_on >= today and not before.is_late and not dates_have_passed(plan, today) {
+      every later in at + 1..plan.size {
+        plan[later].is_late or 0 <= result[at].amount - result[later].amount <= 0.01
+      }
+    }
+  }
+
+  claim every at, before in plan {
+    if before.due_on >= today and before.is_late and not dates_have_passed(plan, today) {
+      result[at].amount == 0
     }
   }
 
   // After that, a fall comes off the latest first, and a rise only goes on one that's 30 days away.
   claim every at, before in plan {
-    if before.due_on >= today and has_late(plan) and result[at].amount < before.amount {
+    if before.due_on >= today
+        and dates_have_passed(plan, today)
+        and result[at].amount < before.amount {
       every later in at + 1..result.size { result[later].amount == 0 }
     }
   }
 
   claim every at, before in plan {
-    if before.due_on >= today and has_late(plan) and result[at].amount > before.amount {
+    if before.due_on >= today
+        and dates_have_passed(plan, today)
+        and result[at].amount > before.amount {
       at == result.size - 1 and before.due_on.day_number() >= today.day_number() + 30
     }
   }
 
   // A date is only added once the term's have passed. It's the last, and leaves 30 days to pay.
   claim if result.size > plan.size {
-    (has_late(plan) or plan.all(each => each.due_on < today))
+    dates_have_passed(plan, today)
       and plan.all(each => each.due_on < result[plan.size].due_on)
       and result[plan.size].is_late
       and result[plan.size].amount > 0
@@ -69,15 +83,19 @@ pub fn replan(plan: [Installment], total: Soles, today: Date) -> List<Installmen
       and result[plan.size].due_on.day_number() == today.day_number() + 30
   }
 
-  // A late installment shows that the term's dates have passed, even if this copy's clock is slow.
-  has_late_one = plan.any(each => each.is_late)
+  // A late installment that's over 30 days away was added tomorrow, so this copy's clock is slow.
+  var dates_left = plan.count(each => each.due_on >= today and not each.is_late)
+  is_late_now = dates_left == 0
+    or plan.any(
+      each => each.is_late and each.due_on.day_number() > today.day_number() + days_for_late_charge
+    )
   var replanned = List<Installment>(), left = total
-  var dates_left = plan.count(each => each.due_on >= today)
   for at, before in plan {
     invariant replanned.size == at
       and left >= 0
       and replanned.sum(each => each.amount) + left == total
-    invariant has_late_one or dates_left == plan[at..].count(each => each.due_on >= today)
+    invariant is_late_now
+      or dates_left == plan[at..].count(each => each.due_on >= today and not each.is_late)
     invariant past_amount(replanned, today) == min(fallen_due(plan[..at], today), total)
     invariant if at == 0 or plan[at - 1].due_on < today {
       past_amount(replanned, today) + left == total
@@ -85,21 +103,21 @@ pub fn replan(plan: [Installment], total: Soles, today: Date) -> List<Installmen
 
     invariant every done in 0..at {
       if replanned[done].reduced_by > 0
-          or (has_late_one and replanned[done].amount < plan[done].amount) {
+          or (is_late_now and replanned[done].amount < plan[done].amount) {
         left == 0 and every later in done + 1..at { replanned[later].amount == 0 }
       }
     }
 
     invariant every done in 0..at {
-      if plan[done].due_on >= today and not has_late_one {
+      if plan[done].due_on >= today and not plan[done].is_late and not is_late_now {
         is_fair_part(replanned[done].amount, left, dates_left)
       }
     }
 
     invariant every done in 0..at {
-      if plan[done].due_on >= today and not has_late_one {
+      if plan[done].due_on >= today and not plan[done].is_late and not is_late_now {
         every later in done + 1..at {
-          0 <= replanned[done].amount - replanned[later].amount <= 0.01
+          plan[later].is_late or 0 <= replanned[done].amount - replanned[later].amount <= 0.01
         }
       }
     }
@@ -109,9 +127,9 @@ pub fn replan(plan: [Installment], total: Soles, today: Date) -> List<Installmen
       whole = before.amount + before.reduced_by
       amount = min(whole, left)
       reduced_by = whole - amount
-    } else if has_late_one {
+    } else if is_late_now {
       amount = min(before.amount, left)
-    } else {
+    } else if not before.is_late {
       amount = Soles.units(left.units.ceil_div(dates_left))
       proof next_part(left, dates_left, amount)
       dates_left -= 1
@@ -135,8 +153,11 @@ pub fn replan(plan: [Installment], total: Soles, today: Date) -> List<Installmen
   replanned
 }
 
-spec fn has_late(plan: [Installment]) -> Bool {
-  any each in plan { each.is_late }
+// Whether all of the term's dates have passed, today or by the clock that added a late installment.
+spec fn dates_have_passed(plan: [Installment], today: Date) -> Bool {
+  (every each in plan { each.is_late or each.due_on < today }) or any each in plan {
+    each.is_late and each.due_on.day_number() > today.day_number() + 30
+  }
 }
 
 spec fn fell_due_at(past: Installment) -> Soles { past.amount + past.reduced_by }

@@ -44,6 +44,24 @@ test "a copy whose clock hasn't reached midnight adds to the late installment of
   }
 }
 
+// The term's dates had passed by 03-10, and two of them have since been moved to the future.
+fn reopened(amounts: [Soles]) -> List<Installment> {
+  [
+    Installment { due_on: on(3, 1), amount: amounts[0] },
+    Installment { due_on: on(3, 31), amount: amounts[1] },
+    late(on(4, 9), amounts[2]),
+    Installment { due_on: on(4, 30), amount: amounts[3] },
+  ]
+}
+
+test "a term's dates to come take over from a late installment, unless that has passed" {
+  plan = reopened([100, 0, 800, 0])
+  expect replan(plan, 1000.01, on(3, 10)) == reopened([100, 450.01, 0, 450])
+  expect replan(plan, 500, on(4, 9)) == reopened([100, 0, 0, 400])
+  expect replan(plan, 1000, on(4, 10)) == reopened([100, 0, 800, 100])
+  expect replan(plan, 1000, on(5, 1)) == plan + [late(on(5, 31), 100)]
+}
+
 test "the same total leaves a plan alone on any later day" (total: money.Amount) {
   plan = replan(plan_of([0, 0, 0]), total, on(3, 1))
   for month in 3..=6 { expect replan(plan, total, on(month, 21)) == plan }
