@@ -503,5 +503,16 @@ pub Migrations is db.Schema {
       "old.voided_at is null and new.voided_at is not null",
     ),
     db_rules.on_delete("transfer_is_kept", "transfer", "false"),
+    // One that fell due at zero may have its date moved. An older build doesn't wait for a move, so
+    // it could put the old date back on a bill.
+    db_rules.on_delete(
+      "fallen_due_is_kept",
+      "installment",
+      """
+        old.amount + old.reduced_by = 0
+          or old.due_on >= (now() at time zone 'UTC' - interval '5h 5m')::date
+        """,
+    ).block_rollback(),
+    db_rules.drop("past_installment_is_kept"),
   ]
 }

@@ -176,13 +176,21 @@ test "the database refuses to put off an overdue debt, or to forget what fell du
     scenes.skip_to("2027-04-01T00:06:00-05:00")
     expect_refused("overdue_debt_comes_first", putting_off(reduced_by: "0.01"))
     expect_refused("fell_due_at_is_final", putting_off(reduced_by: "0"))
+    expect_refused(
+      "fallen_due_is_kept",
+      """
+        with moved as (delete from installment where due_on = '2027-03-31' returning amount)
+        insert into installment (student_id, term_id, due_on, amount)
+        select 1, 1, '2027-04-07', amount from moved
+        """,
+    )
 
     for course in ["MAT", "FIS"] {
       expect bursar().delete("/students/1/terms/1/courses/{course}").status() == 204
     }
 
     expect_refused("fell_due_at_is_final", "update installment set reduced_by = 0")
-    expect_refused("past_installment_is_kept", "delete from installment")
+    expect_refused("fallen_due_is_kept", "delete from installment")
   })
 }
 

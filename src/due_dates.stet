@@ -31,7 +31,7 @@ fn move(bursar: Bursar, edit tx: Tx, term: Int, date: Date, wanted: Move) {
   }
 
   if wanted.to == date { return }
-  if date < today {
+  if has_fallen_due(edit tx, locked, date, today) {
     fail error.conflict("Installments have already fallen due on that date.", code: "fallen_due")
   }
 
@@ -41,13 +41,26 @@ fn move(bursar: Bursar, edit tx: Tx, term: Int, date: Date, wanted: Move) {
   move_installments(edit tx, locked, date, wanted.to)
 }
 
+// Moving such a date would hide an overdue debt, or one that a void or a rise could bring back. An
+// installment that's been reduced has fallen due, even if this copy's clock is slow.
+fn has_fallen_due(edit tx: Tx, locked: LockedDates, date: Date, today: Date) -> Bool {
+  owed = tx.one<Int>("""
+    select student_id from {locked.installments()}
+    where due_on = {date} and (amount > 0 and due_on < {today} or reduced_by > 0) limit 1
+    """)
+  owed is not none
+}
+
 // The database lets no installment change its date, so each is replaced. Its rules then check that
-// every bill still adds up, and that nothing which fell due is gone.
+// every bill still adds up, and that nothing which fell due is gone. A bill that already has the
+// new date has a late installment on it.
 fn move_installments(edit tx: Tx, locked: LockedDates, from: Date, to: Date) {
   tx.execute("""
     insert into {locked.installments()} (student_id, term_id, due_on, amount)
     select student_id, term_id, {to}::date, amount
     from {locked.installments()} where due_on = {from}
+    on conflict (student_id, term_id, due_on) do update
+    set amount = installment.amount + excluded.amount
     """)
   tx.execute("delete from {locked.installments()} where due_on = {from}")
 }

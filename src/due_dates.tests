@@ -1,7 +1,9 @@
 import json
 import keys
 import tasks
-import server/scenarios { Reply }
+import server/db
+import server/scenarios
+import server/test_db
 import ./scenes {
   Sponsorship, TestBill, bursar, listed, move_date, new_bill, new_sponsor, overdue_students, pay,
   skip_to, term_json, test_keys, with_server,
@@ -10,8 +12,11 @@ import ./scenes {
 with scenarios, Keys, keys.KeyChecks = test_keys()
 
 // MAT costs 1,000, and FIS and QUI 800 each.
-fn new_term(name: Str = "2027-I") -> Int {
-  id = bursar().post("/terms", term_json(name)).int_at("id")
+fn new_term(
+  name: Str = "2027-I",
+  dates: [Str] = ["2027-03-31", "2027-04-30", "2027-05-31"],
+) -> Int {
+  id = bursar().post("/terms", term_json(name, due_dates: dates)).int_at("id")
   for (code, price) in [("MAT", 1000), ("FIS", 800), ("QUI", 800)] {
     body = json.object().put("title", code).put("tuition", price).finish()
     expect bursar().put("/terms/{id}/courses/{code}", body).status() == 204
@@ -199,6 +204,69 @@ fn expect_stays(ana: TestBill) {
   refused = move_date(ana.term, "2027-03-31", "2027-04-07")
   expect refused.status() == 409 and refused.text_at("code") == "fallen_due"
   expect ana.show().body == before
+}
+
+test "an installment that a copy with a faster clock has reduced has fallen due" {
+  with_server(() => {
+    ana = ana_with_calculus()
+    expect ana.drop("MAT").status() == 204
+    skip_to("2027-03-31T23:59:00-05:00")
+    with db.Pool = db.new_pool(), db.Db = test_db.of_scene() {
+      _ = db.execute(
+        db.unchecked("update installment set reduced_by = 1 where due_on < '2027-04-01'")
+      )
+    }
+
+    expect_stays(ana)
+  })
+}
+
+test "a date that has passed can be moved if it fell due at zero on all of its term's bills" {
+  with_server(() => {
+    (ana, other_term) = (ana_with_calculus(), new_term("2027-II"))
+    new_bill("carla", other_term).take_courses(["MAT"])
+    expect ana.drop("MAT").status() == 204
+
+    skip_to("2027-04-02T08:00:00-05:00")
+    beto = new_bill("beto", ana.term)
+    beto.add_by_bursar("FIS")
+    ana.move("2027-03-31", "2027-04-07")
+    expect beto.installments() == ["2027-04-07 0.00", "2027-04-30 400.00", "2027-05-31 400.00"]
+    ana.add_by_bursar("MAT")
+    expect ana.installments() == ["2027-04-07 333.34", "2027-04-30 333.33", "2027-05-31 333.33"]
+
+    // Beto's falls due at zero, but Ana's doesn't.
+    skip_to("2027-04-08T08:00:00-05:00")
+    expect move_date(ana.term, "2027-04-07", "2027-04-14").text_at("code") == "fallen_due"
+  })
+}
+
+test "dates with the wrong year can be mended after students have late installments" {
+  with_server(() => {
+    ana = new_bill("ana", new_term(dates: ["2026-03-20", "2026-04-30"]))
+    ana.take_courses(["MAT"])
+    ana.move("2026-04-30", "2027-04-30")
+    ana.move("2026-03-20", "2027-03-20")
+    expect ana.installments() == ["2027-03-20 0.00", "2027-03-31 1000.00", "2027-04-30 0.00"]
+
+    ana.take_courses(["FIS"])
+    expect ana.installments() == ["2027-03-20 900.00", "2027-03-31 0.00", "2027-04-30 900.00"]
+    ana.move("2027-04-30", "2027-03-31")
+    expect ana.installments() == ["2027-03-20 900.00", "2027-03-31 900.00"]
+  })
+}
+
+test "a late installment on the new date becomes the term's" {
+  with_server(() => {
+    ana = new_bill("ana", new_term(dates: ["2026-03-31"]))
+    ana.take_courses(["MAT"])
+    ana.move("2026-03-31", "2027-03-31")
+    expect ana.installments() == ["2027-03-31 1000.00"]
+
+    skip_to("2027-03-05T08:00:00-05:00")
+    ana.take_courses(["FIS"])
+    expect ana.installments() == ["2027-03-31 1800.00"]
+  })
 }
 
 // ## Several callers at once
