@@ -20,6 +20,17 @@ type Payer = student | letter(u8)
 // It's measured against what the payer owes, or for a refund, against their credit.
 type Sum = all | half | one_centimo_over
 
+type DueDate = first | second | last
+
+// In a month is when a late charge of today's is due.
+table Target | days: Int {
+  yesterday  | -1
+  today      | 0
+  in_a_week  | 7
+  in_a_month | 30
+  in_70_days | 70
+}
+
 type Action =
   | add_or_drop(Term, Subject)
   | file_or_withdraw(Term, Offer, Sponsor)
@@ -27,6 +38,7 @@ type Action =
   | pay(Term, Payer, Sum)
   | refund(Term, Payer, Sum)
   | void(Term, u8)
+  | move_date(Term, DueDate, Target)
   | skip_days
 
 // These fall on both sides of the due dates, and of those that charges on June 1st and July 1st
@@ -77,6 +89,18 @@ test "the model agrees once refunded payments have bounced" (actions: Actions) {
     :void(:second, 1),
   ]
   play(opening + bounces + actions)
+}
+
+test "the model agrees once a last date that had passed has been moved" (actions: Actions) {
+  set_time_limit(5m)
+  until_june = List.filled(4, Action.skip_days)
+  reopening: List<Action> = [
+    :add_or_drop(:second, :physics),
+    :move_date(:first, :last, :in_a_week),
+    :move_date(:second, :last, :in_70_days),
+    :move_date(:second, :second, :in_a_week),
+  ]
+  play(until_june + reopening + actions)
 }
 
 // Generated actions seldom line up this well.
@@ -163,9 +187,9 @@ fn World.new() -> World {
     expect pay(path, 77).status() == 201
   }
 
-  installments =
-    ["2027-03-31", "2027-04-30", "2027-05-31"].map(day => model.Installment { due_on: date(day) })
-  empty = model.Bill { installments, last_due_on: date("2027-05-31") }
+  due_dates = ["2027-03-31", "2027-04-30", "2027-05-31"].map(day => date(day))
+  installments = due_dates.map(due_on => model.Installment { due_on })
+  empty = model.Bill { installments, due_dates }
   World { bills: [first, second], sponsors, models: [empty, empty] }
 }
 
@@ -177,6 +201,7 @@ fn World.act(edit self, action: Action) {
     :pay(term, payer, sum) => @pay(term, payer, sum)
     :refund(term, payer, sum) => @refund(term, payer, sum)
     :void(term, number) => @void(term, number)
+    :move_date(term, which, target) => @move_date(term, Int(which), target)
     :skip_days => if @day + 1 < days.size {
       @day += 1
       skip_to("{days[@day]}T21:00:00-05:00")  // It's already the next day in UTC.
@@ -268,6 +293,25 @@ fn World.void(edit self, term: Term, number: u8) {
   at = Int(number) % bill.payments.size
   expect bursar().post("/payments/{bill.payments[at].id}/void", "").status() == 204
   bill.payments[at].is_void = true
+}
+
+fn World.move_date(edit self, term: Term, at: Int, target: Target) {
+  today = @today()
+  to = Date.from_day_number(today.day_number() + target.days)
+  edit bill = @models[Int(term)]
+  from = bill.due_dates[at]
+  status = scenes.move_date(@bills[Int(term)].term, "{from}", "{to}").status()
+
+  // In the first term, Beto owes something on every date.
+  has_fallen_due = bill.fell_due_on(from) > 0 or (term is :first and from < today)
+  if not bill.may_move_to(at, to, today) {
+    expect status == 400
+  } else if has_fallen_due {
+    expect status == 409
+  } else {
+    expect status == 204
+    bill.move(at, to)
+  }
 }
 
 // ## Comparing them

@@ -69,7 +69,7 @@ pub data Bill {
   letters: List<Letter> = [],
   payments: List<Payment> = [],
   installments: List<Installment>,
-  last_due_on: Date,  // The term's own.
+  due_dates: List<Date>,  // The term's own.
 }
 
 pub fn Bill.lines(self) -> List<Line> {
@@ -141,7 +141,7 @@ pub fn Bill.spread(edit self, today: Date) {
     rise += cut
   }
 
-  if today > @last_due_on {
+  if @due_dates.all(day => day < today) {
     if rise == 0 { return }
     due_on = Date.from_day_number(today.day_number() + 30)
     if not @installments.any(each => each.due_on == due_on) {
@@ -155,15 +155,34 @@ pub fn Bill.spread(edit self, today: Date) {
     return
   }
 
-  past = @installments.filter(each => each.due_on < today)
-  var coming = @installments.filter(each => each.due_on >= today)
-  rest = share - past.sum(each => each.amount)
-  for at in 0..coming.size {
+  coming = @due_dates.filter(day => day >= today)
+  rest = share - @installments.filter(each => each.due_on < today).sum(each => each.amount)
+  for edit each in @installments {
+    if each.due_on < today { continue }
+    each.amount = 0
+    at = coming.find(each.due_on) else continue
     odd = if at < rest.units % coming.size { 1 } else { 0 }
-    coming[at].amount = Soles.units(rest.units / coming.size + odd)
+    each.amount = Soles.units(rest.units / coming.size + odd)
   }
+}
 
-  @installments = past + coming
+pub fn Bill.may_move_to(self, at: Int, to: Date, today: Date) -> Bool {
+  to >= today
+    and @due_dates[..at].all(day => day < to)
+    and @due_dates[at + 1..].all(day => day > to)
+}
+
+pub fn Bill.fell_due_on(self, day: Date) -> Soles {
+  @installments.filter(each => each.due_on == day).sum(each => each.fell_due_at else 0)
+}
+
+pub fn Bill.move(edit self, at: Int, to: Date) {
+  both = [@due_dates[at], to]
+  amount = @installments.filter(each => both.has(each.due_on)).sum(each => each.amount)
+  @installments.retain(each => not both.has(each.due_on))
+  @installments.push(Installment { due_on: to, amount })
+  @installments.sort_by(each => each.due_on)
+  @due_dates[at] = to
 }
 
 // The student's payments go to the earliest installments.
