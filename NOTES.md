@@ -38,7 +38,7 @@
 - A new price applies only to those who add the course afterward.
 - Nothing about a term can be edited but its due dates, one at a time. The new date is today or later, after the previous one and before the next. Each bill's installment keeps its amount, and invoices keep their own dates.
 - A due date that has passed can only be moved if it fell due at zero on every bill, as a mistyped one may have. One that fell due at more stays, even if it's since been paid or reduced, because a void or a rise would make it overdue again.
-- If the last due date is moved after it has passed, late installments stay as they are, and one on the new date becomes the term's. The next change to a student's share, up to the new date, spreads the late ones still to come over the term's dates too.
+- If the last due date is moved after it has passed, late installments stay as they are, and one on the new date becomes the term's. The next change to a bill, up to the new date, spreads its late ones that are still to come over the term's dates too, and they stay listed at zero.
 - Up to and on the term's last due date, the student's share is spread equally over the due dates that haven't passed, with odd céntimos on the earliest. A fall comes off those first, and then off the latest past ones.
 - Any rise first refills the past installments, earliest first, each up to what it fell due at, so even a different course can be overdue at once. One that was stored before this rule counts as having fallen due at the amount that it had at the upgrade.
 - After the term's last due date, what's left of a rise after that refilling is a late installment, due 30 days from that day. Rises on the same day share one. No rise on another day goes on one that's still to come, and they're never evened out. A fall comes off the latest first, and one that falls to zero stays listed.

@@ -3,7 +3,7 @@
 An HTTP service on Postgres that divides each course charge among scholarships, employers and the student, and reworks the bills as courses are added and dropped. Students see their installments, sponsors get invoices that they can pay with one transfer, and the bursar sees which promises are unused, unpaid or withdrawn. It records payments and refunds, and moves no money itself. NOTES.md has the rules.
 
 ## Running it
-Postgres 14 or later has to be installed. `stet build` writes the program to tmp/main, which creates its own tables. Any number of copies can share a database. Stop any copy that predates the migration `add_transfer_parts` before starting this one. That migration rewrites the table of payments, and an older build, which can't show a transfer's parts, won't start after it.
+Postgres 14 or later has to be installed. `stet build` writes the program to tmp/main, which creates its own tables. Any number of copies can share a database. Stop any copy that predates the migration `fallen_due_is_kept` before starting this one. An older build doesn't wait for a due date's move, so it could put the old date back on a bill, and it won't start after that migration. If it also predates `add_transfer_parts`, the table of payments is rewritten.
 
     export BURSAR_TOKEN=$(openssl rand -hex 16)
     DATABASE_URL=postgres://tuition@localhost/tuition tmp/main &
@@ -33,6 +33,7 @@ Every route but `GET /healthz` needs a bearer token. `…` stands for `/students
 | Route | Who | What |
 |-|-|-|
 | `POST /terms` | bursar | `name`, `starts_on`, `changes_until` and `due_dates` |
+| `POST /terms/:term/due-dates/:date/move` | bursar | Moves one due date `to` another day, on the term and all of its bills |
 | `PUT /terms/:term/courses/:code` | bursar | `title` and `tuition`, with an optional `lab` and `materials`. Each price above zero is a charge line |
 | `GET /terms`, `GET /terms/:term/courses` | everyone | The catalog |
 | `POST /students`, `GET /students` | bursar | `code` and `name`. Filter by `code` |
@@ -71,10 +72,17 @@ An installment falls due at the amount that it has when its date ends. If the st
 
 After the term's last due date, each day's rises get a late installment of their own, due in 30 days. The same limit applies to those: if one falls and the share rises on another day before its date has ended, the rise gets a new 30 days.
 
+## Moving a due date
+The new date has to be today or later, and between the term's previous and next ones. Each bill's installment keeps its amount and what's been paid on it. The last day for changes and the sponsors' invoices stay as they are. Changes to the term's installments wait for the move, which takes about 2 s for 10,000 students.
+
+**Move a date before it ends.** Once any student's installment has fallen due on it at more than zero, paid or not, a move gets 409 `fallen_due`, since it could hide an overdue debt.
+
 ## Invoices and transfers
 An invoice never changes. When courses or letters do, the next one bills the differences, and is a credit note if its total is below zero. What the sponsor has paid in the term, however it was recorded, settles its invoices along with its credit notes, lowest number first.
 
 A transfer pays the earliest invoice on every letter before it pays the next. If it runs out, it uses what other letters have paid beyond both what they're billed and what they've been invoiced, so a transfer of 0 just moves credit. NOTES.md has the exact order.
+
+One bank transfer may pay for two terms, so its reference only has to be unique within its sponsor and term. **Nothing stops a transfer from being recorded in full in both terms.** Record in each only the part that's for it.
 
 ## What's proved, checked and tested
 **Proved,** of the calculations, whenever they return. Once the entries that rework a bill are posted:
@@ -83,11 +91,11 @@ A transfer pays the earliest invoice on every letter before it pays the next. If
 - If the student pays for any of a line, every letter has already paid its most for that line, or has reached its ceiling.
 - Each payer of a dropped charge has had exactly its own share back, and a withdrawn letter pays nothing.
 
-The first two rest on a check of each move that the search proposes, which runs on every call. Of the student's installments:
+The first two rest on a check of each move that the search proposes, which runs on every call. Of the student's installments, as they're reworked after a change of share:
 - They add up to the student's share. No change alters what a past one fell due at, or makes it more than that.
 - No run of changes hides an overdue debt. After a change, and on each day until the next, the past ones add up to the share or to all that they fell due at, whichever is less. One is only below what it fell due at if all the later ones are zero.
-- Until there's a late installment, those to come differ by at most a céntimo. The first late one is only added when all the term's dates have passed.
-- Each new late installment is 30 days away, and later than all the others. Once there is one, a fall comes off the latest first, none is removed, and none to come grows unless it's the last and at least 30 days away.
+- Until all the term's dates have passed, the installments on those to come differ by at most a céntimo, and no late one is added or has anything to come. The dates also count as passed if a copy with a faster clock has added a late one that's over 30 days away.
+- Each new late installment is 30 days away, and later than all the others. None is removed. Once the term's dates have passed, a fall comes off the latest first, and none to come grows unless it's the last and at least 30 days away.
 - Payments go to the earliest, and what's unpaid on them adds up to what the student still owes, apart from any part of `paid` that's below zero. While there is one, each is wholly unpaid.
 
 Of a transfer's parts:
@@ -95,22 +103,23 @@ Of a transfer's parts:
 - Only the first letter is raised above what it's been invoiced, and then no credit is taken from any.
 - If a letter is left short of what the transfer should raise it to, then no money was left over, and no letter has spare credit.
 
-The proofs stop at the SQL. They don't say that the right charges, letters, shares, installments, totals or date are passed in, that the result is saved, or what a reply shows. That the ids are distinct and the dates are in order is checked on every call.
+The proofs stop at the SQL, so they don't cover the move of a due date. They don't say that the right charges, letters, shares, installments, totals or date are passed in, that the result is saved, or what a reply shows. That the ids are distinct and the dates are in order is checked on every call.
 
 **Checked by the database at each commit,** by rules written apart from that code, so they also cover a new route:
 - Shares add up to their charge, or are all zero once it's dropped. No ledger entry is changed or deleted.
 - Each letter stays within its terms, and a withdrawn one pays nothing.
 - Each course that a student has is a first attempt in exactly one term, or in none if it's among their earlier attempts.
 - The student pays for nothing that a letter could pay, even by taking over from another letter that could then pay elsewhere.
-- Installments add up, and one is only below what it fell due at if all the later ones are zero. Once its date has been past for five minutes, it can't be deleted, added above zero or made more than it fell due at, and what it fell due at can't change.
+- Installments add up, and one is only below what it fell due at if all the later ones are zero. Once its date has been past for five minutes, it can't be added above zero or made more than it fell due at, and what it fell due at can't change. Nor can it be deleted or moved, unless that was zero.
 - No refund is more than its payer's credit when it's recorded. A payment or a refund is never deleted, and is only changed as it's voided.
 - A sponsor's invoices are numbered without gaps, and each total is the sum of its lines, which are for that sponsor's letters in that term. No invoice or line is changed or deleted, and no line is added later.
 - A transfer's parts add up to it, are on its sponsor's letters in its term, one at most on each, and are voided with it. None takes more than its letter's credit. A transfer is never deleted, and is only changed as it's voided.
 
-Those rules say nothing of which term has a course's first attempt, of which letter pays first, or of which date to come a rise goes on.
+Those rules say nothing of which term has a course's first attempt, of which letter pays first, of which date to come a rise goes on, or of whether a bill has its term's dates.
 
 **Only tested:**
-- Which term has the first attempt, the order in which letters pay, loading bills, which installments are late ones, who is listed as overdue, a letter's status, and the amounts that bills, statements, histories and lists show. A model follows two terms through adds, drops, letters, earlier attempts, payments, refunds, voids and passing days.
+- Which term has the first attempt, the order in which letters pay, loading bills, which installments are late ones, who is listed as overdue, a letter's status, and the amounts that bills, statements, histories and lists show. A model follows two terms through adds, drops, letters, earlier attempts, payments, refunds, voids, moved due dates and passing days.
+- That a move reaches every bill in its term or none, and changes no share, payment or balance. Scenes race it with adds, drops and another move, and inject faults. test/large_term.py has two real copies move a date of 10,000 students while they add and drop. It needs `psql`.
 - That an invoice bills exactly what the earlier ones haven't, at one moment, what's unpaid on each, and the order in which a transfer pays letters and takes their credit. A second model follows one sponsor through adds, drops, new letters, invoices, transfers, payments, refunds and voids. Scenes check overdue invoices, and that a transfer and a payment don't share a reference.
 - That the search ends with the least possible share for the student, against brute force.
 - Who may see what. Every route is called as each kind of caller. Scenes are also played with and without a secret, and must send outsiders the same bytes: a student's payments, a sponsor's invoice, payments and transfer, and another student's courses and letters. That leaves out how long a reply takes, and the ids of later letters and accounts.
