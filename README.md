@@ -85,25 +85,34 @@ A transfer pays the earliest invoice on every letter before it pays the next. If
 One bank transfer may pay for two terms, so its reference only has to be unique within its sponsor and term. **Nothing stops a transfer from being recorded in full in both terms.** Record in each only the part that's for it.
 
 ## What's proved, checked and tested
-**Proved,** of the calculations, whenever they return. Once the entries that rework a bill are posted:
+**Proved,** of three calculations.
+
+How a bill is divided, each time its courses or letters change:
 - The shares of each charge add up exactly to it, and none is negative.
 - No letter pays for a line that its words exclude, or more than its percentage or its ceiling.
 - If the student pays for any of a line, every letter has already paid its most for that line, or has reached its ceiling.
-- Each payer of a dropped charge has had exactly its own share back, and a withdrawn letter pays nothing.
+- Each payer of a dropped charge has exactly its own share taken off its bill, and a withdrawn letter is billed nothing. Refunding what they've paid isn't proved.
 
-The first two rest on a check of each move that the search proposes, which runs on every call. Of the student's installments, as they're reworked after a change of share:
-- They add up to the student's share. No change alters what a past one fell due at, or makes it more than that.
-- No run of changes hides an overdue debt. After a change, and on each day until the next, the past ones add up to the share or to all that they fell due at, whichever is less. One is only below what it fell due at if all the later ones are zero.
-- Until all the term's dates have passed, the installments on those to come differ by at most a céntimo, and no late one is added or has anything to come. The dates also count as passed if a copy with a faster clock has added a late one that's over 30 days away.
-- Each new late installment is 30 days away, and later than all the others. None is removed. Once the term's dates have passed, a fall comes off the latest first, and none to come grows unless it's the last and at least 30 days away.
-- Payments go to the earliest, and what's unpaid on them adds up to what the student still owes, apart from any part of `paid` that's below zero. While there is one, each is wholly unpaid.
+The first two rules are checked on every call, as each amount is passed from one payer to another. A step that would break them fails the request.
 
-Of a transfer's parts:
-- They add up exactly to it. One that's below zero leaves its letter having paid at least what it's billed, and what it's been invoiced.
-- Only the first letter is raised above what it's been invoiced, and then no credit is taken from any.
-- If a letter is left short of what the transfer should raise it to, then no money was left over, and no letter has spare credit.
+The student's installments, just after the bill is divided again:
+- They add up to the student's share. What a past one fell due at doesn't change, and it's never more than that.
+- No change of share hides an overdue debt. Then, and on each day until the next change, the past ones add up to the share or to all that they fell due at, whichever is less. One is only below what it fell due at if all the later ones are zero. "Overdue debts", above, has the limit of this rule.
+- While the term has dates to come, the installments on them differ by at most a céntimo. No late installment is added, and any that's still to come is zero.
+- Once the term's dates have passed, a fall comes off the latest installment first. One that's still to come only grows if it's the last, and at least 30 days away. The dates also count as passed if a copy with a faster clock has added a late installment that's over 30 days away.
+- A new late installment is 30 days away, and later than all the others. No change of share removes one.
+- Payments go to the earliest installments, and what's unpaid on them adds up to what the student still owes. If `paid` is below zero, each is wholly unpaid, and the part below zero is owed on top.
 
-The proofs stop at the SQL, so they don't cover the move of a due date. They don't say that the right charges, letters, shares, installments, totals or date are passed in, that the result is saved, or what a reply shows. That the ids are distinct and the dates are in order is checked on every call.
+How a transfer is split among a sponsor's letters:
+- Its parts add up exactly to it.
+- A letter whose credit is taken has still paid at least what it's billed, and what it's been invoiced.
+- Only the first letter can be paid more than it's been invoiced, and then no letter's credit is taken.
+- A letter only gets less than the invoices ask for it if no money is left over, and no letter has spare credit. Working out what they ask is only tested.
+
+**Not proved:**
+- Moving a due date. A move doesn't spread a bill again, so after one of a date that had passed, the installments to come may be unequal, or a late one may still be due, until that bill next changes.
+- That each calculation is given the right rows and today's date, that its answer is saved, and what a reply shows, including who is overdue. That its ids are distinct and its dates are in order is checked on every call.
+- That a calculation always finishes with an answer.
 
 **Checked by the database at each commit,** by rules written apart from that code, so they also cover a new route:
 - Shares add up to their charge, or are all zero once it's dropped. No ledger entry is changed or deleted.
@@ -121,7 +130,7 @@ Those rules say nothing of which term has a course's first attempt, of which let
 - Which term has the first attempt, the order in which letters pay, loading bills, which installments are late ones, who is listed as overdue, a letter's status, and the amounts that bills, statements, histories and lists show. A model follows two terms through adds, drops, letters, earlier attempts, payments, refunds, voids, moved due dates and passing days.
 - That a move reaches every bill in its term or none, and changes no share, payment or balance. Scenes race it with adds, drops and another move, and inject faults. test/large_term.py has two real copies move a date of 10,000 students while they add and drop. It needs `psql`.
 - That an invoice bills exactly what the earlier ones haven't, at one moment, what's unpaid on each, and the order in which a transfer pays letters and takes their credit. A second model follows one sponsor through adds, drops, new letters, invoices, transfers, payments, refunds and voids. Scenes check overdue invoices, and that a transfer and a payment don't share a reference.
-- That the search ends with the least possible share for the student, against brute force.
+- That the student pays the least that the letters allow, against brute force.
 - Who may see what. Every route is called as each kind of caller. Scenes are also played with and without a secret, and must send outsiders the same bytes: a student's payments, a sponsor's invoice, payments and transfer, and another student's courses and letters. That leaves out how long a reply takes, and the ids of later letters and accounts.
 - Deadlines, races, retries and crashes. test/enrollment_week.py runs two real copies through a rush and the largest bill. test/large_sponsor.py has two invoice a sponsor of 3,000 students and record its transfers, while they add and drop. It needs `psql`.
 - What one caller can cost the others. Among 10,000 students, test/large_university.py counts the rows that a request about one student or letter reads, and checks that a sponsor's lists and balances take turns. It needs `psql`. A scene checks the limit on a student's writes.
