@@ -1,7 +1,7 @@
 # Notes
 
 ## Open questions
-- May the bursar move a due date that has already passed, once students owed something on it? The ticket only limits the new date. But that move would hide an overdue debt, against rule 7, and let an installment grow after it fell due, against rule 5. So today it gets 409, and more days have to be given by the end of the old date. Allowing it needs an exception to both rules.
+None.
 
 ## Rules that must always hold
 1. The payers' shares of every charge add up exactly to that charge.
@@ -37,7 +37,7 @@
 - A course is a repeat if the student has it in a term that starts earlier, or in their earlier attempts. Of terms that start on the same day, the one added first counts as earlier. A change to their courses or attempts reworks the bills that it affects.
 - A new price applies only to those who add the course afterward.
 - Nothing about a term can be edited but its due dates, one at a time. The new date is today or later, after the previous one and before the next. Each bill's installment keeps its amount, and invoices keep their own dates.
-- A due date that has passed can only be moved if it fell due at zero on every bill, as a mistyped one may have. One that fell due at more stays, even if it's since been paid or reduced, because a void or a rise would make it overdue again.
+- A due date that has passed can only be moved if it fell due at zero on every bill, as a mistyped one may have. One that fell due at more gets 409, even if it's since been paid or reduced, because a void or a rise would make it overdue again. So more days have to be given before the old date ends.
 - If the last due date is moved after it has passed, late installments stay as they are, and one on the new date becomes the term's. The next change to a bill, up to the new date, spreads its late ones that are still to come over the term's dates too, and they stay listed at zero.
 - Up to and on the term's last due date, the student's share is spread equally over the due dates that haven't passed, with odd céntimos on the earliest. A fall comes off those first, and then off the latest past ones.
 - Any rise first refills the past installments, earliest first, each up to what it fell due at, so even a different course can be overdue at once. One that was stored before this rule counts as having fallen due at the amount that it had at the upgrade.
