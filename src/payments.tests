@@ -1,9 +1,10 @@
 import keys
 import tasks
 import server/scenarios
+import ./money { Soles }
 import ./scenes {
-  bursar, listed, new_bill, new_open_term, new_sponsor, new_term, overdue_students, pay, refund,
-  skip_to, test_keys, with_server, withdraw,
+  Sponsorship, Trio, bursar, listed, new_bill, new_open_term, new_sponsor, new_term,
+  overdue_students, pay, refund, skip_to, test_keys, with_server, withdraw,
 }
 
 with scenarios, Keys, keys.KeyChecks = test_keys()
@@ -161,5 +162,86 @@ test "a reference that's pasted with a no-break space doesn't record its payment
     expect pay(ana.path("payments"), 100, "OP-1").status() == 201
     expect pay(ana.path("payments"), 100, "OP-1\u{a0}").status() == 400
     expect ana.show().json_at("balance.paid") == "100.00"
+  })
+}
+
+// ## A sponsor's refunds, over all of its letters
+
+const letter_a: Str = "/letters/1/payments"
+const letter_b: Str = "/letters/2/payments"
+const letter_c: Str = "/letters/3/payments"
+
+// A transfer's credit was moved from A to B, and then it bounced. So A has paid -1,000, B has a
+// credit of 1,000, and the sponsor has paid nothing.
+fn after_a_bounce() -> Trio {
+  trio = Trio.new()
+  trio.ana.take_courses(["MAT"])
+  expect trio.fund.issue().status() == 201
+  bounced = trio.fund.transfer(1000, "T1").int_at("id")
+
+  expect trio.ana.drop("MAT").status() == 204
+  trio.beto.take_courses(["MAT"])
+  expect trio.fund.issue().status() == 201 and trio.fund.transfer(0, "T2").status() == 201
+
+  expect bursar().post("/transfers/{bounced}/void", "").status() == 204
+  expect trio.beto.drop("MAT").status() == 204
+  expect listed(bursar().get("/letters"), "items", ["balance.paid", "balance.credit"])
+    == ["-1000.00 0.00", "1000.00 1000.00", "0.00 0.00"]
+  trio
+}
+
+fn expect_over_credit(path: Str, most: Soles) {
+  refused = refund(path, most + 0.01)
+  expect refused.status() == 409 and refused.text_at("code") == "over_credit"
+  expect refused.text_at("error") == "This payer has only {most} to be refunded."
+}
+
+test "a sponsor isn't refunded credit that came from a transfer which bounced" {
+  with_server(() => {
+    trio = after_a_bounce()
+    if each(false, true) { withdraw(1) }
+    expect_over_credit(letter_b, most: 0)
+
+    trio.carla.take_courses(["FIS"])
+    expect pay(letter_c, 800).status() == 201
+    expect_over_credit(letter_b, most: 0)
+
+    expect pay(letter_a, 400).status() == 201
+    expect_over_credit(letter_b, most: 400)
+    expect refund(letter_b, 400).status() == 201
+    expect refund(letter_b, 400).text_at("code") == "already_recorded"
+  })
+}
+
+test "two refunds at once, on different letters, can't both take a sponsor's credit" {
+  with_server(() => {
+    _ = after_a_bounce()
+    expect pay(letter_c, 1500).status() == 201
+    paths = [letter_b, letter_c]
+    expect tasks.map_index(2, n => refund(paths[n], 1000).status()).sorted() == [201, 409]
+  })
+}
+
+test "a letter's debt holds back no refund to its student, another sponsor or another term" {
+  with_server(() => {
+    trio = after_a_bounce()
+    other_sponsor = Sponsorship { ..trio.fund, sponsor: new_sponsor("mine") }.file(trio.ana, "D")
+    other_term = Sponsorship { ..trio.fund, term: new_term("2027-II") }.file(trio.ana, "E")
+    paths = [
+      trio.ana.path("payments"),
+      "/letters/{other_sponsor}/payments",
+      "/letters/{other_term}/payments",
+    ]
+    for path in paths { expect pay(path, 1000).status() == 201 }
+
+    expect_over_credit(letter_b, most: 0)  // Nor does their credit make up for it.
+    for path in paths { expect refund(path, 1000).status() == 201 }
+  })
+}
+
+test "a letter that's merely unpaid holds back no refund" {
+  with_server(() => {
+    Trio.new().beto.take_courses(["FIS"])
+    expect pay(letter_a, 1000).status() == 201 and refund(letter_a, 1000).status() == 201
   })
 }
