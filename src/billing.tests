@@ -279,7 +279,7 @@ fn World.refund(edit self, term: Term, who: Payer, sum: Sum) {
   edit bill = @models[Int(term)]
   amount = sum.part_of(bill.credit(payer))
   reply = refund(path, amount, "R{bill.payments.size}")
-  if amount > bill.credit(payer) {
+  if amount > bill.refundable(payer) {
     expect reply.text_at("code") == "over_credit"
   } else {
     bill.payments.push(model.Payment { id: reply.int_at("id"), payer, amount: -amount })

@@ -109,6 +109,13 @@ pub fn Bill.paid(self, payer: Int?) -> Soles {
 pub fn Bill.due(self, payer: Int?) -> Soles { max(@billed(payer) - @paid(payer), 0) }
 pub fn Bill.credit(self, payer: Int?) -> Soles { max(@paid(payer) - @billed(payer), 0) }
 
+// A letter's refund also has to come out of what its sponsor's letters have to spare between them.
+pub fn Bill.refundable(self, payer: Int?) -> Soles {
+  own = @letters.first_where(each => payer == each.id) else return @credit(payer)
+  letters = @letters.filter(each => each.sponsor == own.sponsor)
+  letters.sum(each => @credit(each.id) + min(@paid(each.id), 0)).clamp(0, @credit(payer))
+}
+
 pub fn Bill.status(self, letter: Letter) -> Text {
   if letter.is_withdrawn { return "withdrawn" }
   if @due(letter.id) > 0 { return "unpaid" }

@@ -44,6 +44,18 @@ fn Books.paid(self, letter: Int) -> Soles {
   @money.filter(each => not each.is_void).sum(each => each.amounts.get(letter) else 0)
 }
 
+fn Books.credit(self, letter: Int) -> Soles { max(@paid(letter) - @billed(letter), 0) }
+
+fn Books.refundable(self, letter: Int) -> Soles {
+  var spare = Soles(0)
+  for each in 0..@letters.size {
+    spare += @credit(each)
+    if @paid(each) < 0 { spare += @paid(each) }
+  }
+
+  spare.clamp(0, @credit(letter))
+}
+
 fn invoiced(invoices: [List<Line>], letter: Int) -> Soles {
   invoices.sum(lines => lines.filter(line => line.letter == letter).sum(line => line.amount))
 }
@@ -137,11 +149,7 @@ fn World.act(edit self, action: Action) {
     :issue => @issue()
     :transfer(sum) => @transfer(sum?.soles else 0)
     :pay(number, sum) => @pay_or_refund(Int(number) % @books.letters.size, sum.soles)
-    :refund_credit(number) => {
-      letter = Int(number) % @books.letters.size
-      credit = @books.paid(letter) - @books.billed(letter)
-      if credit > 0 { @pay_or_refund(letter, -credit) }
-    }
+    :refund_credit(number) => @refund_credit(Int(number) % @books.letters.size)
     :void(number) => if not @books.money.is_empty() {
       at = Int(number) % @books.money.size
       expect bursar().post(@books.money[at].void_path, "").status() == 204
@@ -189,6 +197,19 @@ fn World.pay_or_refund(edit self, letter: Int, amount: Soles) {
   reply = if amount > 0 { pay(path, amount, reference) } else { refund(path, -amount, reference) }
   void_path = "/payments/{reply.int_at("id")}/void"
   @books.money.push(Money { void_path, amounts: Map.of_pairs([(letter, amount)]) })
+}
+
+// Refunds all that it can, once a céntimo more has been refused.
+fn World.refund_credit(edit self, letter: Int) {
+  most = @books.refundable(letter)
+  refused = refund("/letters/{letter + 1}/payments", most + 0.01)
+  expect refused.status() == 409 and refused.text_at("error").contains(" {most} ")
+  if most == 0 { return }
+
+  @pay_or_refund(letter, -most)
+
+  // Whatever the model allows, the sponsor is never given more than it has paid.
+  expect not bursar().get(@trio.fund.path("balance")).json_at("paid").starts_with("-")
 }
 
 // ## Comparing them
@@ -257,4 +278,20 @@ test "the model agrees once one letter has spare credit and another owes a refun
     :issue,
   ]
   play(two_invoices + credit + actions + [:transfer(none)])
+}
+
+test "no run of changes refunds a sponsor more than it has paid" (actions: Actions) {
+  set_time_limit(5m)
+  bounce: List<Action> = [
+    :transfer(:lots),
+    :replace_letter(:beto),
+    :replace_letter(:carla),
+    :issue,
+    :transfer(none),
+    :pay(2, :much),
+    :void(0),
+    :add_or_drop(:carla, :calculus),
+  ]
+  refunds = List.filled_by(5, letter => Action.refund_credit(u8(letter)))
+  play(two_invoices + bounce + actions + refunds)
 }
