@@ -15,6 +15,7 @@ None.
 9. A transfer's parts add up exactly to it, stay within its sponsor and term, and never take more than a letter's credit.
 10. Moving a due date changes nobody's share, payments or balance.
 11. A move reaches every bill in its term, or none.
+12. No refund, when it's recorded, leaves what a sponsor has paid in that term below zero.
 
 ## Other rules
 - A letter is for one student and one term. It covers courses that were added before it was filed too.
@@ -45,6 +46,7 @@ None.
 - If the copies' clocks disagree at midnight, a rise goes on the late installment that a copy on the later day has already made.
 - Payments go to the earliest installments. Days end at midnight in Lima.
 - A payment may be more than is due. A credit stays with its payer, in its term or on its letter, and counts toward any later charge there until the bursar refunds it or a transfer moves it.
+- A refund on a letter is at most that letter's credit. It's also at most the credit of all its sponsor's letters in the term, withdrawn ones included, less whatever any of them has paid below zero. Otherwise it gets 409 `over_credit`, with the most that can be refunded. The letter still shows its whole `credit`.
 - A student's payments in one term, or a sponsor's on one letter, each have a different reference, and so do their refunds, unless one is voided. A transfer's differs from those of its sponsor's other transfers and letters' payments in that term, unless one is voided. One bank transfer may pay for two terms, so its reference may be used again in another. A refund may have a transfer's reference.
 - A payment can be voided even if a refund stands. `paid` may then be below zero, and `due` is still what's billed less what's paid. A student's installments keep their amounts, each wholly unpaid. The part below zero is owed at once, so the bursar's list shows them as overdue, and later payments settle it first.
 - A reference, a student's code and the name of a term or a sponsor are compared exactly, so case and accents count. One is refused if it has a space at either end, or any invisible character but a plain space.

@@ -85,7 +85,7 @@ A transfer pays the earliest invoice on every letter before it pays the next. If
 One bank transfer may pay for two terms, so its reference only has to be unique within its sponsor and term. **Nothing stops a transfer from being recorded in full in both terms.** Record in each only the part that's for it.
 
 ## What's proved, checked and tested
-**Proved,** of three calculations.
+**Proved,** of four calculations.
 
 How a bill is divided, each time its courses or letters change:
 - The shares of each charge add up exactly to it, and none is negative.
@@ -108,6 +108,10 @@ How a transfer is split among a sponsor's letters:
 - A letter whose credit is taken has still paid at least what it's billed, and what it's been invoiced.
 - Only the first letter can be paid more than it's been invoiced, and then no letter's credit is taken.
 - A letter only gets less than the invoices ask for it if no money is left over, and no letter has spare credit. Working out what they ask is only tested.
+
+The most that can be refunded on a letter:
+- It's no more than the letter's credit, and refunding it never leaves what the sponsor has paid in the term below zero.
+- It's all of that credit, unless one of the sponsor's letters in the term has paid below zero. How much is then held back is only tested.
 
 **Not proved:**
 - Moving a due date. A move doesn't spread a bill again, so after one of a date that had passed, the installments to come may be unequal, or a late one may still be due, until that bill next changes.

@@ -1,5 +1,6 @@
 // Where one payer stands: a student on their own share, or a sponsor on one letter.
 import json { Json }
+import sql { Row }
 import ./installments { Installment }
 import ./money { Soles }
 
@@ -12,6 +13,27 @@ pub fn Balance.new(billed: Soles, paid: Soles) -> Balance {
   claim result.due - result.credit == billed - paid and min(result.due, result.credit) == 0
 
   Balance { billed, paid, due: max(billed - paid, 0), credit: max(paid - billed, 0) }
+}
+
+pub data LetterTotals is Row { billed: Soles, paid: Soles } where billed >= 0
+
+// Returns the most that can be refunded on a letter that has this `credit`. `letters` are all of its
+// sponsor's in the term. One that has paid below zero may have given that money to the others.
+pub fn refundable(credit: Soles, letters: [LetterTotals]) -> Soles {
+  require credit >= 0
+  claim 0 <= result <= credit
+
+  // No refund leaves what the sponsor has paid in the term below zero.
+  claim result == 0 or result <= letters.sum(letter => letter.paid)
+
+  // A letter that's merely unpaid holds nothing back.
+  claim every own in letters {
+    if own.paid - own.billed == credit and letters.all(letter => letter.paid >= 0) { result == credit }
+  }
+
+  credits = letters.sum(letter => Balance(letter.billed, letter.paid).credit)
+  below_zero = letters.sum(letter => max(-letter.paid, 0))
+  (credits - below_zero).clamp(0, credit)
 }
 
 // Returns what's left to pay on each installment. Payments go to the earliest first. If `paid` is

@@ -7,13 +7,14 @@ import server/db { Tx }
 import server/http { Created }
 import server/row
 import server/verbs { Verbs }
-import ./access { Bursar, StudentFile }
+import ./access { Bursar, LockedSponsor, StudentFile }
 import ./api { Added, Reference }
-import ./balance { Balance }
+import ./balance { Balance, LetterTotals }
 import ./billing
 import ./catalog
 import ./letters
 import ./money { Soles }
+import ./statements
 
 pub fn add_routes(edit router: http.Router<Text>) {
   router.change("POST /students/:student/terms/:term/payments", record_for_student)
@@ -46,7 +47,13 @@ fn record_for_student(
   new: NewPayment,
 ) -> Created<Added> {
   _ = catalog.find_term(edit tx, term)
-  record(edit tx, bursar, Payer { student_id: student, term_id: term, letter_id: none }, new)
+  record(
+    edit tx,
+    bursar,
+    Payer { student_id: student, term_id: term, letter_id: none },
+    new,
+    sponsor: none,
+  )
 }
 
 fn record_for_sponsor(bursar: Bursar, edit tx: Tx, id: Int, new: NewPayment) -> Created<Added> {
@@ -63,6 +70,7 @@ fn record_for_sponsor(bursar: Bursar, edit tx: Tx, id: Int, new: NewPayment) -> 
     bursar,
     Payer { student_id: letter.student_id, term_id: letter.term_id, letter_id: id },
     new,
+    locked,
   )
 }
 
@@ -71,9 +79,18 @@ pub fn already_recorded() -> error.Error {
 }
 
 // A payment may be more than is due, since the bill may have changed after the money was sent.
-fn record(edit tx: Tx, bursar: Bursar, payer: Payer, new: NewPayment) -> Created<Added> {
+fn record(
+  edit tx: Tx,
+  bursar: Bursar,
+  payer: Payer,
+  new: NewPayment,
+  sponsor: LockedSponsor?,
+) -> Created<Added> {
   locked = access.lock_for_bursar(edit tx, bursar, payer.student_id)
-  credit = balance_of(edit tx, locked.file, payer.term_id, payer.letter_id).credit
+  var credit = balance_of(edit tx, locked.file, payer.term_id, payer.letter_id).credit
+  if new.kind is :refund and sponsor is some(its) {
+    credit = balance.refundable(credit, letters_of(edit tx, its, payer.term_id))
+  }
 
   billing.open_bill(edit tx, locked, payer.term_id)
   added = tx.execute_one<Added>("""
@@ -90,6 +107,13 @@ fn record(edit tx: Tx, bursar: Bursar, payer: Payer, new: NewPayment) -> Created
   }
 
   Created(added)
+}
+
+// Other students go on adding and dropping, so this reads all of their letters at one moment.
+fn letters_of(edit tx: Tx, sponsor: LockedSponsor, term_id: Int) -> List<LetterTotals> {
+  tx.all<LetterTotals>(
+    "select billed, paid from {statements.standings(sponsor.reader())} where term_id = {term_id}"
+  )
 }
 
 data Recorded is Row { payer: Payer, kind: PaymentKind }
