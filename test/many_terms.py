@@ -4,6 +4,7 @@ import contextlib
 import http.client
 import json
 import os
+import random
 import subprocess
 import time
 
@@ -63,7 +64,7 @@ def add_term(term):
 
         alter table student enable trigger user; alter table letter enable trigger user;
         commit;
-        analyze;
+        set client_min_messages = error; analyze;
         """)
 
 
@@ -86,10 +87,36 @@ def lists_by_status_take_under_3_seconds(sponsor, term):
                 raise AssertionError(f"after {term} terms, {path} took {seconds:.1f} s")
 
 
+def draw_list(draw, term):
+    filters = dict(
+        status=draw.choice([None, "unused", "unpaid", "paid", "withdrawn"]),
+        has_credit=draw.choice([None, None, "true", "false"]),
+        term_id=draw.choice([None, None, 1, term]),
+        sponsor_id=draw.choice([None, 1]),
+        student_id=draw.choice([None, None, None, None, STUDENTS]),
+        limit=draw.choice([None, 1, 50, 200]))
+    return "/letters?" + "&".join(f"{name}={value}" for name, value in filters.items() if value)
+
+
+def any_list_is_about_as_quick_as_the_bursars(sponsor, term):
+    """Nobody else has a letter, so both get the same answer."""
+    draw = random.Random(term)
+    for path in [draw_list(draw, term) for _ in range(6)] + [f"/sponsors/1/terms/{term}/balance"]:
+        for _ in range(3):
+            (expected, bursars), (page, seconds) = timed(path, BURSAR), timed(path, sponsor)
+            assert page == expected, (term, path)
+            if seconds < 2 * bursars + 0.5:
+                break
+        else:
+            raise AssertionError(
+                f"after {term} terms, {path} took {seconds:.1f} s, and the bursar's {bursars:.1f} s")
+
+
 with running_server():
     add_sponsors()
     sponsor = call("POST", "/accounts/1/token")["token"]
     for term in range(1, 9):
         add_term(term)
+        any_list_is_about_as_quick_as_the_bursars(sponsor, term)
         if term % 2 == 0:
             lists_by_status_take_under_3_seconds(sponsor, term)
