@@ -2,6 +2,7 @@
 // functions, so a handler can't forget whose rows they are.
 
 import error
+import json { Json }
 import keys
 import sql { Row }
 import server/auth
@@ -11,6 +12,7 @@ import server/rate
 import server/row
 import server/tables
 import server/verbs
+import ./promise { Promise }
 
 // ## Callers
 
@@ -318,8 +320,30 @@ pub fn InvoiceReader.letters(self) -> sql.Rows<Letters> {
   Letters.rows().where("sponsor_id = {id}").read_only()
 }
 
-pub fn InvoiceReader.students(self) -> sql.Rows<Students> {
-  Students.rows().where("id in (select letter.student_id from {@letters()})").read_only()
+// A letter, with all that its sponsor may see of the student.
+pub data NamedLetter is Json, Row {
+  id: Int,
+  reference: Text,
+  term_id: Int,
+  sponsor_id: Int,
+  sponsor: Text,
+  student_id: Int,
+  student_code: Text,
+  student: Text,
+  promise: Promise,
+  filed_at: Moment,
+  withdrawn_at: Moment?,
+}
+
+// Only the join limits the students. Given a list of the reader's as well, Postgres may search all
+// of that for each letter.
+pub fn InvoiceReader.named_letters(self) -> sql.Rows<NamedLetter> {
+  """
+    select letter.*, sponsor.name as sponsor, student.code as student_code, student.name as student
+    from {@letters()}
+      join {Sponsors.rows()} on sponsor.id = letter.sponsor_id
+      join {Students.rows()} on student.id = letter.student_id
+    """
 }
 
 pub fn InvoiceReader.payments(self) -> sql.Rows<Payments> {

@@ -8,13 +8,13 @@ import server/db { Page, Tx }
 import server/http
 import server/slots
 import server/verbs { Verbs }
-import ./access { InvoiceReader }
+import ./access { InvoiceReader, NamedLetter }
 import ./api { Paging }
 import ./balance { Balance }
 import ./ledger { Reason }
 import ./money { Soles }
 import ./payments { Payment }
-import ./promise { Kind, Promise }
+import ./promise { Kind }
 
 pub fn add_routes(edit router: http.Router<Text>) {
   router.read("GET /letters", list_letters)
@@ -28,35 +28,23 @@ type Status = withdrawn | unused | unpaid | paid
 Status is Json
 Status is Row
 
-data Details is Json, Row {
-  id: Int,
-  reference: Text,
-  term_id: Int,
-  sponsor_id: Int,
-  sponsor: Text,
-  student_id: Int,
-  student_code: Text,
-  student: Text,
-  promise: Promise,
-  filed_at: Moment,
-  withdrawn_at: Moment?,
+pub data Standing is Row {
+  letter: NamedLetter,
   status: Status,
+  billed: Soles,
+  invoiced: Soles,
+  paid: Soles,
 }
-
-pub data Standing is Row { details: Details, billed: Soles, invoiced: Soles, paid: Soles }
 
 pub fn standings(reader: InvoiceReader) -> sql.Rows<Standing> {
   """
-    select letter.*, sponsor.name as sponsor, student.code as student_code, student.name as student,
-      billed, invoiced, paid,
+    select letter.*, billed, invoiced, paid,
       case
         when withdrawn_at is not null then 'withdrawn'
         when paid < billed then 'unpaid'
         when billed = 0 then 'unused'
         else 'paid' end as status
-    from {reader.letters()}
-      join {access.sponsors()} on sponsor.id = letter.sponsor_id
-      join {reader.students()} on student.id = letter.student_id
+    from {reader.named_letters()} as letter
       cross join lateral (
         select coalesce(sum(entry.amount), 0) as billed from {reader.entries()}
         where entry.letter_id = letter.id) as entries
@@ -70,16 +58,18 @@ pub fn standings(reader: InvoiceReader) -> sql.Rows<Standing> {
 }
 
 data Summary is Json {
-  letter: format.Flat<Details>,
+  letter: format.Flat<NamedLetter>,
+  status: Status,
   ceiling_left: Soles?,
   balance: Balance,
   invoiced: Soles,
 }
 
 fn Standing.summary(self) -> Summary {
-  ceiling = if @details.status is :withdrawn { none } else { @details.promise.ceiling }
+  ceiling = if @status is :withdrawn { none } else { @letter.promise.ceiling }
   Summary {
-    letter: format.Flat(@details),
+    letter: format.Flat(@letter),
+    status: @status,
     ceiling_left: ceiling.map(most => most - @billed),
     balance: Balance(@billed, @paid),
     invoiced: @invoiced,
