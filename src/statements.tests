@@ -1,6 +1,9 @@
 import keys
 import server/scenarios
-import ./scenes { bursar, listed, new_bill, new_sponsor, new_term, pay, test_keys, with_server }
+import ./scenes {
+  Trio, bursar, listed, new_bill, new_sponsor, new_term, pay, refund, test_keys, with_server,
+  withdraw,
+}
 
 with scenarios, Keys, keys.KeyChecks = test_keys()
 
@@ -98,4 +101,24 @@ test "the bursar sees which promises are unused, unpaid or withdrawn" {
 
 fn references(query: Str) -> Text {
   listed(bursar().get("/letters?{query}"), "items", ["reference"]).join(" ")
+}
+
+test "a withdrawn letter is listed as unpaid too, while it has anything due" {
+  with_server(() => {
+    (trio, path) = (Trio.new(), "/letters/1/payments")
+    trio.ana.take_courses(["MAT"])
+    bounced = pay(path, 1000).int_at("id")
+    for letter in [1, 2] { withdraw(letter) }
+    expect refund(path, 1000).status() == 201
+    expect bursar().post("/payments/{bounced}/void", "").status() == 204
+
+    reader = each(bursar(), trio.fund.sponsor.client)
+    fields: [Str] = ["reference", "status", "balance.due"]
+    expect listed(reader.get("/letters?status=unpaid"), "items", fields) == ["A withdrawn 1000.00"]
+    expect listed(reader.get("/letters?status=withdrawn"), "items", fields)
+      == ["A withdrawn 1000.00", "B withdrawn 0.00"]
+
+    expect pay(path, 1000, "P2").status() == 201
+    expect reader.get("/letters?status=unpaid").int_at("items.size") == 0
+  })
 }
