@@ -230,6 +230,13 @@ fn World.expect_agrees(self) {
       .put("invoiced", letters.sum(each => each.1))
       .put("paid", letters.sum(each => each.2))
       .finish()
+
+  // No debt is missing from the list of them, whatever else is true of its letter.
+  expect listed(client.get("/letters?status=unpaid"), "items", ["id", "balance.due"])
+    == List
+      .filled_by(letters.size, at => (at + 1, books.billed(at) - books.paid(at)))
+      .filter(((_, due)) => due > 0)
+      .map(((id, due)) => "{id} {due}")
 }
 
 fn play(actions: [Action]) {
