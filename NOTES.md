@@ -25,7 +25,7 @@ None.
 - A percentage is rounded down to the céntimo on each line, and the student pays the difference.
 - A withdrawn letter pays for nothing, even if its sponsor has already paid. Its shares go to the other letters and the student, and its payments can be refunded. So only the bursar records a withdrawal.
 - A letter can't be edited or restored. Withdraw it and file another. Its payments stay with it as credit, so the new one is `unpaid` until a transfer moves that credit, or the bursar records a refund on the old one and a payment on the new.
-- A letter is `withdrawn` if it has been, `unpaid` if it has anything due, `unused` if it's billed nothing, and otherwise `paid`. A withdrawn one still shows its `due`.
+- A letter is `withdrawn` if it has been, `unpaid` if it has anything due, `unused` if it's billed nothing, and otherwise `paid`. A withdrawn one still shows its `due`, and while that's above zero, both `status=unpaid` and `status=withdrawn` list it.
 - A letter's statement is live, and an invoice is issued. Neither is a tax document. They don't name the other payers or show what they've paid, though their own shares depend on those letters.
 - An invoice is for all of one sponsor's letters in one term, withdrawn ones included. It has a line for each letter, course and kind of charge whose share differs from what's been invoiced, and can't be issued with none. It's due today or later. Each sponsor's are numbered from 1, across terms, without gaps.
 - What those letters have paid and the term's credit notes together settle its other invoices, lowest number first, or nothing if they come to less than zero. An invoice is overdue if any of it is unpaid after its due date ends.

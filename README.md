@@ -45,7 +45,7 @@ Every route but `GET /healthz` needs a bearer token. `…` stands for `/students
 | `GET …/history` | student, bursar | Every change to a share |
 | `POST …/letters` | bursar | `sponsor_id`, `reference` and `promise` |
 | `POST /letters/:id/withdrawal` | bursar | Ends a letter |
-| `GET /letters` | sponsor, bursar | Each letter's `balance`, and what it's been `invoiced`. Filter by `status` (`unused`, `unpaid`, `paid` or `withdrawn`), `has_credit`, `term_id`, `sponsor_id` or `student_id` |
+| `GET /letters` | sponsor, bursar | Each letter's `balance`, and what it's been `invoiced`. Filter by `status` (`unused`, `unpaid`, `paid` or `withdrawn`), `has_credit`, `term_id`, `sponsor_id` or `student_id`. `unpaid` lists every letter that has anything due, even a withdrawn one |
 | `GET /letters/:id/invoice`, `GET /letters/:id/history` | sponsor, bursar | A letter's live statement of what it's billed for and has paid, and every change to its shares |
 | `POST …/payments`, `POST /letters/:id/payments` | bursar | The student's or the sponsor's money: a `kind` of `payment` or `refund`, an `amount` and a `reference` |
 | `POST /payments/:id/void` | bursar | Cancels a mistaken or bounced payment, even if it's been refunded, or a mistaken refund. The bursar sees its `id` on the bill or the statement. One part of a transfer can't be voided alone |

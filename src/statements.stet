@@ -86,7 +86,12 @@ data Filter is http.Query {
 
 fn list_letters(reader: InvoiceReader, filter: Filter, paging: Paging) -> Page<Summary> {
   var rows = standings(reader)
-  if filter.status is some(status) { rows = rows.where("status = {status}") }
+  match filter.status {
+    some(:unpaid) => rows = rows.where("paid < billed")  // A withdrawn letter may owe too.
+    some(status) => rows = rows.where("status = {status}")
+    none => {}
+  }
+
   if filter.has_credit is some(has_credit) { rows = rows.where("(paid > billed) = {has_credit}") }
   if filter.term_id is some(id) { rows = rows.where("term_id = {id}") }
   if filter.sponsor_id is some(id) { rows = rows.where("sponsor_id = {id}") }
