@@ -269,6 +269,56 @@ test "a late installment on the new date becomes the term's" {
   })
 }
 
+// ## Clocks that disagree
+
+// Goes to just after the midnight that begins `day`. Once `change` is made, the server's clock is
+// slow, and still on the day before.
+fn change_then_slow_down(day: Str, change: fn()) {
+  skip_to("{day}T00:00:00-05:00")
+  change()
+  scenarios.move_clock(each(-10s, -5m))
+}
+
+test "a slow clock neither raises nor moves an installment that has fallen due" {
+  with_server(() => {
+    ana = ana_with_calculus()
+    expect pay(ana.path("payments"), 333.34).status() == 201
+    change_then_slow_down("2027-04-01", () => ana.add_by_bursar("FIS"))
+    expect ana.amounts() == "333.34 733.33 733.33"
+
+    expect_stays(ana)
+    ana.add_by_bursar("QUI")
+    expect ana.amounts() == "333.34 1133.33 1133.33"
+    expect_stays(ana)
+
+    scenarios.move_clock(5m)
+    expect not ana.is_overdue()
+  })
+}
+
+test "a change to only a sponsor's share takes a bill to the new day too" {
+  with_server(() => {
+    ana = ana_with_calculus()
+    expect ana.file(new_sponsor("fund"), `{"covers":["tuition"],"only_courses":["FIS"]}`).status()
+      == 201
+    change_then_slow_down("2027-04-01", () => ana.add_by_bursar("FIS"))
+    ana.add_by_bursar("QUI")
+    expect ana.amounts() == "333.34 733.33 733.33"
+  })
+}
+
+test "a slow clock doesn't reopen the last day for changes, or move a date back to it" {
+  with_server(() => {
+    ana = ana_with_calculus()
+    change_then_slow_down("2027-03-08", () => ana.add_by_bursar("FIS"))
+    for refused in [ana.add("QUI"), ana.drop("FIS")] {
+      expect refused.status() == 409 and refused.text_at("code") == "changes_closed"
+    }
+
+    expect move_date(ana.term, "2027-03-31", "2027-03-07").status() == 400
+  })
+}
+
 // ## Several callers at once
 
 test "a move reaches the bills that are being changed and opened" {
