@@ -103,6 +103,14 @@ test "the model agrees once a last date that had passed has been moved" (actions
   play(until_june + reopening + actions)
 }
 
+test "a bill that has changed on a new day stays on it, though the clock is five minutes slow" (
+  actions: Actions,
+) {
+  set_time_limit(5m)
+  until_april = List.filled(2, Action.skip_days)
+  play(opening + until_april + actions, slow_by: 5m)
+}
+
 // Generated actions seldom line up this well.
 test "the model agrees through a year of drops, refunds, voids and late charges" {
   play([
@@ -150,11 +158,11 @@ test "the model agrees through a year of drops, refunds, voids and late charges"
   ])
 }
 
-fn play(actions: [Action]) {
+fn play(actions: [Action], slow_by: Duration? = none) {
   with_server(() => {
     var world = World.new()
     for action in actions {
-      world.act(action)
+      if slow_by is some(lag) { world.act_at_midnight(action, lag) } else { world.act(action) }
       for term in Term.all { world.expect_agrees(term) }
     }
   })
@@ -193,7 +201,21 @@ fn World.new() -> World {
   World { bills: [first, second], sponsors, models: [empty, empty] }
 }
 
-fn World.act(edit self, action: Action) {
+// Both bills change as each day begins. Every other action comes from a clock that's still on the
+// day before, which the model knows nothing of.
+fn World.act_at_midnight(edit self, action: Action, lag: Duration) {
+  if action is :skip_days {
+    @act(action, hour: "00")
+    for term in Term.all { @act(:add_or_drop(term, :calculus)) }
+  } else {
+    scenarios.move_clock(-lag)
+    @act(action)
+    scenarios.move_clock(lag)
+  }
+}
+
+// At 21:00 in Lima, it's already the next day in UTC.
+fn World.act(edit self, action: Action, hour: Str = "21") {
   match action {
     :add_or_drop(term, subject) => @add_or_drop(term, subject)
     :file_or_withdraw(term, offer, sponsor) => @file_or_withdraw(term, offer, sponsor)
@@ -204,7 +226,7 @@ fn World.act(edit self, action: Action) {
     :move_date(term, which, target) => @move_date(term, Int(which), target)
     :skip_days => if @day + 1 < days.size {
       @day += 1
-      skip_to("{days[@day]}T21:00:00-05:00")  // It's already the next day in UTC.
+      skip_to("{days[@day]}T{hour}:00:00-05:00")
     }
   }
 
