@@ -16,6 +16,7 @@ None.
 10. Moving a due date changes nobody's share, payments or balance.
 11. A move reaches every bill in its term, or none.
 12. No refund, when it's recorded, leaves what a sponsor has paid in that term below zero.
+13. Once a bill's shares have changed after an installment's date, no copy makes it more than it fell due at.
 
 ## Other rules
 - A letter is for one student and one term. It covers courses that were added before it was filed too.
@@ -43,7 +44,7 @@ None.
 - Up to and on the term's last due date, the student's share is spread equally over the due dates that haven't passed, with odd céntimos on the earliest. A fall comes off those first, and then off the latest past ones.
 - Any rise first refills the past installments, earliest first, each up to what it fell due at, so even a different course can be overdue at once. One that was stored before this rule counts as having fallen due at the amount that it had at the upgrade.
 - After the term's last due date, what's left of a rise after that refilling is a late installment, due 30 days from that day. Rises on the same day share one. No rise on another day goes on one that's still to come, and they're never evened out. A fall comes off the latest first, and one that falls to zero stays listed.
-- If the copies' clocks disagree at midnight, a rise goes on the late installment that a copy on the later day has already made.
+- Once a bill's shares have changed on a new day, a copy whose clock is still on the day before goes by the new one. It does so for any change to that bill, including whether the last day for changes has passed, and for any move in its term. What it shows as overdue still goes by its own clock.
 - Payments go to the earliest installments. Days end at midnight in Lima.
 - A payment may be more than is due. A credit stays with its payer, in its term or on its letter, and counts toward any later charge there until the bursar refunds it or a transfer moves it.
 - A refund on a letter is at most that letter's credit. It's also at most the credit of all its sponsor's letters in the term, withdrawn ones included, less whatever any of them has paid below zero. Otherwise it gets 409 `over_credit`, with the most that can be refunded. The letter still shows its whole `credit`.

@@ -3,7 +3,9 @@
 An HTTP service on Postgres that divides each course charge among scholarships, employers and the student, and reworks the bills as courses are added and dropped. Students see their installments, sponsors get invoices that they can pay with one transfer, and the bursar sees which promises are unused, unpaid or withdrawn. It records payments and refunds, and moves no money itself. NOTES.md has the rules.
 
 ## Running it
-Postgres 14 or later has to be installed. `stet build` writes the program to tmp/main, which creates its own tables. Any number of copies can share a database. Stop any copy that predates the migration `fallen_due_is_kept` before starting this one. An older build doesn't wait for a due date's move, so it could put the old date back on a bill, and it won't start after that migration. If it also predates `add_transfer_parts`, the table of payments is rewritten.
+Postgres 14 or later has to be installed. `stet build` writes the program to tmp/main, which creates its own tables. Any number of copies can share a database. Stop any copy that predates the migration `add_bill_changed_on` before starting this one. An older build doesn't keep all the rules on refunds and due dates, and it won't start after that migration. If it also predates `add_transfer_parts`, the table of payments is rewritten.
+
+**Keep the clocks of all the copies and of Postgres within five minutes of each other.** Once a bill's shares have changed on a new day, no later change to it, or move of one of its dates, then goes by the day before. With clocks further apart, a change may fail or go by the wrong day.
 
     export BURSAR_TOKEN=$(openssl rand -hex 16)
     DATABASE_URL=postgres://tuition@localhost/tuition tmp/main &

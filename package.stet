@@ -8,3 +8,6 @@ limits src/main.stet
   // One file says which rows a statement can reach. Plain SQL can reach any (stet doc POSTGRES).
   only src/access may use server/tables
   nobody may use db.unchecked
+
+  // A change to a bill takes its day from its lock, since this copy's clock may be slow.
+  only src/access, src/bills, src/invoices, src/receivables may use src/lima.today

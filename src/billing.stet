@@ -7,7 +7,6 @@ import server/row
 import ./access { LockedFile, StudentFile }
 import ./installments { Installment }
 import ./ledger { Charge, Entry, Letter, Stake }
-import ./lima
 import ./money { Soles }
 
 data EntryRow is Row { student_id: Int, term_id: Int, entry: Entry }
@@ -43,9 +42,9 @@ fn rework_installments(edit tx: Tx, locked: LockedFile, term_id: Int) {
     where term_id = {term_id} and letter_id is null
     """))
 
-  dates = access.hold_dates(edit tx, term_id)
+  dates = access.hold_dates(edit tx, locked, term_id)
   before = plan(edit tx, file, term_id)
-  for installment in installments.replan(before, total, lima.today()) {
+  for installment in installments.replan(before, total, dates.today) {
     if before.has(installment) { continue }
     tx.execute("""
       insert into {locked.installments(dates)} (student_id, term_id, due_on, amount)

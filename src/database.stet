@@ -514,5 +514,15 @@ pub Migrations is db.Schema {
         """,
     ).block_rollback(),
     db_rules.drop("past_installment_is_kept"),
+    // The day in Lima on which a bill's shares last changed. An older build would ignore it.
+    db.step(
+      "add_bill_changed_on",
+      """
+        alter table bill add column changed_on date;
+        update bill set changed_on = (
+          select (max(entry.posted_at) at time zone 'UTC' - interval '5h')::date from entry
+          where entry.student_id = bill.student_id and entry.term_id = bill.term_id)
+        """,
+    ).block_rollback(),
   ]
 }

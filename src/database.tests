@@ -351,6 +351,15 @@ test "a past installment that an older build stored fell due at its present amou
   })
 }
 
+test "a bill that an older build changed today isn't taken back to yesterday" {
+  test_db.run(main.main, Migrations.steps[..23], inserts: [old_bill], () => {
+    expect scenarios.becomes_true(1m, () => bursar().get("/terms").end is :status(200))
+    scenarios.move_clock(-242m)  // It's now 23:58 in Lima.
+    expect scenes.move_date(1, "2027-03-31", "2027-02-28").status() == 400
+    expect scenes.move_date(1, "2027-03-31", "2027-03-01").status() == 204
+  })
+}
+
 // Letter 1 has paid 90, had 20 back, and had a payment of 500 voided. Once the rules have checked
 // that refund, it's billed 100.
 const old_letter: Sql = """

@@ -7,7 +7,6 @@ import server/http
 import server/verbs { Verbs }
 import ./access { Bursar, LockedDates }
 import ./catalog { Day }
-import ./lima
 
 pub fn add_routes(edit router: http.Router<Text>) {
   router.change("POST /terms/:term/due-dates/:date/move", move)
@@ -21,8 +20,7 @@ fn move(bursar: Bursar, edit tx: Tx, term: Int, date: Date, wanted: Move) {
   at = error.found(dates.find(date))
   dates[at] = wanted.to
 
-  today = lima.today()
-  if wanted.to < today {
+  if wanted.to < locked.today {
     fail error.with_field(error.bad_request("The new date has passed."), "to")
   }
 
@@ -31,7 +29,7 @@ fn move(bursar: Bursar, edit tx: Tx, term: Int, date: Date, wanted: Move) {
   }
 
   if wanted.to == date { return }
-  if has_fallen_due(edit tx, locked, date, today) {
+  if has_fallen_due(edit tx, locked, date) {
     fail error.conflict("Installments have already fallen due on that date.", code: "fallen_due")
   }
 
@@ -43,10 +41,10 @@ fn move(bursar: Bursar, edit tx: Tx, term: Int, date: Date, wanted: Move) {
 
 // Moving such a date would hide an overdue debt, or one that a void or a rise could bring back. An
 // installment that's been reduced has fallen due, even if this copy's clock is slow.
-fn has_fallen_due(edit tx: Tx, locked: LockedDates, date: Date, today: Date) -> Bool {
+fn has_fallen_due(edit tx: Tx, locked: LockedDates, date: Date) -> Bool {
   owed = tx.one<Int>("""
     select student_id from {locked.installments()}
-    where due_on = {date} and (amount > 0 and due_on < {today} or reduced_by > 0) limit 1
+    where due_on = {date} and (amount > 0 and due_on < {locked.today} or reduced_by > 0) limit 1
     """)
   owed is not none
 }

@@ -319,6 +319,16 @@ test "a slow clock doesn't reopen the last day for changes, or move a date back 
   })
 }
 
+test "a clock that was a year fast for one change doesn't stop the term's moves" {
+  with_server(() => {
+    ana = ana_with_calculus()
+    scenarios.move_clock(365 * 24h)
+    new_bill("beto", ana.term).add_by_bursar("FIS")
+    scenarios.move_clock(-365 * 24h)
+    ana.move("2027-03-31", "2027-04-07")
+  })
+}
+
 // ## Several callers at once
 
 test "a move reaches the bills that are being changed and opened" {

@@ -9,7 +9,6 @@ import ./access { LockedFile, StudentFile }
 import ./attempts
 import ./billing
 import ./catalog { Course }
-import ./lima
 import ./promise { CourseCode, Kind }
 
 pub fn add_routes(edit router: http.Router<Text>) {
@@ -21,9 +20,9 @@ pub fn add_routes(edit router: http.Router<Text>) {
 const max_courses = 30
 const max_adds = 200
 
-fn check_changes_allowed(edit tx: Tx, file: StudentFile, term_id: Int) {
+fn check_changes_allowed(edit tx: Tx, locked: LockedFile, term_id: Int) {
   term = catalog.find_term(edit tx, term_id)
-  if lima.today() > term.changes_until and not file.is_for_bursar {
+  if not locked.file.is_for_bursar and locked.today(edit tx, term_id) > term.changes_until {
     fail error.conflict("The last day for changes has passed.", code: "changes_closed")
   }
 }
@@ -32,8 +31,8 @@ data Enrolled is Row { courses: List<Text>, adds: Int }
 
 // Adding a course that the student already has does nothing.
 fn add_course(file: StudentFile, edit tx: Tx, term: Int, code: CourseCode) {
-  check_changes_allowed(edit tx, file, term)
   locked = access.lock(edit tx, file)
+  check_changes_allowed(edit tx, locked, term)
   course = error.found(
     tx.one<Course>("select * from {access.courses()} where term_id = {term} and code = {code}")
   )
@@ -72,8 +71,8 @@ fn add_course(file: StudentFile, edit tx: Tx, term: Int, code: CourseCode) {
 }
 
 fn drop_course(file: StudentFile, edit tx: Tx, term: Int, code: CourseCode) {
-  check_changes_allowed(edit tx, file, term)
   locked = access.lock(edit tx, file)
+  check_changes_allowed(edit tx, locked, term)
   tx.must_change("""
     update {locked.enrollments()} set dropped_at = now()
     where term_id = {term} and course = {code} and dropped_at is null
