@@ -307,6 +307,16 @@ test "a change to only a sponsor's share takes a bill to the new day too" {
   })
 }
 
+test "a copy whose clock hasn't reached midnight adds to the late installment of one that has" {
+  with_server(() => {
+    ana = ana_with_calculus()
+    day = each("01", "12")  // On the 1st, the slow clock hasn't passed the term's last date.
+    change_then_slow_down("2027-06-{day}", () => ana.add_by_bursar("FIS"))
+    ana.add_by_bursar("QUI")
+    expect ana.installments()[2..] == ["2027-05-31 333.33", "2027-07-{day} 1600.00"]
+  })
+}
+
 test "a slow clock doesn't reopen the last day for changes, or move a date back to it" {
   with_server(() => {
     ana = ana_with_calculus()

@@ -83,12 +83,8 @@ pub fn replan(plan: [Installment], total: Soles, today: Date) -> List<Installmen
       and result[plan.size].due_on.day_number() == today.day_number() + 30
   }
 
-  // A late installment that's over 30 days away was added tomorrow, so this copy's clock is slow.
   var dates_left = plan.count(each => each.due_on >= today and not each.is_late)
   is_late_now = dates_left == 0
-    or plan.any(
-      each => each.is_late and each.due_on.day_number() > today.day_number() + days_for_late_charge
-    )
   var replanned = List<Installment>(), left = total
   for at, before in plan {
     invariant replanned.size == at
@@ -142,7 +138,7 @@ pub fn replan(plan: [Installment], total: Soles, today: Date) -> List<Installmen
   if left > 0 {
     due_on = today.plus_days(days_for_late_charge) else panic("today is long before the year 9999")
 
-    // One day's rises share a date. It's only later if another copy's clock has passed midnight.
+    // One day's rises share a date. It's only later if a clock has been badly wrong.
     if edit replanned.last() is some(last) and last.due_on >= due_on {
       last.amount += left
     } else {
@@ -153,11 +149,9 @@ pub fn replan(plan: [Installment], total: Soles, today: Date) -> List<Installmen
   replanned
 }
 
-// Whether all of the term's dates have passed, today or by the clock that added a late installment.
+// Whether all of the term's dates have passed.
 spec fn dates_have_passed(plan: [Installment], today: Date) -> Bool {
-  (every each in plan { each.is_late or each.due_on < today }) or any each in plan {
-    each.is_late and each.due_on.day_number() > today.day_number() + 30
-  }
+  every each in plan { each.is_late or each.due_on < today }
 }
 
 spec fn fell_due_at(past: Installment) -> Soles { past.amount + past.reduced_by }

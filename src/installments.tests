@@ -35,13 +35,9 @@ test "a rise after the last date is due 30 days later" {
   expect replan(plan, 350, on(6, 1)) == plan + [late(on(7, 1), 50)]
 }
 
-test "a copy whose clock hasn't reached midnight adds to the late installment of one that has" {
+test "a rise goes on a late installment that's over 30 days away" {
   plan = plan_of([100, 100, 100])
-  for today in [on(5, 20), on(6, 1)] {
-    tomorrow = days_after(today, 1)
-    expect replan(replan(plan, 350, tomorrow), 400, today)
-      == plan + [late(days_after(tomorrow, 30), 100)]
-  }
+  expect replan(replan(plan, 350, on(6, 2)), 400, on(6, 1)) == plan + [late(on(7, 2), 100)]
 }
 
 // The term's dates had passed by 03-10, and two of them have since been moved to the future.
