@@ -269,6 +269,68 @@ test "a late installment on the new date becomes the term's" {
   })
 }
 
+test "mending a wrong year doesn't make a student overdue before the term's first date" {
+  with_server(() => {
+    ana = new_bill("ana", new_term(dates: ["2026-04-10", "2026-04-30"]))
+    ana.add_by_bursar("MAT")
+    expect ana.last_two() == "2026-04-30 0.00, 2027-03-31 1000.00"
+    ana.move("2026-04-30", "2027-04-30")
+    ana.move("2026-04-10", "2027-04-10")
+    expect ana.installments() == ["2027-03-31 0.00", "2027-04-10 0.00", "2027-04-30 1000.00"]
+
+    skip_to("2027-04-01T08:00:00-05:00")
+    expect not ana.is_overdue()
+    ana.add_by_bursar("FIS")
+    expect ana.amounts() == "0.00 900.00 900.00"
+  })
+}
+
+// The term's dates passed with nothing on them. It's 06-05, and she has 1,000 due on 07-05.
+fn ana_with_late_calculus() -> TestBill {
+  ana = new_bill("ana", new_term())
+  skip_to("2027-06-05T08:00:00-05:00")
+  ana.add_by_bursar("MAT")
+  expect ana.last_two() == "2027-05-31 0.00, 2027-07-05 1000.00"
+  ana
+}
+
+fn TestBill.last_two(self) -> Text { @installments().last_items(2).join(", ") }
+
+test "a late installment that's after all of the term's dates isn't brought forward" {
+  with_server(() => {
+    ana = ana_with_late_calculus()
+    ana.move("2027-05-31", "2027-06-07")
+    expect ana.file(new_sponsor("fund"), `{"covers":["tuition"],"percent":10}`).status() == 201
+    expect ana.last_two() == "2027-06-07 0.00, 2027-07-05 900.00"
+
+    ana.add_by_bursar("FIS")
+    expect ana.last_two() == "2027-06-07 720.00, 2027-07-05 900.00"
+    expect bursar().delete(ana.path("courses/FIS")).status() == 204
+    expect ana.last_two() == "2027-06-07 0.00, 2027-07-05 900.00"
+
+    ana.move("2027-06-07", "2027-07-10")
+    expect ana.last_two() == "2027-07-05 0.00, 2027-07-10 900.00"
+  })
+}
+
+test "a move takes a late installment along until its date ends, and then leaves it overdue" {
+  with_server(() => {
+    ana = ana_with_late_calculus()
+    has_passed = each(false, true)
+    skip_to(if has_passed { "2027-07-06T00:00:00-05:00" } else { "2027-07-05T23:59:00-05:00" })
+    ana.move("2027-05-31", "2027-07-10")
+
+    skip_to("2027-07-06T08:00:00-05:00")
+    expect ana.is_overdue() == has_passed
+    expect ana.last_two()
+      == if has_passed {
+        "2027-07-05 1000.00, 2027-07-10 0.00"
+      } else {
+        "2027-07-05 0.00, 2027-07-10 1000.00"
+      }
+  })
+}
+
 // ## Clocks that disagree
 
 // Goes to just after the midnight that begins `day`. Once `change` is made, the server's clock is
