@@ -103,6 +103,21 @@ test "the model agrees once a last date that had passed has been moved" (actions
   play(until_june + reopening + actions)
 }
 
+test "the model agrees once a moved last date is between two late installments" (actions: Actions) {
+  set_time_limit(5m)
+  until_june = List.filled(4, Action.skip_days)
+  reopening: List<Action> = [
+    :add_or_drop(:second, :physics),
+    :skip_days,
+    :add_or_drop(:second, :calculus),
+    :move_date(:second, :last, :in_a_week),
+    :move_date(:second, :second, :today),
+    :file_or_withdraw(:second, :one_course, :employer),
+    :add_or_drop(:second, :chemistry),
+  ]
+  play(until_june + reopening + actions)
+}
+
 test "a bill that has changed on a new day stays on it, though the clock is five minutes slow" (
   actions: Actions,
 ) {
@@ -170,11 +185,12 @@ fn play(actions: [Action], slow_by: Duration? = none) {
 
 // ## Acting on both
 
-// `bills` and `models` are indexed by Term, and `sponsors` by Sponsor.
+// `bills`, `models` and `changes` are indexed by Term, and `sponsors` by Sponsor.
 data World {
   bills: List<TestBill>,
   sponsors: List<Account>,
   models: List<model.Bill>,
+  changes: List<Int> = [0, 0],
   day: Int = 0,
 }
 
@@ -232,7 +248,13 @@ fn World.act(edit self, action: Action, hour: Str = "21") {
 
   @models[1].attempted = @models[0].attempted + @models[0].subjects
   today = @today()
-  for edit bill in @models { bill.spread(today) }
+
+  // The model only knows each payer's total, so the history tells whether any share has changed.
+  for at, bill in @bills {
+    changes = bursar().get(bill.path("history?limit=200")).int_at("items.size")
+    @models[at].spread(today, has_changed: changes > @changes[at])
+    @changes[at] = changes
+  }
 }
 
 // Returns true if it added the subject, and false if it removed it.
@@ -332,7 +354,7 @@ fn World.move_date(edit self, term: Term, at: Int, target: Target) {
     expect status == 409
   } else {
     expect status == 204
-    bill.move(at, to)
+    bill.move(at, to, today)
   }
 }
 

@@ -40,6 +40,13 @@ pub fn replan(plan: [Installment], total: Soles, today: Date) -> List<Installmen
   claim past_amount(result, today) == min(fallen_due(plan, today), total)
   claim puts_nothing_off(result)
 
+  // A late installment that's later than all of the term's dates only shrinks if the share falls.
+  claim every at, before in plan {
+    if is_after_term(plan, at) and total >= plan.sum(each => each.amount) and puts_nothing_off(plan) {
+      result[at].amount >= before.amount
+    }
+  }
+
   // Until the term's dates have passed, those to come differ by at most a céntimo, and the earlier
   // has it. No late one to come has anything.
   claim every at, before in plan {
@@ -152,6 +159,11 @@ pub fn replan(plan: [Installment], total: Soles, today: Date) -> List<Installmen
 // Whether all of the term's dates have passed.
 spec fn dates_have_passed(plan: [Installment], today: Date) -> Bool {
   every each in plan { each.is_late or each.due_on < today }
+}
+
+// Whether this is a late installment that's later than all of the term's dates.
+spec fn is_after_term(plan: [Installment], at: Int) -> Bool {
+  every position, each in plan { position < at or each.is_late }
 }
 
 spec fn fell_due_at(past: Installment) -> Soles { past.amount + past.reduced_by }

@@ -126,20 +126,27 @@ pub fn Bill.status(self, letter: Letter) -> Text {
 
 pub data Installment { due_on: Date, amount: Soles = 0, fell_due_at: Soles? = none }
 
-// Brings the installments into line with the student's share, if that has changed.
-pub fn Bill.spread(edit self, today: Date) {
+// Brings the installments into line with the student's share, if that or any other has changed.
+pub fn Bill.spread(edit self, today: Date, has_changed: Bool) {
   for edit each in @installments {
     if each.due_on < today and each.fell_due_at is none { each.fell_due_at = each.amount }
   }
 
-  share = @billed(none)
-  var rise = share - @installments.sum(each => each.amount)
-  if rise == 0 { return }
+  var rise = @billed(none) - @installments.sum(each => each.amount)
+  if rise == 0 and not has_changed { return }
 
   for edit each in @installments {
     refill = rise.clamp(0, (each.fell_due_at else continue) - each.amount)
     each.amount += refill
     rise -= refill
+  }
+
+  // What's still to come, up to the term's last date, is shared out again. So it takes a fall first.
+  coming = @due_dates.filter(day => day >= today)
+  for edit each in @installments {
+    if each.due_on >= today and coming.any(day => day >= each.due_on) {
+      rise += replace(edit each.amount, 0)
+    }
   }
 
   for edit each in reverse @installments {
@@ -148,7 +155,7 @@ pub fn Bill.spread(edit self, today: Date) {
     rise += cut
   }
 
-  if @due_dates.all(day => day < today) {
+  if coming.is_empty() {
     if rise == 0 { return }
     due_on = Date.from_day_number(today.day_number() + 30)
     if not @installments.any(each => each.due_on == due_on) {
@@ -162,14 +169,10 @@ pub fn Bill.spread(edit self, today: Date) {
     return
   }
 
-  coming = @due_dates.filter(day => day >= today)
-  rest = share - @installments.filter(each => each.due_on < today).sum(each => each.amount)
   for edit each in @installments {
-    if each.due_on < today { continue }
-    each.amount = 0
     at = coming.find(each.due_on) else continue
-    odd = if at < rest.units % coming.size { 1 } else { 0 }
-    each.amount = Soles.units(rest.units / coming.size + odd)
+    odd = if at < rise.units % coming.size { 1 } else { 0 }
+    each.amount = Soles.units(rise.units / coming.size + odd)
   }
 }
 
@@ -183,10 +186,18 @@ pub fn Bill.fell_due_on(self, day: Date) -> Soles {
   @installments.filter(each => each.due_on == day).sum(each => each.fell_due_at else 0)
 }
 
-pub fn Bill.move(edit self, at: Int, to: Date) {
+pub fn Bill.move(edit self, at: Int, to: Date, today: Date) {
   both = [@due_dates[at], to]
-  amount = @installments.filter(each => both.has(each.due_on)).sum(each => each.amount)
+  var amount = @installments.filter(each => both.has(each.due_on)).sum(each => each.amount)
   @installments.retain(each => not both.has(each.due_on))
+  if at == @due_dates.size - 1 and to != @due_dates[at] {
+    for edit each in @installments {
+      if not @due_dates.has(each.due_on) and today <= each.due_on < to {
+        amount += replace(edit each.amount, 0)
+      }
+    }
+  }
+
   @installments.push(Installment { due_on: to, amount })
   @installments.sort_by(each => each.due_on)
   @due_dates[at] = to
