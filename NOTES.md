@@ -17,6 +17,7 @@ None.
 11. A move reaches every bill in its term, or none.
 12. No refund, when it's recorded, leaves what a sponsor has paid in that term below zero.
 13. Once a bill's shares have changed after an installment's date, no copy makes it more than it fell due at.
+14. While a late installment is later than all of the term's dates, it only shrinks if the student's share falls.
 
 ## Other rules
 - A letter is for one student and one term. It covers courses that were added before it was filed too.
@@ -40,8 +41,8 @@ None.
 - A new price applies only to those who add the course afterward.
 - Nothing about a term can be edited but its due dates, one at a time. The new date is today or later, after the previous one and before the next. Each bill's installment keeps its amount, and invoices keep their own dates.
 - A due date that has passed can only be moved if it fell due at zero on every bill, as a mistyped one may have. One that fell due at more gets 409, even if it's since been paid or reduced, because a void or a rise would make it overdue again. So more days have to be given before the old date ends.
-- If the last due date is moved after it has passed, late installments stay as they are, and one on the new date becomes the term's. The next change to a bill, up to the new date, spreads its late ones that are still to come over the term's dates too, and they stay listed at zero.
-- Up to and on the term's last due date, the student's share is spread equally over the due dates that haven't passed, with odd céntimos on the earliest. A fall comes off those first, and then off the latest past ones.
+- When the last due date is moved to another day, each late installment that's still to come and is earlier than the new date is added to that date's, and stays listed at zero. One that has passed stays as it is, and one on the new date becomes the term's. If an older build's move left one to come before the last date, it stays until that date is moved again, or the bill's next change spreads it over the term's dates.
+- Up to and on the term's last due date, a late installment that's later than all of the term's dates keeps its amount. The rest of the student's share is spread equally over the due dates that haven't passed, with odd céntimos on the earliest. A fall comes off those first, then off the late ones, latest first, and then off the latest past ones. No rise goes on a late one that's still to come.
 - Any rise first refills the past installments, earliest first, each up to what it fell due at, so even a different course can be overdue at once. One that was stored before this rule counts as having fallen due at the amount that it had at the upgrade.
 - After the term's last due date, what's left of a rise after that refilling is a late installment, due 30 days from that day. Rises on the same day share one. No rise on another day goes on one that's still to come, and they're never evened out. A fall comes off the latest first, and one that falls to zero stays listed.
 - Once a bill's shares have changed on a new day, a copy whose clock is still on the day before goes by the new one. It does so for any change to that bill, including whether the last day for changes has passed, and for any move in its term. What it shows as overdue still goes by its own clock.

@@ -75,7 +75,7 @@ An installment falls due at the amount that it has when its date ends. If the st
 After the term's last due date, each day's rises get a late installment of their own, due in 30 days. The same limit applies to those: if one falls and the share rises on another day before its date has ended, the rise gets a new 30 days.
 
 ## Moving a due date
-The new date has to be today or later, and between the term's previous and next ones. Each bill's installment keeps its amount and what's been paid on it. The last day for changes and the sponsors' invoices stay as they are. Changes to the term's installments wait for the move, which takes about 2 s for 10,000 students.
+The new date has to be today or later, and between the term's previous and next ones. Each bill's installment keeps its amount and what's been paid on it. When the last date is moved, it also takes over the late installments that are still to come before it, so mending a wrong year leaves nobody overdue before the term's dates. A late one that's after it keeps its own date. The last day for changes and the sponsors' invoices stay as they are. Changes to the term's installments wait for the move, which takes about 2 s for 10,000 students.
 
 **Move a date before it ends.** Once any student's installment has fallen due on it at more than zero, paid or not, a move gets 409 `fallen_due`, since it could hide an overdue debt.
 
@@ -100,8 +100,9 @@ The first two rules are checked on every call, as each amount is passed from one
 The student's installments, just after the bill is divided again:
 - They add up to the student's share. What a past one fell due at doesn't change, and it's never more than that.
 - No change of share hides an overdue debt. Then, and on each day until the next change, the past ones add up to the share or to all that they fell due at, whichever is less. One is only below what it fell due at if all the later ones are zero. "Overdue debts", above, has the limit of this rule.
-- While the term has dates to come, the installments on them differ by at most a céntimo. No late installment is added, and any that's still to come is zero.
-- Once the term's dates have passed, a fall comes off the latest installment first. One that's still to come only grows if it's the last, and at least 30 days away. The dates also count as passed if a copy with a faster clock has added a late installment that's over 30 days away.
+- While the term has dates to come, the installments on them differ by at most a céntimo. No late installment is added. One that's still to come doesn't grow, and is zero if it's before the last of those dates.
+- A late installment that's later than all of the term's dates only shrinks if the share falls. If it's still to come, the term's dates to come and all the later installments are then zero.
+- Once the term's dates have passed, an installment that's still to come only grows if it's the last, and at least 30 days away.
 - A new late installment is 30 days away, and later than all the others. No change of share removes one.
 - Payments go to the earliest installments, and what's unpaid on them adds up to what the student still owes. If `paid` is below zero, each is wholly unpaid, and the part below zero is owed on top.
 
@@ -116,7 +117,7 @@ The most that can be refunded on a letter:
 - It's all of that credit, unless one of the sponsor's letters in the term has paid below zero. How much is then held back is only tested.
 
 **Not proved:**
-- Moving a due date. A move doesn't spread a bill again, so after one of a date that had passed, the installments to come may be unequal, or a late one may still be due, until that bill next changes.
+- Moving a due date. A move doesn't spread a bill again, so after one of a date that had passed, the installments to come may be unequal until that bill's shares next change.
 - That each calculation is given the right rows and today's date, that its answer is saved, and what a reply shows, including who is overdue. That its ids are distinct and its dates are in order is checked on every call.
 - That a calculation always finishes with an answer.
 
@@ -130,13 +131,15 @@ The most that can be refunded on a letter:
 - A sponsor's invoices are numbered without gaps, and each total is the sum of its lines, which are for that sponsor's letters in that term. No invoice or line is changed or deleted, and no line is added later.
 - A transfer's parts add up to it, are on its sponsor's letters in its term, one at most on each, and are voided with it. None takes more than its letter's credit. A transfer is never deleted, and is only changed as it's voided.
 
-Those rules say nothing of which term has a course's first attempt, of which letter pays first, of which date to come a rise goes on, or of whether a bill has its term's dates.
+Those rules say nothing of which term has a course's first attempt, of which letter pays first, of which date to come a rise goes on, of whether a bill has its term's dates, or of what a sponsor's other letters leave to be refunded.
 
 **Only tested:**
 - Which term has the first attempt, the order in which letters pay, loading bills, which installments are late ones, who is listed as overdue, a letter's status, and the amounts that bills, statements, histories and lists show. A model follows two terms through adds, drops, letters, earlier attempts, payments, refunds, voids, moved due dates and passing days.
 - That a move reaches every bill in its term or none, and changes no share, payment or balance. Scenes race it with adds, drops and another move, and inject faults. test/large_term.py has two real copies move a date of 10,000 students while they add and drop. It needs `psql`.
-- That an invoice bills exactly what the earlier ones haven't, at one moment, what's unpaid on each, and the order in which a transfer pays letters and takes their credit. A second model follows one sponsor through adds, drops, new letters, invoices, transfers, payments, refunds and voids. Scenes check overdue invoices, and that a transfer and a payment don't share a reference.
+- That a bill which has changed on a new day never goes back to the day before. The same model is run with changes and moves from a clock that's five minutes slow.
+- That an invoice bills exactly what the earlier ones haven't, at one moment, what's unpaid on each, the order in which a transfer pays letters and takes their credit, how much a letter can be refunded, and that every letter with a debt is listed as unpaid. A second model follows one sponsor through adds, drops, new letters, invoices, transfers, payments, refunds and voids. Scenes check overdue invoices, and that a transfer and a payment don't share a reference.
 - That the student pays the least that the letters allow, against brute force.
 - Who may see what. Every route is called as each kind of caller. Scenes are also played with and without a secret, and must send outsiders the same bytes: a student's payments, a sponsor's invoice, payments and transfer, and another student's courses and letters. That leaves out how long a reply takes, and the ids of later letters and accounts.
 - Deadlines, races, retries and crashes. test/enrollment_week.py runs two real copies through a rush and the largest bill. test/large_sponsor.py has two invoice a sponsor of 3,000 students and record its transfers, while they add and drop. It needs `psql`.
 - What one caller can cost the others. Among 10,000 students, test/large_university.py counts the rows that a request about one student or letter reads, and checks that a sponsor's lists and balances take turns. It needs `psql`. A scene checks the limit on a student's writes.
+- That a sponsor's lists are about as quick as the bursar's. test/many_terms.py times both, with drawn filters, over eight terms of 10,000 letters. It needs `psql`.

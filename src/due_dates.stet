@@ -37,6 +37,9 @@ fn move(bursar: Bursar, edit tx: Tx, term: Int, date: Date, wanted: Move) {
     "update {access.all_terms(bursar)} set due_dates = {dates}::date[] where id = {term}"
   )
   move_installments(edit tx, locked, date, wanted.to)
+  if at == dates.size - 1 {
+    take_over_late_installments(edit tx, locked, dates, wanted.to)
+  }
 }
 
 // Moving such a date would hide an overdue debt, or one that a void or a rise could bring back. An
@@ -61,4 +64,19 @@ fn move_installments(edit tx: Tx, locked: LockedDates, from: Date, to: Date) {
     set amount = installment.amount + excluded.amount
     """)
   tx.execute("delete from {locked.installments()} where due_on = {from}")
+}
+
+// Those that are still to come before the term's new last date are added to it, and stay listed at
+// zero. Otherwise a student could be overdue before any of the term's dates.
+fn take_over_late_installments(edit tx: Tx, locked: LockedDates, dates: [Date], last: Date) {
+  late = locked.installments().where(
+    "due_on >= {locked.today} and due_on < {last} and due_on <> all({dates}::date[]) and amount > 0"
+  )
+  tx.execute("""
+    insert into {locked.installments()} (student_id, term_id, due_on, amount)
+    select student_id, term_id, {last}::date, sum(amount) from {late} group by student_id, term_id
+    on conflict (student_id, term_id, due_on) do update
+    set amount = installment.amount + excluded.amount
+    """)
+  tx.execute("update {late} set amount = 0")
 }

@@ -247,7 +247,7 @@ test "dates with the wrong year can be mended after students have late installme
     ana.take_courses(["MAT"])
     ana.move("2026-04-30", "2027-04-30")
     ana.move("2026-03-20", "2027-03-20")
-    expect ana.installments() == ["2027-03-20 0.00", "2027-03-31 1000.00", "2027-04-30 0.00"]
+    expect ana.installments() == ["2027-03-20 0.00", "2027-03-31 0.00", "2027-04-30 1000.00"]
 
     ana.take_courses(["FIS"])
     expect ana.installments() == ["2027-03-20 900.00", "2027-03-31 0.00", "2027-04-30 900.00"]

@@ -13,11 +13,10 @@ pub data Installment is Row {
 // How far away a late installment is, for something that's billed after the term's last due date.
 const days_for_late_charge = 30
 
-// Returns `plan`, which is in order of date, with amounts that add up to `total`. Those whose dates
-// have passed get what they fell due at, as far as the total reaches. The term's dates to come
-// share the rest equally, and the earliest take any odd céntimos. Once there are none, the late
-// installments keep what they have, as far as the rest reaches, and any more is due in 30 days.
-// A plan only has both to come if a date was moved after it had passed, and the term's then win.
+// Returns `plan`, which is in order of date, with amounts that add up to `total`. As far as that
+// reaches, those whose dates have passed get what they fell due at, and then the late ones after
+// the term's last date keep what they have. The term's dates to come share the rest equally, and
+// the earliest take any odd céntimos. Once there are none, the rest is due in 30 days.
 pub fn replan(plan: [Installment], total: Soles, today: Date) -> List<Installment> {
   require total >= 0
   require every at, each in plan {
@@ -42,15 +41,17 @@ pub fn replan(plan: [Installment], total: Soles, today: Date) -> List<Installmen
 
   // A late installment that's later than all of the term's dates only shrinks if the share falls.
   claim every at, before in plan {
-    if is_after_term(plan, at) and total >= plan.sum(each => each.amount) and puts_nothing_off(plan) {
+    if is_after_term(plan, at)
+        and total >= plan.sum(each => each.amount)
+        and puts_nothing_off(plan) {
       result[at].amount >= before.amount
     }
   }
 
-  // Until the term's dates have passed, those to come differ by at most a céntimo, and the earlier
-  // has it. No late one to come has anything.
+  // The term's dates to come differ by at most a céntimo, and the earlier has it. No late one to
+  // come before the last of them has anything.
   claim every at, before in plan {
-    if before.due_on >= today and not before.is_late and not dates_have_passed(plan, today) {
+    if before.due_on >= today and not before.is_late {
       every later in at + 1..plan.size {
         plan[later].is_late or 0 <= result[at].amount - result[later].amount <= 0.01
       }
@@ -58,25 +59,27 @@ pub fn replan(plan: [Installment], total: Soles, today: Date) -> List<Installmen
   }
 
   claim every at, before in plan {
-    if before.due_on >= today and before.is_late and not dates_have_passed(plan, today) {
+    if before.due_on >= today and before.is_late and not is_after_term(plan, at) {
       result[at].amount == 0
     }
   }
 
-  // After that, a fall comes off the latest first, and a rise only goes on one that's 30 days away.
+  // A fall comes off the term's dates to come first, and then off the latest late one.
   claim every at, before in plan {
-    if before.due_on >= today
-        and dates_have_passed(plan, today)
-        and result[at].amount < before.amount {
-      every later in at + 1..result.size { result[later].amount == 0 }
+    if before.due_on >= today and is_after_term(plan, at) and result[at].amount < before.amount {
+      (every later in at + 1..result.size { result[later].amount == 0 })
+        and every earlier in 0..at {
+          plan[earlier].is_late or plan[earlier].due_on < today or result[earlier].amount == 0
+        }
     }
   }
 
+  // A rise only goes on a late one once the term's dates have passed, and if it's 30 days away.
   claim every at, before in plan {
-    if before.due_on >= today
-        and dates_have_passed(plan, today)
-        and result[at].amount > before.amount {
-      at == result.size - 1 and before.due_on.day_number() >= today.day_number() + 30
+    if before.due_on >= today and before.is_late and result[at].amount > before.amount {
+      dates_have_passed(plan, today)
+        and at == result.size - 1
+        and before.due_on.day_number() >= today.day_number() + 30
     }
   }
 
@@ -91,14 +94,34 @@ pub fn replan(plan: [Installment], total: Soles, today: Date) -> List<Installmen
   }
 
   var dates_left = plan.count(each => each.due_on >= today and not each.is_late)
-  is_late_now = dates_left == 0
+  first_kept = (plan.find_last_where(each => not each.is_late) else -1) + 1
+  kept = plan[first_kept..].sum(each => each.amount)
+  spec has_not_fallen = total >= plan.sum(each => each.amount) and puts_nothing_off(plan)
+  prove every at in 0..plan.size { is_after_term(plan, at) == (at >= first_kept) }
   var replanned = List<Installment>(), left = total
+  spec var still_kept = kept
   for at, before in plan {
+    invariant still_kept == plan[max(at, first_kept)..].sum(each => each.amount)
+    invariant if has_not_fallen {
+      left >= still_kept
+        and (if at == 0 or plan[at - 1].due_on < today {
+          left >= plan[at..].sum(each => each.amount)
+        })
+        and every done in first_kept..at { replanned[done].amount >= plan[done].amount }
+    }
+
+    invariant every done in 0..at {
+      if plan[done].due_on >= today and not plan[done].is_late and replanned[done].amount > 0 {
+        left >= still_kept
+          and every later in first_kept..at { replanned[later].amount == plan[later].amount }
+      }
+    }
+
+    invariant dates_have_passed(plan, today) or dates_left > 0 or left <= still_kept
     invariant replanned.size == at
       and left >= 0
       and replanned.sum(each => each.amount) + left == total
-    invariant is_late_now
-      or dates_left == plan[at..].count(each => each.due_on >= today and not each.is_late)
+    invariant dates_left == plan[at..].count(each => each.due_on >= today and not each.is_late)
     invariant past_amount(replanned, today) == min(fallen_due(plan[..at], today), total)
     invariant if at == 0 or plan[at - 1].due_on < today {
       past_amount(replanned, today) + left == total
@@ -106,23 +129,27 @@ pub fn replan(plan: [Installment], total: Soles, today: Date) -> List<Installmen
 
     invariant every done in 0..at {
       if replanned[done].reduced_by > 0
-          or (is_late_now and replanned[done].amount < plan[done].amount) {
+          or (done >= first_kept and replanned[done].amount < plan[done].amount) {
         left == 0 and every later in done + 1..at { replanned[later].amount == 0 }
       }
     }
 
     invariant every done in 0..at {
-      if plan[done].due_on >= today and not plan[done].is_late and not is_late_now {
-        is_fair_part(replanned[done].amount, left, dates_left)
+      if plan[done].due_on >= today and not plan[done].is_late {
+        is_fair_part(replanned[done].amount, max(left - still_kept, 0), dates_left)
       }
     }
 
     invariant every done in 0..at {
-      if plan[done].due_on >= today and not plan[done].is_late and not is_late_now {
+      if plan[done].due_on >= today and not plan[done].is_late {
         every later in done + 1..at {
           plan[later].is_late or 0 <= replanned[done].amount - replanned[later].amount <= 0.01
         }
       }
+    }
+
+    prove if has_not_fallen and before.reduced_by > 0 {
+      plan[at + 1..].sum(each => each.amount) == 0
     }
 
     var amount = Soles(0), reduced_by = Soles(0)
@@ -130,16 +157,18 @@ pub fn replan(plan: [Installment], total: Soles, today: Date) -> List<Installmen
       whole = before.amount + before.reduced_by
       amount = min(whole, left)
       reduced_by = whole - amount
-    } else if is_late_now {
+    } else if at >= first_kept {
       amount = min(before.amount, left)
     } else if not before.is_late {
-      amount = Soles.units(left.units.ceil_div(dates_left))
-      proof next_part(left, dates_left, amount)
+      shared_out = max(left - kept, 0)
+      amount = Soles.units(shared_out.units.ceil_div(dates_left))
+      proof next_part(shared_out, dates_left, amount)
       dates_left -= 1
     }
 
     replanned.push(Installment { ..before, amount, reduced_by })
     left -= amount
+    spec still_kept -= if at >= first_kept { before.amount } else { 0 }
   }
 
   if left > 0 {

@@ -40,7 +40,7 @@ test "a rise goes on a late installment that's over 30 days away" {
   expect replan(replan(plan, 350, on(6, 2)), 400, on(6, 1)) == plan + [late(on(7, 2), 100)]
 }
 
-// The term's dates had passed by 03-10, and two of them have since been moved to the future.
+// The term's dates had passed by 03-10, and an older build has moved two of them to the future.
 fn reopened(amounts: [Soles]) -> List<Installment> {
   [
     Installment { due_on: on(3, 1), amount: amounts[0] },
@@ -56,6 +56,25 @@ test "a term's dates to come take over from a late installment, unless that has 
   expect replan(plan, 500, on(4, 9)) == reopened([100, 0, 0, 400])
   expect replan(plan, 1000, on(4, 10)) == reopened([100, 0, 800, 100])
   expect replan(plan, 1000, on(5, 1)) == plan + [late(on(5, 31), 100)]
+}
+
+// The term's last date has been moved to 06-07, which is before two late installments.
+fn before_two_late(amounts: [Soles]) -> List<Installment> {
+  [
+    Installment { due_on: on(4, 30), amount: amounts[0] },
+    Installment { due_on: on(6, 7), amount: amounts[1] },
+    late(on(7, 1), amounts[2]),
+    late(on(7, 5), amounts[3]),
+  ]
+}
+
+test "late installments after the term's dates take no rise, and take a fall after them" {
+  (plan, today) = (before_two_late([100, 50, 200, 300]), on(6, 5))
+  expect replan(plan, 1000, today) == before_two_late([100, 400, 200, 300])
+  expect replan(plan, 600.01, today) == before_two_late([100, 0.01, 200, 300])
+  expect replan(plan, 599.99, today) == before_two_late([100, 0, 200, 299.99])
+  expect replan(plan, 150, today) == before_two_late([100, 0, 50, 0])
+  expect replan(replan(plan, 40, today), 650, today) == before_two_late([100, 550, 0, 0])
 }
 
 test "the same total leaves a plan alone on any later day" (total: money.Amount) {
