@@ -101,7 +101,7 @@ The student's installments, just after the bill is divided again:
 - They add up to the student's share. What a past one fell due at doesn't change, and it's never more than that.
 - No change of share hides an overdue debt. Then, and on each day until the next change, the past ones add up to the share or to all that they fell due at, whichever is less. One is only below what it fell due at if all the later ones are zero. "Overdue debts", above, has the limit of this rule.
 - While the term has dates to come, the installments on them differ by at most a céntimo. No late installment is added. One that's still to come doesn't grow, and is zero if it's before the last of those dates.
-- A late installment that's later than all of the term's dates only shrinks if the share falls. If it's still to come, the term's dates to come and all the later installments are then zero.
+- A late installment that's later than all of the term's dates only shrinks if the share falls, on a bill that kept the rule on overdue debts. If it's still to come, the term's dates to come and all the later installments are then zero.
 - Once the term's dates have passed, an installment that's still to come only grows if it's the last, and at least 30 days away.
 - A new late installment is 30 days away, and later than all the others. No change of share removes one.
 - Payments go to the earliest installments, and what's unpaid on them adds up to what the student still owes. If `paid` is below zero, each is wholly unpaid, and the part below zero is owed on top.
@@ -140,6 +140,6 @@ Those rules say nothing of which term has a course's first attempt, of which let
 - That an invoice bills exactly what the earlier ones haven't, at one moment, what's unpaid on each, the order in which a transfer pays letters and takes their credit, how much a letter can be refunded, and that every letter with a debt is listed as unpaid. A second model follows one sponsor through adds, drops, new letters, invoices, transfers, payments, refunds and voids. Scenes check overdue invoices, and that a transfer and a payment don't share a reference.
 - That the student pays the least that the letters allow, against brute force.
 - Who may see what. Every route is called as each kind of caller. Scenes are also played with and without a secret, and must send outsiders the same bytes: a student's payments, a sponsor's invoice, payments and transfer, and another student's courses and letters. That leaves out how long a reply takes, and the ids of later letters and accounts.
-- Deadlines, races, retries and crashes. test/enrollment_week.py runs two real copies through a rush and the largest bill. test/large_sponsor.py has two invoice a sponsor of 3,000 students and record its transfers, while they add and drop. It needs `psql`.
+- Deadlines, races, retries and crashes. test/enrollment_week.py runs two real copies through a rush and the largest bill. test/large_sponsor.py has two invoice a sponsor of 3,000 students and record its transfers, while they add and drop, and then race two of its refunds. It needs `psql`.
 - What one caller can cost the others. Among 10,000 students, test/large_university.py counts the rows that a request about one student or letter reads, and checks that a sponsor's lists and balances take turns. It needs `psql`. A scene checks the limit on a student's writes.
 - That a sponsor's lists are about as quick as the bursar's. test/many_terms.py times both, with drawn filters, over eight terms of 10,000 letters. It needs `psql`.

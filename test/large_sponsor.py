@@ -187,9 +187,29 @@ def credit_is_moved_while_students_change():
     assert call("GET", f"{TERM}/balance")["paid"] == 150_000
 
 
+def one_of_two_refunds_takes_what_is_spare():
+    """Letters 1 to 100 have paid 1,500. Letter 101 is refunded 150,000 of a payment that then bounces."""
+    def record(letter, kind, amount, **options):
+        return timed("POST", f"/letters/{letter}/payments", dict(kind=kind, amount=amount, reference="R"), **options)
+
+    bounced = record(101, "payment", 200_000)
+    record(101, "refund", 150_000)
+    call("POST", f"/payments/{bounced['id']}/void")
+    credit = sum(letter["balance"]["credit"] for letter in every_item("/letters"))
+    for letter in [102, 103]:
+        record(letter, "payment", 100_000)
+        credit += call("GET", f"/letters/{letter}/invoice")["balance"]["credit"]
+
+    spare = int(credit) - 150_000
+    with ThreadPoolExecutor(2) as pool:
+        replies = pool.map(lambda n: record(102 + n, "refund", spare // 2 + 1, expect=[201, 409], port=PORTS[n]), [0, 1])
+        assert {reply.get("code") for reply in replies} == {None, "over_credit"}
+
+
 with running_server(PORTS[0]), running_server(PORTS[1]):
     subprocess.run(PSQL, input=UNIVERSITY, text=True, check=True)
     one_of_two_invoices_is_issued()
     one_transfer_pays_every_letter()
     nothing_is_billed_twice_or_missed()
     credit_is_moved_while_students_change()
+    one_of_two_refunds_takes_what_is_spare()

@@ -137,7 +137,27 @@ def a_move_reaches_every_bill(date, to):
         assert [each["due_on"] for each in bill["installments"]] == dates
 
 
+def the_last_date_takes_over_every_late_installment():
+    """Each bill's last installment is first made a late one."""
+    sql("""
+        begin;
+        insert into installment
+          select student_id, 1, '2999-07-05', amount from installment where due_on = '2999-05-31';
+        update installment set amount = 0 where due_on = '2999-05-31';
+        commit""")
+    began = time.monotonic()
+    call("POST", "/terms/1/due-dates/2999-05-31/move", dict(to="2999-07-10"))
+    print(f"the move took {time.monotonic() - began:.2f} s")
+
+    stored = sql("select student_id, due_on, amount from installment where due_on > '2999-05-01'")
+    expected = {f"{student}|2999-07-05|0.00" for student in amounts}
+    expected |= {f"{student}|2999-07-10|{each.split()[-1]}" for student, each in amounts.items()}
+    wrong = expected ^ set(stored.splitlines())
+    assert not wrong, sorted(wrong)[:10]
+
+
 with running_server(PORTS[0]), running_server(PORTS[1]):
     sql(UNIVERSITY)
     a_move_reaches_every_bill("2999-04-30", "2999-05-07")
     a_move_reaches_every_bill("2999-05-07", "2999-04-15")
+    the_last_date_takes_over_every_late_installment()
