@@ -142,4 +142,4 @@ Those rules say nothing of which term has a course's first attempt, of which let
 - Who may see what. Every route is called as each kind of caller. Scenes are also played with and without a secret, and must send outsiders the same bytes: a student's payments, a sponsor's invoice, payments and transfer, and another student's courses and letters. That leaves out how long a reply takes, and the ids of later letters and accounts.
 - Deadlines, races, retries and crashes. test/enrollment_week.py runs two real copies through a rush and the largest bill. test/large_sponsor.py has two invoice a sponsor of 3,000 students and record its transfers, while they add and drop, and then race two of its refunds. It needs `psql`.
 - What one caller can cost the others. Among 10,000 students, test/large_university.py counts the rows that a request about one student or letter reads, and checks that a sponsor's lists and balances take turns. It needs `psql`. A scene checks the limit on a student's writes.
-- That a sponsor's lists are about as quick as the bursar's. test/many_terms.py times both, with drawn filters, over eight terms of 10,000 letters. It needs `psql`.
+- That a sponsor's lists are about as quick as the bursar's. test/many_terms.py times both, with drawn filters, over eight terms of 10,000 letters, and for a new sponsor that Postgres has no statistics for. It needs `psql`.

@@ -14,6 +14,7 @@ import server/row
 import server/tables
 import server/verbs
 import ./lima
+import ./money { Soles }
 import ./promise { Promise }
 
 // ## Callers
@@ -312,6 +313,7 @@ Transfers is tables.Shared {
   fixed = ["sponsor_id", "term_id", "amount", "reference"]
 }
 
+pub fn all_invoice_lines(_: Bursar) -> sql.Rows<InvoiceLines> { InvoiceLines.rows().read_only() }
 pub fn all_transfers(_: Bursar) -> sql.Rows<Transfers> { Transfers.rows().read_only() }
 
 // A sponsor, who reads its own letters and the rows that they lead to, or the bursar, who has no
@@ -339,32 +341,6 @@ pub fn InvoiceReader.sponsors(self) -> sql.Rows<Sponsors> {
 pub fn InvoiceReader.letters(self) -> sql.Rows<Letters> {
   id = @sponsor_id else return Letters.rows().read_only()
   Letters.rows().where("sponsor_id = {id}").read_only()
-}
-
-// A letter, with all that its sponsor may see of the student.
-pub data NamedLetter is Json, Row {
-  id: Int,
-  reference: Text,
-  term_id: Int,
-  sponsor_id: Int,
-  sponsor: Text,
-  student_id: Int,
-  student_code: Text,
-  student: Text,
-  promise: Promise,
-  filed_at: Moment,
-  withdrawn_at: Moment?,
-}
-
-// Only the join limits the students. Given a list of the reader's as well, Postgres may search all
-// of that for each letter.
-pub fn InvoiceReader.named_letters(self) -> sql.Rows<NamedLetter> {
-  """
-    select letter.*, sponsor.name as sponsor, student.code as student_code, student.name as student
-    from {@letters()}
-      join {Sponsors.rows()} on sponsor.id = letter.sponsor_id
-      join {Students.rows()} on student.id = letter.student_id
-    """
 }
 
 pub fn InvoiceReader.payments(self) -> sql.Rows<Payments> {
@@ -399,6 +375,58 @@ pub fn InvoiceReader.invoice_lines(self) -> sql.Rows<InvoiceLines> {
 pub fn InvoiceReader.transfers(self) -> sql.Rows<Transfers> {
   id = @sponsor_id else return Transfers.rows().read_only()
   Transfers.rows().where("sponsor_id = {id}").read_only()
+}
+
+// ## Totals of many letters
+// Only the letters are limited to the reader's, and the other rows are found from each of those. If
+// they were limited too, Postgres might search all of a sponsor's rows for every letter.
+
+// A letter, with all that its sponsor may see of the student.
+pub data NamedLetter is Json, Row {
+  id: Int,
+  reference: Text,
+  term_id: Int,
+  sponsor_id: Int,
+  sponsor: Text,
+  student_id: Int,
+  student_code: Text,
+  student: Text,
+  promise: Promise,
+  filed_at: Moment,
+  withdrawn_at: Moment?,
+}
+
+pub data TotaledLetter is Row { letter: NamedLetter, billed: Soles, invoiced: Soles, paid: Soles }
+
+pub fn InvoiceReader.totaled_letters(self) -> sql.Rows<TotaledLetter> {
+  """
+    select letter.*, sponsor.name as sponsor, student.code as student_code, student.name as student,
+      billed, invoiced, paid
+    from {@letters()}
+      join {Sponsors.rows()} on sponsor.id = letter.sponsor_id
+      join {Students.rows()} on student.id = letter.student_id
+      cross join lateral (
+        select coalesce(sum(entry.amount), 0) as billed from {Entries.rows()}
+        where entry.letter_id = letter.id) as entries
+      cross join lateral (
+        select coalesce(sum(invoice_line.amount), 0) as invoiced from {InvoiceLines.rows()}
+        where invoice_line.letter_id = letter.id) as lines
+      cross join lateral (
+        select coalesce(sum(payment.net), 0) as paid from {Payments.rows()}
+        where payment.letter_id = letter.id) as payments
+    """
+}
+
+pub data PaidOnLetter is Row { sponsor_id: Int, term_id: Int, paid: Soles }
+
+// This is quicker, where the other totals aren't needed.
+pub fn InvoiceReader.paid_on_letters(self) -> sql.Rows<PaidOnLetter> {
+  """
+    select letter.sponsor_id, letter.term_id, paid from {@letters()}
+      cross join lateral (
+        select coalesce(sum(payment.net), 0) as paid from {Payments.rows()}
+        where payment.letter_id = letter.id) as payments
+    """
 }
 
 // ## Changing a sponsor's invoices and payments

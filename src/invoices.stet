@@ -84,7 +84,7 @@ fn add_lines(edit tx: Tx, bursar: Bursar, locked: LockedSponsor, term_id: Int, n
           where entry.letter_id = letter.id
           union all
           select invoice_line.course, invoice_line.kind, -invoice_line.amount
-          from {reader.invoice_lines()} where invoice_line.letter_id = letter.id) as change
+          from {access.all_invoice_lines(bursar)} where invoice_line.letter_id = letter.id) as change
         group by change.course, change.kind having sum(change.amount) <> 0) as owed
     where letter.term_id = {term_id}
     """)
@@ -142,10 +142,7 @@ fn settled_invoices(reader: InvoiceReader) -> sql.Rows<Invoice> {
     from (
       select invoice.sponsor_id, invoice.term_id,
         sum(greatest(-invoice.total, 0)) + (
-          select coalesce(sum(payments.paid), 0) from {reader.letters()}
-            cross join lateral (
-              select sum(payment.net) as paid from {reader.payments()}
-              where payment.letter_id = letter.id) as payments
+          select coalesce(sum(letter.paid), 0) from {reader.paid_on_letters()} as letter
           where letter.sponsor_id = invoice.sponsor_id and letter.term_id = invoice.term_id
         ) as settles
       from {reader.invoices()} group by invoice.sponsor_id, invoice.term_id) as account

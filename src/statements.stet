@@ -38,22 +38,13 @@ pub data Standing is Row {
 
 pub fn standings(reader: InvoiceReader) -> sql.Rows<Standing> {
   """
-    select letter.*, billed, invoiced, paid,
+    select letter.*,
       case
         when withdrawn_at is not null then 'withdrawn'
         when paid < billed then 'unpaid'
         when billed = 0 then 'unused'
         else 'paid' end as status
-    from {reader.named_letters()} as letter
-      cross join lateral (
-        select coalesce(sum(entry.amount), 0) as billed from {reader.entries()}
-        where entry.letter_id = letter.id) as entries
-      cross join lateral (
-        select coalesce(sum(invoice_line.amount), 0) as invoiced from {reader.invoice_lines()}
-        where invoice_line.letter_id = letter.id) as lines
-      cross join lateral (
-        select coalesce(sum(payment.net), 0) as paid from {reader.payments()}
-        where payment.letter_id = letter.id) as payments
+    from {reader.totaled_letters()} as letter
     """
 }
 

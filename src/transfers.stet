@@ -56,7 +56,7 @@ fn record(
   amounts = parts.split(
     new.amount,
     letters.map(letter => letter.totals),
-    steps(edit tx, reader, first_invoice, letters),
+    steps(edit tx, bursar, first_invoice, letters),
   )
 
   // Money that's left over may go to a student who has never been billed.
@@ -112,7 +112,7 @@ fn lock_letters(edit tx: Tx, bursar: Bursar, reader: InvoiceReader, term_id: Int
 
 // The first invoice has a step for every letter, since one with no line on it may have paid less
 // than zero. After that, a letter only needs one where it has lines.
-fn steps(edit tx: Tx, reader: InvoiceReader, first_invoice: Int, letters: [Letter]) -> List<Step> {
+fn steps(edit tx: Tx, bursar: Bursar, first_invoice: Int, letters: [Letter]) -> List<Step> {
   ids = letters.map(letter => letter.id)
   tx.all<Step>("""
     select listed.place - 1 as position, so_far.invoiced
@@ -120,7 +120,7 @@ fn steps(edit tx: Tx, reader: InvoiceReader, first_invoice: Int, letters: [Lette
       cross join lateral (
         select line.number, sum(sum(line.amount)) over (order by line.number) as invoiced
         from (
-          select invoice_line.number, invoice_line.amount from {reader.invoice_lines()}
+          select invoice_line.number, invoice_line.amount from {access.all_invoice_lines(bursar)}
           where invoice_line.letter_id = listed.letter_id
           union all
           select {first_invoice}, 0) as line
