@@ -93,14 +93,26 @@ pub fn replan(plan: [Installment], total: Soles, today: Date) -> List<Installmen
       and result[plan.size].due_on.day_number() == today.day_number() + 30
   }
 
-  var dates_left = plan.count(each => each.due_on >= today and not each.is_late)
+  // The late installments after the term's last date keep their amounts, if the total allows.
   first_kept = (plan.find_last_where(each => not each.is_late) else -1) + 1
   kept = plan[first_kept..].sum(each => each.amount)
   spec has_not_fallen = total >= plan.sum(each => each.amount) and puts_nothing_off(plan)
   prove every at in 0..plan.size { is_after_term(plan, at) == (at >= first_kept) }
+
+  var dates_left = plan.count(each => each.due_on >= today and not each.is_late)
   var replanned = List<Installment>(), left = total
   spec var still_kept = kept
   for at, before in plan {
+    invariant replanned.size == at
+      and left >= 0
+      and replanned.sum(each => each.amount) + left == total
+    invariant dates_left == plan[at..].count(each => each.due_on >= today and not each.is_late)
+    invariant past_amount(replanned, today) == min(fallen_due(plan[..at], today), total)
+    invariant if at == 0 or plan[at - 1].due_on < today {
+      past_amount(replanned, today) + left == total
+    }
+
+    // The term's dates only get what the kept installments leave, and they get all of that.
     invariant still_kept == plan[max(at, first_kept)..].sum(each => each.amount)
     invariant if has_not_fallen {
       left >= still_kept
@@ -118,15 +130,6 @@ pub fn replan(plan: [Installment], total: Soles, today: Date) -> List<Installmen
     }
 
     invariant dates_have_passed(plan, today) or dates_left > 0 or left <= still_kept
-    invariant replanned.size == at
-      and left >= 0
-      and replanned.sum(each => each.amount) + left == total
-    invariant dates_left == plan[at..].count(each => each.due_on >= today and not each.is_late)
-    invariant past_amount(replanned, today) == min(fallen_due(plan[..at], today), total)
-    invariant if at == 0 or plan[at - 1].due_on < today {
-      past_amount(replanned, today) + left == total
-    }
-
     invariant every done in 0..at {
       if replanned[done].reduced_by > 0
           or (done >= first_kept and replanned[done].amount < plan[done].amount) {
