@@ -17,8 +17,8 @@ pub fn Balance.new(billed: Soles, paid: Soles) -> Balance {
 
 pub data LetterTotals is Row { billed: Soles, paid: Soles } where billed >= 0
 
-// Returns the most that can be refunded on a letter that has this `credit`. `letters` are all of its
-// sponsor's in the term. One that has paid below zero may have given that money to the others.
+// Returns the most that can be refunded on a letter that has this `credit`. `letters` are all of
+// its sponsor's in the term. One that has paid below zero may have given that money to the others.
 pub fn refundable(credit: Soles, letters: [LetterTotals]) -> Soles {
   require credit >= 0
   claim 0 <= result <= credit
@@ -28,7 +28,9 @@ pub fn refundable(credit: Soles, letters: [LetterTotals]) -> Soles {
 
   // A letter that's merely unpaid holds nothing back.
   claim every own in letters {
-    if own.paid - own.billed == credit and letters.all(letter => letter.paid >= 0) { result == credit }
+    if own.paid - own.billed == credit and letters.all(letter => letter.paid >= 0) {
+      result == credit
+    }
   }
 
   credits = letters.sum(letter => Balance(letter.billed, letter.paid).credit)

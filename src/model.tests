@@ -141,7 +141,8 @@ pub fn Bill.spread(edit self, today: Date, has_changed: Bool) {
     rise -= refill
   }
 
-  // What's still to come, up to the term's last date, is shared out again. So it takes a fall first.
+  // What's still to come, up to the term's last date, is shared out again. So it takes a fall
+  // first.
   coming = @due_dates.filter(day => day >= today)
   for edit each in @installments {
     if each.due_on >= today and coming.any(day => day >= each.due_on) {
