@@ -101,7 +101,7 @@ The student's installments, just after the bill is divided again:
 - They add up to the student's share. What a past one fell due at doesn't change, and it's never more than that.
 - No change of share hides an overdue debt. Then, and on each day until the next change, the past ones add up to the share or to all that they fell due at, whichever is less. One is only below what it fell due at if all the later ones are zero. "Overdue debts", above, has the limit of this rule.
 - While the term has dates to come, the installments on them differ by at most a céntimo. No late installment is added. One that's still to come doesn't grow, and is zero if it's before the last of those dates.
-- A late installment that's later than all of the term's dates only shrinks if the share falls, on a bill that kept the rule on overdue debts. If it's still to come, the term's dates to come and all the later installments are then zero.
+- A late installment that's later than all of the term's dates only shrinks if the share falls, on a bill that kept the rule on overdue debts. One that's still to come only shrinks once the term's dates to come, and all the later installments, are zero.
 - Once the term's dates have passed, an installment that's still to come only grows if it's the last, and at least 30 days away.
 - A new late installment is 30 days away, and later than all the others. No change of share removes one.
 - Payments go to the earliest installments, and what's unpaid on them adds up to what the student still owes. If `paid` is below zero, each is wholly unpaid, and the part below zero is owed on top.
