@@ -1,38 +1,13 @@
 #!/usr/bin/env python3
 """Runs two copies of the built server on one database: a rush of changes, and the largest bill."""
-import http.client
-import json
-import os
-import random
-import subprocess
 import time
 from concurrent.futures import ThreadPoolExecutor
 from decimal import Decimal
 
-BURSAR = "the-bursars-token-for-this-script"
-PORTS = [int(os.environ["PORT"]), int(os.environ["PORT"]) + 1]
+from harness import call, new_token, running_servers, timed
+
 STUDENTS = 100
 KINDS = ["tuition", "lab", "materials"]
-
-
-def call(method, path, body=None, token=BURSAR, expect=(200, 201, 204), port=None):
-    connection = http.client.HTTPConnection("127.0.0.1", port or random.choice(PORTS), timeout=60)
-    headers = {"authorization": f"Bearer {token}", "content-type": "application/json"}
-    connection.request(method, path, None if body is None else json.dumps(body), headers)
-    reply = connection.getresponse()
-    text = reply.read()
-    connection.close()
-    assert reply.status in expect, (method, path, reply.status, text)
-    return json.loads(text, parse_float=Decimal) if text.startswith(b"{") else None
-
-
-def wait_for(port):
-    for _ in range(600):
-        try:
-            return call("GET", "/terms", port=port)
-        except ConnectionError:
-            time.sleep(0.1)
-    raise SystemExit("the server didn't start")
 
 
 def new_term(name, courses, price):
@@ -46,7 +21,7 @@ def new_term(name, courses, price):
 
 def new_student(code, term):
     student = call("POST", "/students", dict(code=code, name=code))["id"]
-    return f"/students/{student}/terms/{term}", call("POST", f"/accounts/{student}/token")["token"]
+    return f"/students/{student}/terms/{term}", new_token(student)
 
 
 def file_letter(path, sponsor, reference, promise, **options):
@@ -84,9 +59,7 @@ def rush(sponsor):
             assert bill["balance"]["billed"] == 4 * 300 - 450 - 4 * 50, bill
 
     for query in ["/letters?status=unused", f"/terms/{term}/bills?has_credit=true"]:
-        began = time.monotonic()
-        assert call("GET", query)["items"] == []
-        print(f"{query} took {time.monotonic() - began:.2f} s")
+        assert timed("GET", query)["items"] == []
 
 
 def largest_bill(sponsor):
@@ -126,17 +99,7 @@ def largest_bill(sponsor):
         assert call("GET", history)["items"]
 
 
-servers = [
-    subprocess.Popen([os.environ["PROGRAM"]], env=dict(os.environ, PORT=str(port), BURSAR_TOKEN=BURSAR))
-    for port in PORTS
-]
-try:
-    for port in PORTS:
-        wait_for(port)
+with running_servers(2):
     fund = call("POST", "/sponsors", dict(name="fund", kind="scholarship"))["id"]
     rush(fund)
     largest_bill(fund)
-finally:
-    for server in servers:
-        server.terminate()
-        server.wait()

@@ -1,34 +1,21 @@
 #!/usr/bin/env python3
 """Runs two copies of the built server for a sponsor of 3,000 students, while they add and drop."""
-import contextlib
-import http.client
-import itertools
-import json
-import os
-import random
-import subprocess
-import threading
-import time
 from collections import Counter
 from concurrent.futures import ThreadPoolExecutor
 from decimal import Decimal
+from functools import partial
 
-BURSAR = "the-bursars-token-for-this-script"
-PORTS = [int(os.environ["PORT"]), int(os.environ["PORT"]) + 1]
+from harness import call, load, ports, running_servers, students_changing, timed
+
 STUDENTS = 3000
 TOTAL = 3_900_000
 SPONSOR = STUDENTS + 1
 TERM = f"/sponsors/{SPONSOR}/terms/1"
 DUE = dict(due_on="2999-01-01")
 
-# Student n takes three courses, and letter n pays half of each line. The rules are off, only to
-# save time. Nothing is analyzed, since Postgres may not have caught up with a new term.
+# Student n takes three courses, and letter n pays half of each line. Nothing is analyzed, since
+# Postgres may not have caught up with a new term.
 UNIVERSITY = f"""
-    begin;
-    alter table letter disable trigger user; alter table enrollment disable trigger user;
-    alter table charge disable trigger user; alter table entry disable trigger user;
-    alter table bill disable trigger user; alter table installment disable trigger user;
-
     insert into term values (1, 'large', '2999-01-01', '2999-01-01', array[date '2999-02-01']);
     insert into course values
       (1, 'MAT', 'Cálculo', 1000, 0, 0), (1, 'FIS', 'Física', 800, 0, 0),
@@ -53,36 +40,11 @@ UNIVERSITY = f"""
     insert into entry (student_id, term_id, charge_id, letter_id, amount, reason)
       select student_id, 1, id, unnest(array[null, student_id]), amount / 2, 'added' from charge;
     insert into installment select id, 1, '2999-02-01', 1300 from student;
-
-    alter table letter enable trigger user; alter table enrollment enable trigger user;
-    alter table charge enable trigger user; alter table entry enable trigger user;
-    alter table bill enable trigger user; alter table installment enable trigger user;
-    commit;
     """
 
 SHARES = [
     ("FIS", "tuition", 400), ("MAT", "tuition", 500), ("QUI", "tuition", 300),
     ("QUI", "lab", Decimal("75.25")), ("QUI", "materials", Decimal("24.75"))]
-
-PSQL = ["psql", "--no-psqlrc", "-qAt", "-v", "ON_ERROR_STOP=1", os.environ["DATABASE_URL"]]
-
-
-def call(method, path, body=None, expect=(200, 201, 204), port=None):
-    connection = http.client.HTTPConnection("127.0.0.1", port or random.choice(PORTS), timeout=60)
-    headers = {"authorization": f"Bearer {BURSAR}", "content-type": "application/json"}
-    connection.request(method, path, None if body is None else json.dumps(body), headers)
-    reply = connection.getresponse()
-    text = reply.read()
-    connection.close()
-    assert reply.status in expect, (method, path, reply.status, text)
-    return json.loads(text, parse_float=Decimal) if text else None
-
-
-def timed(method, path, body=None, **options):
-    began = time.monotonic()
-    reply = call(method, path, body, **options)
-    print(f"{method} {path} took {time.monotonic() - began:.2f} s")
-    return reply
 
 
 def every_item(path):
@@ -97,20 +59,9 @@ def lines_of(number):
     return list(every_item(f"/sponsors/{SPONSOR}/invoices/{number}/lines"))
 
 
-@contextlib.contextmanager
-def running_server(port):
-    settings = dict(os.environ, PORT=str(port), BURSAR_TOKEN=BURSAR)
-    with subprocess.Popen([os.environ["PROGRAM"]], env=settings, stdout=subprocess.PIPE) as server:
-        try:
-            assert server.stdout.readline().startswith(b"ready")
-            yield
-        finally:
-            server.terminate()
-
-
 def one_of_two_invoices_is_issued():
     with ThreadPoolExecutor(2) as pool:
-        replies = pool.map(lambda port: timed("POST", f"{TERM}/invoices", DUE, expect=[201, 409], port=port), PORTS)
+        replies = pool.map(lambda port: timed("POST", f"{TERM}/invoices", DUE, expect=[201, 409], port=port), ports)
         assert {reply.get("number") or reply["code"] for reply in replies} == {1, "nothing_to_invoice"}
 
     lines = [(line["letter_id"], line["course"], line["kind"], line["amount"]) for line in lines_of(1)]
@@ -134,34 +85,19 @@ def one_transfer_pays_every_letter():
 dropped = set()
 
 
-@contextlib.contextmanager
-def students_changing():
-    """Eight students at a time add or drop QUI. Each does so three times, and then it's the next's turn."""
-    is_over, waits = threading.Event(), []
+def add_or_drop(student):
+    call("PUT" if student in dropped else "DELETE", f"/students/{student}/terms/1/courses/QUI")
+    dropped.symmetric_difference_update([student])
 
-    def change(first):
-        for student in itertools.cycle(range(first, STUDENTS + 1, 8)):
-            for _ in range(3):
-                if is_over.is_set():
-                    return
-                began = time.monotonic()
-                call("PUT" if student in dropped else "DELETE", f"/students/{student}/terms/1/courses/QUI")
-                waits.append(time.monotonic() - began)
-                dropped.symmetric_difference_update([student])
 
-    with ThreadPoolExecutor(8) as pool:
-        changing = [pool.submit(change, first) for first in range(1, 9)]
-        try:
-            yield
-        finally:
-            is_over.set()
-    for each in changing:
-        each.result()
-    print(f"the slowest of {len(waits)} adds and drops took {max(waits):.2f} s")
+# Eight students at a time add or drop QUI. Each does so three times, and then it's the next's turn.
+CALLERS = [
+    [partial(add_or_drop, student) for student in range(first, STUDENTS + 1, 8) for _ in range(3)]
+    for first in range(1, 9)]
 
 
 def nothing_is_billed_twice_or_missed():
-    with students_changing():
+    with students_changing(CALLERS):
         replies = [timed("POST", f"{TERM}/invoices", DUE, expect=[201, 409]) for _ in range(4)]
     replies.append(call("POST", f"{TERM}/invoices", DUE, expect=[201, 409]))
     numbers = [1] + [reply["number"] for reply in replies if "number" in reply]
@@ -179,7 +115,7 @@ def credit_is_moved_while_students_change():
     """The database would refuse a transfer that took credit which a new course had just used up."""
     for letter in range(1, 101):
         call("POST", f"/letters/{letter}/payments", dict(kind="payment", amount=1500, reference="P"))
-    with students_changing():
+    with students_changing(CALLERS):
         for _ in range(3):
             transfer = timed("POST", f"{TERM}/transfers", dict(amount=3_000_000, reference="T2"))
             assert call("GET", f"{TERM}/balance")["paid"] == 3_150_000
@@ -202,12 +138,12 @@ def one_of_two_refunds_takes_what_is_spare():
 
     spare = int(credit) - 150_000
     with ThreadPoolExecutor(2) as pool:
-        replies = pool.map(lambda n: record(102 + n, "refund", spare // 2 + 1, expect=[201, 409], port=PORTS[n]), [0, 1])
+        replies = pool.map(lambda n: record(102 + n, "refund", spare // 2 + 1, expect=[201, 409], port=ports[n]), [0, 1])
         assert {reply.get("code") for reply in replies} == {None, "over_credit"}
 
 
-with running_server(PORTS[0]), running_server(PORTS[1]):
-    subprocess.run(PSQL, input=UNIVERSITY, text=True, check=True)
+with running_servers(2):
+    load(UNIVERSITY)
     one_of_two_invoices_is_issued()
     one_transfer_pays_every_letter()
     nothing_is_billed_twice_or_missed()

@@ -1,24 +1,15 @@
 #!/usr/bin/env python3
 """Checks what a request costs the database once it holds a large university."""
-import contextlib
-import http.client
-import json
-import os
 import subprocess
 import time
 from concurrent.futures import ThreadPoolExecutor
 
-BURSAR = "the-bursars-token-for-this-script"
+from harness import BURSAR, PSQL, analyze, call, load, new_token, running_servers, sql
+
 STUDENTS = 10_000
 
-# Account 1 sponsors everyone, and student n has letter n. The rules are off, only to save time.
+# Account 1 sponsors everyone, and student n has letter n.
 UNIVERSITY = f"""
-    begin;
-    alter table letter disable trigger user; alter table enrollment disable trigger user;
-    alter table charge disable trigger user; alter table entry disable trigger user;
-    alter table bill disable trigger user; alter table installment disable trigger user;
-    alter table payment disable trigger user;
-
     insert into term values (1, 'large', '2999-01-01', '2999-01-01', array[date '2999-02-01']);
     insert into course select 1, 'C' || n, 'Curso', 1000, 0, 0 from generate_series(1, 4) as n;
     insert into account (role)
@@ -40,31 +31,7 @@ UNIVERSITY = f"""
     insert into installment select id, 1, '2999-02-01', 1500 from student;
     insert into payment (student_id, term_id, letter_id, kind, amount, reference)
       select id, 1, unnest(array[null, id]), 'payment', 100, 'P' from student;
-
-    alter table letter enable trigger user; alter table enrollment enable trigger user;
-    alter table charge enable trigger user; alter table entry enable trigger user;
-    alter table bill enable trigger user; alter table installment enable trigger user;
-    alter table payment enable trigger user;
-    commit;
-    analyze;
     """
-
-PSQL = ["psql", "--no-psqlrc", "-qAt", "-v", "ON_ERROR_STOP=1", os.environ["DATABASE_URL"]]
-
-
-def sql(statements):
-    return subprocess.run(PSQL, input=statements, stdout=subprocess.PIPE, text=True, check=True).stdout
-
-
-def call(method, path, token=BURSAR, body=None):
-    connection = http.client.HTTPConnection("127.0.0.1", int(os.environ["PORT"]), timeout=60)
-    headers = {"authorization": f"Bearer {token}", "content-type": "application/json"}
-    connection.request(method, path, None if body is None else json.dumps(body), headers)
-    reply = connection.getresponse()
-    text = reply.read()
-    connection.close()
-    assert reply.status < 300, (method, path, reply.status, text)
-    return json.loads(text) if text else None
 
 
 def wait_until(is_done):
@@ -81,17 +48,6 @@ def sessions(condition="true"):
           and pid <> pg_backend_pid() and {condition}"""))
 
 
-@contextlib.contextmanager
-def running_server():
-    settings = dict(os.environ, BURSAR_TOKEN=BURSAR)
-    with subprocess.Popen([os.environ["PROGRAM"]], env=settings, stdout=subprocess.PIPE) as server:
-        try:
-            assert server.stdout.readline().startswith(b"ready")
-            yield
-        finally:
-            server.terminate()
-
-
 def rows_read_so_far():
     wait_until(lambda: sessions() == 0)  # A session is sure to have reported its counts once it ends.
     return int(sql("""
@@ -99,10 +55,10 @@ def rows_read_so_far():
           + (select sum(idx_tup_read) from pg_stat_user_indexes)"""))
 
 
-def rows_read_by(*request):
+def rows_read_by(method, path, body, token):
     before = rows_read_so_far()
-    with running_server():
-        call(*request)
+    with running_servers(1):
+        call(method, path, body, token=token)
     return rows_read_so_far() - before
 
 
@@ -131,7 +87,7 @@ def one_bill_costs_only_its_own_rows(tokens):
         (["bursar"], "POST", "/accounts/78/token", None),
     ]:
         for caller in callers:
-            costs[f"{caller}: {method} {path}"] = rows_read_by(method, path, tokens[caller], body)
+            costs[f"{caller}: {method} {path}"] = rows_read_by(method, path, body, tokens[caller])
 
     too_costly = {request: rows for request, rows in costs.items() if not 0 < rows < STUDENTS / 2}
     assert not too_costly, f"rows read: {too_costly}"
@@ -141,34 +97,32 @@ def one_sponsors_lists_take_turns(tokens):
     """A filter by status may read all of a sponsor's letters. Here a lock makes each list slow."""
     path, is_blocked = "/letters?status=unused", "wait_event_type = 'Lock'"
     totals = ["/invoices", "/sponsors/1/terms/1/balance"]
-    with running_server(), ThreadPoolExecutor(15) as pool:
-        other = call("POST", "/sponsors", body=dict(name="mine", kind="employer"))["id"]
-        others = [call("POST", f"/accounts/{other}/token")["token"], BURSAR, BURSAR]
+    with running_servers(1), ThreadPoolExecutor(15) as pool:
+        other = call("POST", "/sponsors", dict(name="mine", kind="employer"))["id"]
+        others = [new_token(other), BURSAR, BURSAR]
         with subprocess.Popen(PSQL, stdin=subprocess.PIPE, stdout=subprocess.PIPE, text=True) as holder:
             print("begin; lock table payment; select 'locked';", file=holder.stdin, flush=True)
             assert holder.stdout.readline() == "locked\n"
 
-            lists = [pool.submit(call, "GET", path, tokens["sponsor"]) for _ in range(10)]
-            sums = [pool.submit(call, "GET", each, tokens["sponsor"]) for each in totals]
+            lists = [pool.submit(call, "GET", path, token=tokens["sponsor"]) for _ in range(10)]
+            sums = [pool.submit(call, "GET", each, token=tokens["sponsor"]) for each in totals]
             wait_until(lambda: sessions(is_blocked) > 0)
             time.sleep(1)
             at_once = sessions(is_blocked)
             assert at_once == 1, f"the database is running {at_once} of one sponsor's lists"
 
             # Nobody else waits for a turn.
-            lists += [pool.submit(call, "GET", path, token) for token in others]
+            lists += [pool.submit(call, "GET", path, token=token) for token in others]
             wait_until(lambda: sessions(is_blocked) == 4)
 
         assert [each.result()["items"] for each in lists] == [[]] * 13
         assert all(each.result() for each in sums)
 
 
-with running_server():
-    sql(UNIVERSITY)
-    tokens = dict(
-        bursar=BURSAR,
-        sponsor=call("POST", "/accounts/1/token")["token"],
-        student=call("POST", "/accounts/77/token")["token"])
+with running_servers(1):
+    load(UNIVERSITY)
+    analyze()
+    tokens = dict(bursar=BURSAR, sponsor=new_token(1), student=new_token(77))
 
 one_bill_costs_only_its_own_rows(tokens)
 one_sponsors_lists_take_turns(tokens)
