@@ -6,8 +6,8 @@ import server/scenarios { Reply }
 import ./model { Offer, Sponsor, Subject }
 import ./money { Soles }
 import ./scenes {
-  Account, TestBill, bursar, listed, new_bill, new_sponsor, new_term, pay, refund, skip_to,
-  test_keys, with_server,
+  Account, TestBill, bursar, listed, move_date, new_bill, new_sponsor, new_term, pay, refund,
+  skip_to, test_keys, void_payment, with_server, withdraw,
 }
 
 with scenarios, Keys, keys.KeyChecks = test_keys()
@@ -276,7 +276,7 @@ fn World.file_or_withdraw(edit self, term: Term, offer: Offer, sponsor: Sponsor)
   edit letters = @models[Int(term)].letters
   if edit letters.first_where(each => each.offer == offer and not each.is_withdrawn)
       is some(letter) {
-    expect bursar().post("/letters/{letter.id}/withdrawal", "").status() == 204
+    withdraw(letter.id)
     letter.is_withdrawn = true
     return
   }
@@ -335,7 +335,7 @@ fn World.void(edit self, term: Term, number: u8) {
   if bill.payments.is_empty() { return }
 
   at = Int(number) % bill.payments.size
-  expect bursar().post("/payments/{bill.payments[at].id}/void", "").status() == 204
+  expect void_payment(bill.payments[at].id).status() == 204
   bill.payments[at].is_void = true
 }
 

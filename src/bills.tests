@@ -1,8 +1,8 @@
 import keys
 import server/scenarios
 import ./scenes {
-  Account, TestBill, bursar, new_bill, new_open_term, new_sponsor, new_term, overdue_students,
-  skip_to, test_keys, with_server, withdraw,
+  Account, TestBill, bursar, listed, new_bill, new_open_term, new_sponsor, new_term,
+  overdue_students, skip_to, test_keys, with_server, withdraw,
 }
 
 with scenarios, Keys, keys.KeyChecks = test_keys()
@@ -32,11 +32,11 @@ test "a withdrawal doesn't raise a past installment above what it fell due at" {
     second = ana.file(new_sponsor("mine"), `{"covers":["tuition"],"ceiling":300}`).int_at("id")
 
     skip_to("2027-04-01T08:00:00-05:00")
-    _ = bursar().post("/letters/{first}/withdrawal", "")
+    withdraw(first)
     expect ana.installments() == ["2027-03-31 100.00", "2027-04-30 300.00", "2027-05-31 300.00"]
 
     skip_to("2027-06-10T08:00:00-05:00")
-    _ = bursar().post("/letters/{second}/withdrawal", "")
+    withdraw(second)
     expect ana.installments()
       == ["2027-03-31 100.00", "2027-04-30 300.00", "2027-05-31 300.00", "2027-07-10 300.00"]
   })
@@ -48,7 +48,7 @@ test "the history keeps a dropped course's charge and its credit" {
     ana.take_courses(["MAT"])
     _ = ana.drop("MAT")
     history = ana.student.client.get(ana.path("history"))
-    expect scenes.listed(history, "items", ["reason", "course", "amount"])
+    expect listed(history, "items", ["reason", "course", "amount"])
       == ["added MAT 1000.00", "dropped MAT -1000.00"]
     expect ana.show().int_at("lines.size") == 0
   })
@@ -62,7 +62,7 @@ test "a history has only its own term's changes" {
     second.take_courses(["FIS"])
     for (bill, course) in [(first, "MAT"), (second, "FIS")] {
       history = bill.student.client.get(bill.path("history"))
-      expect scenes.listed(history, "items", ["course"]) == [course]
+      expect listed(history, "items", ["course"]) == [course]
     }
   })
 }
@@ -78,19 +78,17 @@ test "each history numbers its own changes, and pages by those numbers" {
       ("/letters/{letter}/history", "2 FIS"),
     ] {
       first = bursar().get("{path}?limit=1")
-      expect scenes.listed(first, "items", ["id", "course"]) == ["1 MAT"]
+      expect listed(first, "items", ["id", "course"]) == ["1 MAT"]
       others = bursar().get("{path}?after={first.text_at("next")}")
-      expect scenes.listed(others, "items", ["id", "course"]).join(", ") == rest
+      expect listed(others, "items", ["id", "course"]).join(", ") == rest
     }
   })
 }
 
 // ## Overdue debts
 
-fn TestBill.amounts(self) -> Text { scenes.listed(@show(), "installments", ["amount"]).join(" ") }
-
 fn TestBill.overdue(self) -> List<Text> {
-  scenes.listed(@show(), "installments", ["due_on", "unpaid", "is_overdue"])
+  listed(@show(), "installments", ["due_on", "unpaid", "is_overdue"])
     .filter_map(each => Text(try each.strip_suffix(" true")))
 }
 
@@ -149,7 +147,7 @@ test "what an installment fell due at outlasts a restart, and may be nothing" {
     expect beto.amounts() == "0.00 450.00 450.00" and overdue_students(term).is_empty()
 
     skip_to("2027-05-01T08:00:00-05:00")  // This restarts the server.
-    expect bursar().put(ana.path("courses/C900"), "").status() == 204
+    ana.add_by_bursar("C900")
     expect ana.amounts() == "300.00 0.00 600.00"
   })
 }
@@ -200,10 +198,7 @@ test "one day's late charges share a date, and a fall comes off the latest" {
     fund = new_sponsor("fund")
     ana = bill_with_late_charges(fund)
     skip_to("2027-07-11T08:00:00-05:00")
-    for course in ["C200", "C50"] {
-      expect bursar().put(ana.path("courses/{course}"), "").status() == 204
-    }
-
+    for course in ["C200", "C50"] { ana.add_by_bursar(course) }
     expect ana.late() == ["2027-07-10 100.00", "2027-08-09 900.00", "2027-08-10 250.00"]
 
     skip_to("2027-07-12T08:00:00-05:00")

@@ -4,7 +4,10 @@ import sql
 import server/scenarios
 import server/test_db
 import ./main
-import ./scenes { TestBill, bursar, new_bill, new_sponsor, new_term, test_keys, with_server }
+import ./scenes {
+  Account, Sponsorship, TestBill, bursar, new_bill, new_sponsor, new_term, test_keys, void_payment,
+  with_server,
+}
 
 with scenarios, Keys, keys.KeyChecks = test_keys()
 
@@ -15,6 +18,15 @@ fn set_up() {
   _ = ana.file(new_sponsor("fund"), `{"covers":["tuition"],"percent":50,"ceiling":600}`)
   ana.take_courses(["MAT", "FIS", "QUI"])
   expect ana.drop("QUI").status() == 204
+}
+
+// Student 1 and sponsor 2 in term 1, whether a scene or an older build added them.
+fn first_bill() -> TestBill {
+  TestBill { student: Account { id: 1, client: bursar() }, term: 1 }
+}
+
+fn first_fund() -> Sponsorship {
+  Sponsorship { sponsor: Account { id: 2, client: bursar() }, term: 1 }
 }
 
 fn expect_refused(rule: Str, write: Sql) {
@@ -185,10 +197,7 @@ test "the database refuses to put off an overdue debt, or to forget what fell du
         """,
     )
 
-    for course in ["MAT", "FIS"] {
-      expect bursar().delete("/students/1/terms/1/courses/{course}").status() == 204
-    }
-
+    for course in ["MAT", "FIS"] { first_bill().drop_by_bursar(course) }
     expect_refused("fell_due_at_is_final", "update installment set reduced_by = 0")
     expect_refused("fallen_due_is_kept", "delete from installment")
   })
@@ -230,7 +239,7 @@ test "the database refuses to refund what a payer hasn't overpaid" {
     )
     expect_refused("payment_is_kept", "delete from payment where kind = 'payment'")
 
-    expect bursar().post("/payments/{refunded}/void", "").status() == 204
+    expect void_payment(refunded).status() == 204
     expect_refused("payment_is_only_voided", "update payment set voided_at = null where net = 0")
   })
 }
@@ -250,7 +259,7 @@ test "the database refuses a gap in invoices, a wrong total, and any change to o
   with_server(() => {
     set_up()
     expect new_sponsor("mine").id == 3
-    expect bursar().post("/sponsors/2/terms/1/invoices", `{"due_on":"2027-03-20"}`).status() == 201
+    expect first_fund().issue().status() == 201
 
     expect_refused("previous_fkey", issuing(sponsor: "2", number: "3"))
     expect_refused("letter_id_fkey", issuing(sponsor: "3", number: "1"))
@@ -286,13 +295,9 @@ test "the database refuses parts that don't add up, leave their sponsor or take 
   with_server(() => {
     set_up()
     expect new_sponsor("mine").id == 3
-    other = `{"sponsor_id":2,"reference":"L-2","promise":{"covers":["lab"]}}`
-    expect bursar().post("/students/1/terms/1/letters", other).int_at("id") == 2
-    expect bursar().post("/sponsors/2/terms/1/invoices", `{"due_on":"2027-03-20"}`).status() == 201
-    expect bursar()
-        .post("/sponsors/2/terms/1/transfers", `{"amount":700,"reference":"T1"}`)
-        .status()
-      == 201
+    expect first_bill().file(first_fund().sponsor, `{"covers":["lab"]}`, "L-2").int_at("id") == 2
+    expect first_fund().issue().status() == 201
+    expect first_fund().transfer(700, "T1").status() == 201
 
     expect_refused("parts_add_up", transferring(sponsor: "2", amount: "1", "(1, 1.01)"))
     expect_refused("letter_id_fkey", transferring(sponsor: "3", amount: "1", "(1, 1)"))
@@ -311,13 +316,18 @@ test "the database refuses parts that don't add up, leave their sponsor or take 
     expect_refused("parts_add_up", "update transfer set voided_at = now()")
     expect_refused("transfer_is_only_voided", "update transfer set reference = 'T2'")
 
-    empty = `{"amount":0,"reference":"T0"}`
-    expect bursar().post("/sponsors/2/terms/1/transfers", empty).status() == 201
+    expect first_fund().transfer(0, "T0").status() == 201
     expect_refused("transfer_is_kept", "delete from transfer where amount = 0")
   })
 }
 
 // ## Rows from an older build
+
+// Returns an older build's migrations, which end just before the one that has these words.
+fn migrations_before(words: Str) -> [db.Step] {
+  at = Migrations.steps.find_where(step => step.statement().with_placeholders().contains(words))
+  Migrations.steps[..at else panic("no migration has those words")]
+}
 
 // She owes 100, all of it on the first of two dates.
 const old_bill: Sql = """
@@ -336,23 +346,22 @@ const old_bill: Sql = """
   """
 
 test "a past installment that an older build stored fell due at its present amount" {
-  old_steps = Migrations.steps[..23]
+  old_steps = migrations_before("add column reduced_by")
   test_db.run(main.main, old_steps, autostart: false, inserts: [old_bill], () => {
     scenarios.wait(32 * 24h)
     expect test_db.rows("select * from installment")[0].size == 4  // There's no `reduced_by` yet.
     scenarios.start([])  // It only listens once it has migrated.
     expect scenarios.becomes_true(1m, () => bursar().get("/terms").end is :status(200))
 
-    path = "/students/1/terms/1"
-    expect bursar().delete("{path}/courses/A").status() == 204
-    expect bursar().put("{path}/courses/B", "").status() == 204
-    expect scenes.listed(bursar().get("{path}/bill"), "installments", ["amount"])
-      == ["100.00", "700.00"]
+    ana = first_bill()
+    ana.drop_by_bursar("A")
+    ana.add_by_bursar("B")
+    expect ana.amounts() == "100.00 700.00"
   })
 }
 
 test "a bill that an older build changed today isn't taken back to yesterday" {
-  test_db.run(main.main, Migrations.steps[..23], inserts: [old_bill], () => {
+  test_db.run(main.main, migrations_before("add column reduced_by"), inserts: [old_bill], () => {
     expect scenarios.becomes_true(1m, () => bursar().get("/terms").end is :status(200))
     scenarios.move_clock(-242m)  // It's now 23:58 in Lima.
     expect scenes.move_date(1, "2027-03-31", "2027-02-28").status() == 400
@@ -388,12 +397,12 @@ const old_letter: Sql = """
   """
 
 test "a letter that an older build stored keeps its payments, and has nothing invoiced" {
-  test_db.run(main.main, Migrations.steps[..32], inserts: [old_letter], () => {
-    path = "/sponsors/2/terms/1"
-    expect bursar().get("{path}/balance").body == `{"billed":100.00,"invoiced":0.00,"paid":70.00}`
-    expect bursar().post("{path}/invoices", `{"due_on":"2027-03-20"}`).int_at("number") == 1
+  test_db.run(main.main, migrations_before("create table invoice"), inserts: [old_letter], () => {
+    fund = first_fund()
+    expect fund.balance() == `{"billed":100.00,"invoiced":0.00,"paid":70.00}`
+    expect fund.issue().int_at("number") == 1
     expect scenes.listed(bursar().get("/invoices"), "items", ["total", "unpaid"])
       == ["100.00 30.00"]
-    expect bursar().post("{path}/transfers", `{"amount":30,"reference":"P1"}`).status() == 409
+    expect fund.transfer(30, "P1").status() == 409
   })
 }

@@ -1,29 +1,14 @@
-import json
 import keys
 import tasks
 import server/db
 import server/scenarios
 import server/test_db
 import ./scenes {
-  Sponsorship, TestBill, bursar, listed, move_date, new_bill, new_sponsor, overdue_students, pay,
-  skip_to, term_json, test_keys, with_server,
+  Sponsorship, TestBill, bursar, listed, move_date, new_bill, new_sponsor, new_term,
+  overdue_students, pay, skip_to, test_keys, void_payment, with_server,
 }
 
 with scenarios, Keys, keys.KeyChecks = test_keys()
-
-// MAT costs 1,000, and FIS and QUI 800 each.
-fn new_term(
-  name: Str = "2027-I",
-  dates: [Str] = ["2027-03-31", "2027-04-30", "2027-05-31"],
-) -> Int {
-  id = bursar().post("/terms", term_json(name, due_dates: dates)).int_at("id")
-  for (code, price) in [("MAT", 1000), ("FIS", 800), ("QUI", 800)] {
-    body = json.object().put("title", code).put("tuition", price).finish()
-    expect bursar().put("/terms/{id}/courses/{code}", body).status() == 204
-  }
-
-  id
-}
 
 // Her installments are 333.34 on 03-31, and 333.33 on 04-30 and on 05-31.
 fn ana_with_calculus() -> TestBill {
@@ -32,12 +17,7 @@ fn ana_with_calculus() -> TestBill {
   ana
 }
 
-fn TestBill.add_by_bursar(self, code: Str) {
-  expect bursar().put(@path("courses/{code}"), "").status() == 204
-}
-
 fn TestBill.move(self, date: Str, to: Str) { expect move_date(@term, date, to).status() == 204 }
-fn TestBill.amounts(self) -> Text { listed(@show(), "installments", ["amount"]).join(" ") }
 fn TestBill.dates(self) -> Text { listed(@show(), "installments", ["due_on"]).join(" ") }
 
 fn TestBill.is_overdue(self) -> Bool {
@@ -189,8 +169,8 @@ test "no move hides an overdue debt, even one that's been paid or dropped for no
 
     payment = pay(ana.path("payments"), 1000).int_at("id")
     expect_stays(ana)
-    expect bursar().delete(ana.path("courses/MAT")).status() == 204
-    expect bursar().post("/payments/{payment}/void", "").status() == 204
+    ana.drop_by_bursar("MAT")
+    expect void_payment(payment).status() == 204
     expect_stays(ana)
 
     ana.add_by_bursar("MAT")
@@ -243,7 +223,7 @@ test "a date that has passed can be moved if it fell due at zero on all of its t
 
 test "dates with the wrong year can be mended after students have late installments" {
   with_server(() => {
-    ana = new_bill("ana", new_term(dates: ["2026-03-20", "2026-04-30"]))
+    ana = new_bill("ana", new_term(due_dates: ["2026-03-20", "2026-04-30"]))
     ana.take_courses(["MAT"])
     ana.move("2026-04-30", "2027-04-30")
     ana.move("2026-03-20", "2027-03-20")
@@ -258,7 +238,7 @@ test "dates with the wrong year can be mended after students have late installme
 
 test "a late installment on the new date becomes the term's" {
   with_server(() => {
-    ana = new_bill("ana", new_term(dates: ["2026-03-31"]))
+    ana = new_bill("ana", new_term(due_dates: ["2026-03-31"]))
     ana.take_courses(["MAT"])
     ana.move("2026-03-31", "2027-03-31")
     expect ana.installments() == ["2027-03-31 1000.00"]
@@ -271,7 +251,7 @@ test "a late installment on the new date becomes the term's" {
 
 test "mending a wrong year doesn't make a student overdue before the term's first date" {
   with_server(() => {
-    ana = new_bill("ana", new_term(dates: ["2026-04-10", "2026-04-30"]))
+    ana = new_bill("ana", new_term(due_dates: ["2026-04-10", "2026-04-30"]))
     ana.add_by_bursar("MAT")
     expect ana.last_two() == "2026-04-30 0.00, 2027-03-31 1000.00"
     ana.move("2026-04-30", "2027-04-30")
@@ -305,7 +285,7 @@ test "a late installment that's after all of the term's dates isn't brought forw
 
     ana.add_by_bursar("FIS")
     expect ana.last_two() == "2027-06-07 720.00, 2027-07-05 900.00"
-    expect bursar().delete(ana.path("courses/FIS")).status() == 204
+    ana.drop_by_bursar("FIS")
     expect ana.last_two() == "2027-06-07 0.00, 2027-07-05 900.00"
 
     ana.move("2027-06-07", "2027-07-10")

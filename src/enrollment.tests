@@ -2,7 +2,7 @@ import keys
 import tasks
 import server/scenarios { wait }
 import server/test_db
-import ./scenes { bursar, new_bill, new_sponsor, new_term, test_keys, with_server }
+import ./scenes { bursar, new_bill, new_sponsor, new_term, test_keys, with_server, withdraw }
 
 with scenarios, Keys, keys.KeyChecks = test_keys()
 
@@ -42,7 +42,7 @@ test "a scholarship pays before an employer, and a withdrawal passes its share o
     _ = ana.file(new_sponsor("mine", "employer"), `{"covers":["tuition"],"percent":60}`)
     grant = ana.file(new_sponsor("fund"), `{"covers":["tuition"],"percent":75}`).int_at("id")
     expect ana.ledger() == ["MAT tuition fund 750.00", "MAT tuition mine 250.00"]
-    _ = bursar().post("/letters/{grant}/withdrawal", "")
+    withdraw(grant)
     expect ana.ledger() == ["MAT tuition ana 400.00", "MAT tuition mine 600.00"]
   })
 }
@@ -55,7 +55,7 @@ test "changes close at midnight in Lima, except for the bursar" {
     wait(3m)
     expect ana.add("FIS").text_at("code") == "changes_closed"
     expect ana.drop("MAT").text_at("code") == "changes_closed"
-    expect bursar().delete(ana.path("courses/MAT")).status() == 204
+    ana.drop_by_bursar("MAT")
   })
 }
 
@@ -85,7 +85,7 @@ test "requests that change nothing don't let a student fill the database" {
 
     // She can still read her bill, nobody else is held up, and she has another change each minute.
     expect ana.show().status() == 200 and beto.add("MAT").status() == 204
-    expect bursar().put(ana.path("courses/FIS"), "").status() == 204
+    ana.add_by_bursar("FIS")
     wait(1m)
     expect ana.drop("MAT").status() == 204 and ana.drop("FIS").status() == 429
   })

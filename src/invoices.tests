@@ -3,7 +3,7 @@ import tasks
 import server/scenarios { TestClient }
 import ./scenes {
   Sponsorship, TestBill, Trio, bursar, listed, new_sponsor, new_term, pay, refund, skip_to,
-  test_keys, with_server, withdraw,
+  test_keys, void_payment, with_server, withdraw,
 }
 
 with scenarios, Keys, keys.KeyChecks = test_keys()
@@ -154,7 +154,7 @@ test "payments that come to less than zero settle nothing, and add nothing to an
     Trio { fund, ana, beto, carla } = Trio.invoiced()
     bounced = pay("/letters/3/payments", 900).int_at("id")
     expect refund("/letters/3/payments", 900).status() == 201
-    expect bursar().post("/payments/{bounced}/void", "").status() == 204
+    expect void_payment(bounced).status() == 204
     expect pay(ana.path("payments"), 5000).status() == 201
     expect beto.drop("FIS").status() == 204 and fund.issue().status() == 201
     carla.take_courses(["QUI"])

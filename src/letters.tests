@@ -1,6 +1,6 @@
 import keys
 import server/scenarios
-import ./scenes { bursar, new_bill, new_sponsor, new_term, test_keys, with_server }
+import ./scenes { new_bill, new_sponsor, new_term, test_keys, with_server }
 
 with scenarios, Keys, keys.KeyChecks = test_keys()
 
@@ -11,8 +11,8 @@ test "a letter can't be filed twice, unless it was withdrawn" {
     expect ana.file(fund, `{"covers":["lab"]}`).text_at("code") == "already_filed"
 
     expect fund.client.post("/letters/{id}/withdrawal", "").status() == 403
-    expect bursar().post("/letters/{id}/withdrawal", "").status() == 204
-    expect bursar().post("/letters/{id}/withdrawal", "").status() == 204
+    scenes.withdraw(id)
+    scenes.withdraw(id)
     expect ana.file(fund, `{"covers":["lab"]}`).status() == 201
   })
 }

@@ -3,9 +3,7 @@ import tasks
 import server/access_test { Customer }
 import server/request_search
 import server/scenarios
-import ./scenes {
-  TestBill, bursar, new_bill, new_sponsor, new_term, pay, refund, test_keys, with_server,
-}
+import ./scenes { bursar, new_bill, new_sponsor, new_term, pay, refund, test_keys, with_server }
 
 with scenarios, Keys, keys.KeyChecks = test_keys()
 

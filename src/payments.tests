@@ -4,7 +4,8 @@ import server/scenarios
 import ./money { Soles }
 import ./scenes {
   Sponsorship, Trio, bursar, listed, new_bill, new_open_term, new_sponsor, new_term,
-  overdue_students, pay, refund, skip_to, test_keys, with_server, withdraw,
+  overdue_students, pay, refund, skip_to, test_keys, void_payment, void_transfer, with_server,
+  withdraw,
 }
 
 with scenarios, Keys, keys.KeyChecks = test_keys()
@@ -58,9 +59,9 @@ test "a mistaken payment and its refund are voided, in either order" {
     path = ana.path("payments")
     (paid, refunded) = (pay(path, 100).int_at("id"), refund(path, 100).int_at("id"))
     expect refund(path, 100).text_at("code") == "already_recorded"
-    expect ana.student.client.post("/payments/{refunded}/void", "").status() == 403
+    expect void_payment(refunded, ana.student.client).status() == 403
     for id in each([refunded, paid, paid], [paid, paid, refunded]) {
-      expect bursar().post("/payments/{id}/void", "").status() == 204
+      expect void_payment(id).status() == 204
     }
 
     expect pay(path, 10).status() == 201
@@ -77,7 +78,7 @@ test "a student's check can bounce after part of it is refunded" {
     skip_to("2027-03-02T08:00:00-05:00")
     bounced = pay(path, 1000).int_at("id")
     expect ana.drop("C300").status() == 204 and refund(path, 300).status() == 201
-    expect bursar().post("/payments/{bounced}/void", "").status() == 204
+    expect void_payment(bounced).status() == 204
     expect ana.show().json_at("balance")
       == `{"billed":700.00,"paid":-300.00,"due":1000.00,"credit":0.00}`
     expect listed(ana.show(), "installments", ["amount", "unpaid", "is_overdue"])
@@ -100,11 +101,7 @@ test "a refund that races with a bounce is either refused or owed back" {
     bounced = pay(path, 100).int_at("id")
     refunding = each(0, 1)
     statuses = tasks.map_index(2, n => {
-      if n == refunding {
-        refund(path, 60).status()
-      } else {
-        bursar().post("/payments/{bounced}/void", "").status()
-      }
+      if n == refunding { refund(path, 60).status() } else { void_payment(bounced).status() }
     })
 
     expect statuses[1 - refunding] == 204
@@ -129,14 +126,14 @@ test "a sponsor's payment can bounce after it's refunded" {
     expect ana.drop("C600").status() == 204
     refunded = refund(path, 600).int_at("id")
 
-    expect bursar().post("/payments/{bounced}/void", "").status() == 204
+    expect void_payment(bounced).status() == 204
     expect letters_that_are("unpaid") == ["0.00 -600.00 600.00"]
     expect letters_that_are("unused").is_empty()
     expect ana.show().json_at("balance.due") == "0.00" and overdue_students(ana.term).is_empty()
 
     withdraw(letter)
     expect letters_that_are("withdrawn") == ["0.00 -600.00 600.00"]
-    expect bursar().post("/payments/{refunded}/void", "").status() == 204
+    expect void_payment(refunded).status() == 204
     expect letters_that_are("withdrawn") == ["0.00 0.00 0.00"]
   })
 }
@@ -183,7 +180,7 @@ fn after_a_bounce() -> Trio {
   trio.beto.take_courses(["MAT"])
   expect trio.fund.issue().status() == 201 and trio.fund.transfer(0, "T2").status() == 201
 
-  expect bursar().post("/transfers/{bounced}/void", "").status() == 204
+  expect void_transfer(bounced).status() == 204
   expect trio.beto.drop("MAT").status() == 204
   expect listed(bursar().get("/letters"), "items", ["balance.paid", "balance.credit"])
     == ["-1000.00 0.00", "1000.00 1000.00", "0.00 0.00"]

@@ -5,20 +5,20 @@ import server/scenarios
 import server/two_worlds
 import ./scenes {
   Account, Sponsorship, TestBill, bursar, new_bill, new_sponsor, new_term, pay, refund, test_keys,
-  with_server,
+  void_payment, void_transfer, with_server, withdraw,
 }
 
 with scenarios, Keys, keys.KeyChecks = test_keys()
 
-// `fund` sponsors both students, and `mine` only Ana. The last three are their letters' paths.
+// `fund` sponsors both students, and `mine` only Ana. The last three are their letters' ids.
 data Campus {
   ana: TestBill,
   beto: TestBill,
   fund: Account,
   mine: Account,
-  fund_for_ana: Text,
-  mine_for_ana: Text,
-  fund_for_beto: Text,
+  fund_for_ana: Int,
+  mine_for_ana: Int,
+  fund_for_beto: Int,
 }
 
 fn Campus.new() -> Campus {
@@ -37,9 +37,8 @@ fn Campus.new() -> Campus {
   }
 }
 
-fn file(bill: TestBill, sponsor: Account, percent: Int) -> Text {
-  id = bill.file(sponsor, "\{\"covers\":[\"tuition\"],\"percent\":{percent}}").int_at("id")
-  "/letters/{id}"
+fn file(bill: TestBill, sponsor: Account, percent: Int) -> Int {
+  bill.file(sponsor, "\{\"covers\":[\"tuition\"],\"percent\":{percent}}").int_at("id")
 }
 
 // Gives every payer new entries and a new payment, and each sponsor an invoice and two transfers.
@@ -55,7 +54,7 @@ fn Campus.go_on(self) {
     for reference in ["T1", "T2"] { expect sponsorship.transfer(5, reference).status() == 201 }
   }
 
-  letters = [@fund_for_ana, @mine_for_ana, @fund_for_beto].map(letter => "{letter}/payments")
+  letters = [@fund_for_ana, @mine_for_ana, @fund_for_beto].map(id => "/letters/{id}/payments")
   for path in letters + [@ana.path("payments"), @beto.path("payments")] {
     expect pay(path, 10, "later").status() == 201
   }
@@ -64,7 +63,7 @@ fn Campus.go_on(self) {
 // Pays too much, has some refunded, and has another payment voided.
 fn move_money(path: Str) -> scenarios.Reply {
   expect pay(path, 5000).status() == 201 and refund(path, 1).status() == 201
-  bursar().post("/payments/{pay(path, 2, "mistake").int_at("id")}/void", "")
+  void_payment(pay(path, 2, "mistake").int_at("id"))
 }
 
 // Each made-up write is followed by every read, which for these is more than a test has room for.
@@ -114,8 +113,8 @@ test "nobody else can tell what a sponsor has paid" {
         mine = Sponsorship { sponsor: campus.mine, term: campus.ana.term }
         expect mine.issue().status() == 201
         bounced = mine.transfer(300, "T1").int_at("id")
-        expect bursar().post("/transfers/{bounced}/void", "").status() == 204
-        move_money("{campus.mine_for_ana}/payments")
+        expect void_transfer(bounced).status() == 204
+        move_money("/letters/{campus.mine_for_ana}/payments")
       },
     )
   })
@@ -131,7 +130,7 @@ test "only a student's own sponsors can tell that their courses or letters chang
       () => {
         beto.take_courses(["QUI"])
         expect beto.drop("MAT").status() == 204
-        expect bursar().post("{campus.fund_for_beto}/withdrawal", "").status() == 204
+        withdraw(campus.fund_for_beto)
         _ = file(beto, campus.fund, percent: 75)
         bursar().put("/students/{beto.student.id}/earlier-attempts", `{"courses":["FIS"]}`)
       },

@@ -32,10 +32,21 @@ pub fn with_token(name: Str, token: Str) -> TestClient {
 
 pub fn bursar() -> TestClient { with_token("bursar", bursar_token) }
 
+// Returns these fields of each item in one of a reply's lists, joined by spaces.
+pub fn listed(reply: Reply, list: Str, fields: [Str]) -> List<Text> {
+  List.filled_by(reply.int_at("{list}.size"), at => {
+    fields.map(field => reply.json_at("{list}.{at}.{field}").replace(`"`, "")).join(" ")
+  })
+}
+
+// ## Accounts and terms
+
+const usual_due_dates: [Str] = ["2027-03-31", "2027-04-30", "2027-05-31"]
+
 pub fn term_json(
   name: Str = "2027-I",
   starts_on: Str = "2027-03-15",
-  due_dates: [Str] = ["2027-03-31", "2027-04-30", "2027-05-31"],
+  due_dates: [Str] = usual_due_dates,
 ) -> Text {
   json.object()
     .put("name", name)
@@ -62,8 +73,12 @@ pub fn new_sponsor(name: Str, kind: Str = "scholarship") -> Account {
 }
 
 // Returns the id of a term that offers three courses. Only QUI has more than one line.
-pub fn new_term(name: Str = "2027-I", starts_on: Str = "2027-03-15") -> Int {
-  id = bursar().post("/terms", term_json(name, starts_on)).int_at("id")
+pub fn new_term(
+  name: Str = "2027-I",
+  starts_on: Str = "2027-03-15",
+  due_dates: [Str] = usual_due_dates,
+) -> Int {
+  id = bursar().post("/terms", term_json(name, starts_on, due_dates)).int_at("id")
   for (code, body) in [
     ("MAT", `{"title":"Cálculo","tuition":1000}`),
     ("FIS", `{"title":"Física","tuition":800}`),
@@ -96,6 +111,8 @@ pub fn overdue_students(term: Int) -> List<Text> {
   listed(bursar().get("/terms/{term}/bills?is_overdue=true"), "items", ["name"])
 }
 
+// ## Letters and bills
+
 pub fn withdraw(letter: Int) {
   expect bursar().post("/letters/{letter}/withdrawal", "").status() == 204
 }
@@ -126,6 +143,15 @@ pub fn TestBill.take_courses(self, codes: [Str]) {
   for code in codes { expect @add(code).status() == 204 }
 }
 
+// The bursar can do these after the last day for changes.
+pub fn TestBill.add_by_bursar(self, code: Str) {
+  expect bursar().put(@path("courses/{code}"), "").status() == 204
+}
+
+pub fn TestBill.drop_by_bursar(self, code: Str) {
+  expect bursar().delete(@path("courses/{code}")).status() == 204
+}
+
 // Returns every share that isn't zero, straight from the database, as "MAT tuition fund 700.00".
 pub fn TestBill.ledger(self) -> List<Text> {
   test_db.rows("""
@@ -149,12 +175,9 @@ pub fn TestBill.installments(self) -> List<Text> {
   listed(@show(), "installments", ["due_on", "amount"])
 }
 
-// Returns these fields of each item in one of a reply's lists, joined by spaces.
-pub fn listed(reply: Reply, list: Str, fields: [Str]) -> List<Text> {
-  List.filled_by(reply.int_at("{list}.size"), at => {
-    fields.map(field => reply.json_at("{list}.{at}.{field}").replace(`"`, "")).join(" ")
-  })
-}
+pub fn TestBill.amounts(self) -> Text { listed(@show(), "installments", ["amount"]).join(" ") }
+
+// ## Payments
 
 fn post_payment(path: Str, kind: Str, amount: Soles, reference: Str) -> Reply {
   bursar().post(
@@ -169,6 +192,10 @@ pub fn pay(path: Str, amount: Soles, reference: Str = "P1") -> Reply {
 
 pub fn refund(path: Str, amount: Soles, reference: Str = "R1") -> Reply {
   post_payment(path, "refund", amount, reference)
+}
+
+pub fn void_payment(id: Int, client: TestClient = bursar()) -> Reply {
+  client.post("/payments/{id}/void", "")
 }
 
 // ## Invoices and transfers
@@ -205,6 +232,10 @@ pub fn Sponsorship.balance(self) -> Text { @sponsor.client.get(@path("balance"))
 pub fn Sponsorship.transfer(self, amount: Soles, reference: Str) -> Reply {
   body = json.object().put("amount", amount).put("reference", reference).finish()
   bursar().post(@path("transfers"), body)
+}
+
+pub fn void_transfer(id: Int, client: TestClient = bursar()) -> Reply {
+  client.post("/transfers/{id}/void", "")
 }
 
 // One sponsor has letters A for Ana, B for Beto and C for Carla, whose ids are 1, 2 and 3.

@@ -5,7 +5,10 @@ import keys
 import server/scenarios
 import ./model { Subject }
 import ./money { Soles }
-import ./scenes { TestBill, Trio, bursar, listed, pay, refund, test_keys, with_server, withdraw }
+import ./scenes {
+  TestBill, Trio, bursar, listed, pay, refund, test_keys, void_payment, void_transfer, with_server,
+  withdraw,
+}
 
 with scenarios, Keys, keys.KeyChecks = test_keys()
 
@@ -18,7 +21,7 @@ data Letter { student: Student, is_withdrawn: Bool = false }
 data Line { letter: Int, subject: Subject, amount: Soles }
 
 // A payment, a refund or a transfer, with what it adds to each letter.
-data Money { void_path: Text, amounts: Map<Int, Soles>, is_void: Bool = false }
+data Money { id: Int, is_transfer: Bool, amounts: Map<Int, Soles>, is_void: Bool = false }
 
 data Books {
   letters: List<Letter>,
@@ -152,7 +155,9 @@ fn World.act(edit self, action: Action) {
     :refund_credit(number) => @refund_credit(Int(number) % @books.letters.size)
     :void(number) => if not @books.money.is_empty() {
       at = Int(number) % @books.money.size
-      expect bursar().post(@books.money[at].void_path, "").status() == 204
+      Money { id, is_transfer, .. } = @books.money[at]
+      reply = if is_transfer { void_transfer(id) } else { void_payment(id) }
+      expect reply.status() == 204
       @books.money[at].is_void = true
     }
   }
@@ -189,14 +194,14 @@ fn World.issue(edit self) {
 
 fn World.transfer(edit self, amount: Soles) {
   id = @trio.fund.transfer(amount, "T{@books.money.size}").int_at("id")
-  @books.money.push(Money { void_path: "/transfers/{id}/void", amounts: @books.split(amount) })
+  @books.money.push(Money { id, is_transfer: true, amounts: @books.split(amount) })
 }
 
 fn World.pay_or_refund(edit self, letter: Int, amount: Soles) {
   (path, reference) = ("/letters/{letter + 1}/payments", "P{@books.money.size}")
   reply = if amount > 0 { pay(path, amount, reference) } else { refund(path, -amount, reference) }
-  void_path = "/payments/{reply.int_at("id")}/void"
-  @books.money.push(Money { void_path, amounts: Map.of_pairs([(letter, amount)]) })
+  id = reply.int_at("id")
+  @books.money.push(Money { id, is_transfer: false, amounts: Map.of_pairs([(letter, amount)]) })
 }
 
 // Refunds all that it can, once a céntimo more has been refused.

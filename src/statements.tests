@@ -1,8 +1,8 @@
 import keys
 import server/scenarios
 import ./scenes {
-  Trio, bursar, listed, new_bill, new_sponsor, new_term, pay, refund, test_keys, with_server,
-  withdraw,
+  Trio, bursar, listed, new_bill, new_sponsor, new_term, pay, refund, test_keys, void_payment,
+  with_server, withdraw,
 }
 
 with scenarios, Keys, keys.KeyChecks = test_keys()
@@ -24,7 +24,7 @@ test "an invoice follows a drop, and what was paid counts toward the next course
     expect listed(fund.client.get("/letters/{id}/history"), "items", ["reason", "course", "amount"])
       == ["added MAT 900.00", "dropped MAT -900.00", "reworked FIS 800.00"]
 
-    _ = bursar().post("/letters/{id}/withdrawal", "")
+    withdraw(id)
     withdrawn = fund.client.get("/letters/{id}/invoice")
     expect withdrawn.int_at("lines.size") == 0 and withdrawn.json_at("balance.credit") == "900.00"
     expect not withdrawn.contains("ceiling_left")
@@ -87,7 +87,7 @@ test "the bursar sees which promises are unused, unpaid or withdrawn" {
     ] {
       id = ana.file(fund, `{"covers":["tuition"],"percent":10}`, reference).int_at("id")
       _ = pay("/letters/{id}/payments", paid)
-      if reference == "gone" { _ = bursar().post("/letters/{id}/withdrawal", "") }
+      if reference == "gone" { withdraw(id) }
     }
 
     expect references("status=unused") == "idle" and references("status=unpaid") == "short"
@@ -110,7 +110,7 @@ test "a withdrawn letter is listed as unpaid too, while it has anything due" {
     bounced = pay(path, 1000).int_at("id")
     for letter in [1, 2] { withdraw(letter) }
     expect refund(path, 1000).status() == 201
-    expect bursar().post("/payments/{bounced}/void", "").status() == 204
+    expect void_payment(bounced).status() == 204
 
     reader = each(bursar(), trio.fund.sponsor.client)
     fields: [Str] = ["reference", "status", "balance.due"]

@@ -18,7 +18,7 @@ import ./statements
 pub fn add_routes(edit router: http.Router<Text>) {
   router.change("POST /sponsors/:sponsor/terms/:term/transfers", record)
   router.query("GET /sponsors/:sponsor/terms/:term/transfers", list_transfers)
-  router.change("POST /transfers/:id/void", void_transfer)
+  router.change("POST /transfers/:id/void", void)
 }
 
 // ## Recording
@@ -160,7 +160,7 @@ fn list_transfers(
 }
 
 // Refunds and later transfers stand, so a letter may then have paid less than zero.
-fn void_transfer(bursar: Bursar, edit tx: Tx, id: Int) {
+fn void(bursar: Bursar, edit tx: Tx, id: Int) {
   sponsor_id = error.found(
     tx.one<Int>("select sponsor_id from {access.all_transfers(bursar)} where id = {id}")
   )

@@ -4,7 +4,7 @@ import server/scenarios
 import ./money { Soles }
 import ./scenes {
   Sponsorship, TestBill, Trio, bursar, listed, new_sponsor, new_term, pay, refund, test_keys,
-  with_server, withdraw,
+  void_payment, void_transfer, with_server, withdraw,
 }
 
 with scenarios, Keys, keys.KeyChecks = test_keys()
@@ -143,7 +143,7 @@ test "only the bursar records a transfer, and its reference can't be a payment's
 
     mistake = pay("/letters/3/payments", 5, "T1").int_at("id")
     expect fund.transfer(1, "T1").text_at("code") == "already_recorded"
-    expect bursar().post("/payments/{mistake}/void", "").status() == 204
+    expect void_payment(mistake).status() == 204
     expect pay(ana.path("payments"), 5, "T1").status() == 201
     expect fund.transfer(2000, "T1").status() == 201
     expect refund("/letters/1/payments", 200, "T1").status() == 201
@@ -167,17 +167,15 @@ test "one part may be more than any request could name" {
 
 // ## Listing and voiding
 
-fn void(id: Int) -> Int { bursar().post("/transfers/{id}/void", "").status() }
-
 test "a transfer is voided whole, even after its money has been moved" {
   with_server(() => {
     fund = pay_two_invoices().fund
     part = bursar().get("/letters/3/invoice").int_at("payments.0.id")
-    expect bursar().post("/payments/{part}/void", "").status() == 409
-    expect fund.sponsor.client.post("/transfers/1/void", "").status() == 403
+    expect void_payment(part).status() == 409
+    expect void_transfer(1, fund.sponsor.client).status() == 403
 
     first = bursar().get(fund.path("transfers")).int_at("items.0.id")
-    expect void(first) == 204 and void(first) == 204 and void(99) == 404
+    expect [first, first, 99].map(id => void_transfer(id).status()) == [204, 204, 404]
     expect letters_of(fund, ["balance.paid"]) == ["-1000.00", "0.00", "1600.00"]
     expect fund.unpaid() == ["1200.00", "600.00"]
     expect parts_of(fund, 1800, "T1") == ["A 1000.00", "B 800.00"]
@@ -191,7 +189,8 @@ test "a refund of a voided transfer is owed back, even on a letter that was neve
     beto.take_courses(["FIS"])
     expect fund.issue().status() == 201
     bounced = fund.transfer(900, "T1").int_at("id")
-    expect refund("/letters/1/payments", 100).status() == 201 and void(bounced) == 204
+    expect refund("/letters/1/payments", 100).status() == 201
+    expect void_transfer(bounced).status() == 204
     expect pay("/letters/2/payments", 1, "T1").status() == 201
     expect parts_of(fund, 800, "T2") == ["A 100.00", "B 700.00"]
   })
@@ -201,7 +200,7 @@ test "a sponsor's list has its own transfers in the term, and no ids" {
   with_server(() => {
     Trio { fund, ana, .. } = Trio.invoiced()
     ids = [fund.transfer(10, "T1"), fund.transfer(0, "T2")].map(reply => reply.int_at("id"))
-    expect void(ids[0]) == 204
+    expect void_transfer(ids[0]).status() == 204
     expect listed(bursar().get(fund.path("transfers")), "items", ["id", "amount", "reference"])
       == ["{ids[0]} 10.00 T1", "{ids[1]} 0.00 T2"]
 
