@@ -1,6 +1,8 @@
 import keys
 import server/scenarios
-import ./scenes { new_sponsor, new_student, bursar, test_keys, with_server, with_token }
+import ./scenes {
+  bursar, new_bill, new_sponsor, new_student, new_term, test_keys, with_server, with_token,
+}
 
 with scenarios, Keys, keys.KeyChecks = test_keys()
 
@@ -14,6 +16,21 @@ test "only the bursar hands out tokens, and a new token ends the last one" {
     expect bursar().post("/accounts/99/token", "").status() == 404
     expect bursar().post("/accounts/{ana.id}/token", "").status() == 201
     expect ana.client.get("/students").status() == 401
+  })
+}
+
+test "a token that's asked for again under the same key is a new one" {
+  with_server(() => {
+    ana = new_bill("ana", new_term())
+    keyed = bursar().with_header("idempotency-key", "token")
+    statuses = List
+      .filled_by(2, _ => keyed.post("/accounts/{ana.student.id}/token", ""))
+      .map(reply => {
+        expect reply.status() == 201
+        with_token("ana", reply.text_at("token")).get(ana.path("bill")).status()
+      })
+
+    expect statuses == [401, 200]
   })
 }
 

@@ -1,6 +1,8 @@
 import keys
 import server/scenarios
-import ./scenes { TestBill, bursar, new_bill, new_sponsor, new_term, test_keys, with_server }
+import ./scenes {
+  TestBill, bursar, new_bill, new_sponsor, new_term, set_tuition, test_keys, with_server,
+}
 
 with scenarios, Keys, keys.KeyChecks = test_keys()
 
@@ -34,6 +36,24 @@ test "a course that's dropped and added again is still a first attempt" {
     _ = ana.drop("MAT")
     ana.take_courses(["MAT"])
     expect ana.ledger() == ["MAT tuition fund 1000.00"]
+  })
+}
+
+test "a free course opens no bill, and still counts as an attempt" {
+  with_server(() => {
+    free = new_bill("ana", new_term())
+    set_tuition(free.term, "MAT", 0)
+    free.add_by_bursar("MAT")
+    expect free.show().int_at("lines.size") == 0
+    expect bursar().get("/terms/{free.term}/bills").int_at("items.size") == 0
+
+    later = TestBill { ..free, term: new_term("2027-II", starts_on: "2027-08-16") }
+    expect later.file(new_sponsor("fund"), first_attempts).status() == 201
+    later.add_by_bursar("MAT")
+    expect later.ledger() == ["MAT tuition ana 1000.00"]
+
+    free.drop_by_bursar("MAT")
+    expect later.ledger() == ["MAT tuition fund 1000.00"]
   })
 }
 

@@ -1,7 +1,7 @@
 import keys
 import server/scenarios
 import ./scenes {
-  Account, TestBill, bursar, listed, new_bill, new_open_term, new_sponsor, new_term,
+  Account, TestBill, Trio, bursar, listed, new_bill, new_open_term, new_sponsor, new_term,
   overdue_students, skip_to, test_keys, with_server, withdraw,
 }
 
@@ -182,6 +182,21 @@ fn TestBill.late(self) -> List<Text> {
   all = @installments()
   expect all[..3] == ["2027-03-31 0.00", "2027-04-30 0.00", "2027-05-31 0.00"]
   copy all[3..]
+}
+
+test "what a withdrawal leaves on the last due date is due that day, and a day later in 30" {
+  with_server(() => {
+    Trio { fund, ana, beto, .. } = Trio.new()
+    for bill in [ana, beto] { bill.add_by_bursar("MAT") }
+    skip_to("2027-05-31T20:00:00-05:00")
+    withdraw(1)
+    skip_to("2027-06-01T08:00:00-05:00")
+    withdraw(2)
+
+    expect ana.amounts() == "0.00 0.00 1000.00"
+    expect beto.late() == ["2027-07-01 1000.00"]
+    expect overdue_students(fund.term) == ["ana"]
+  })
 }
 
 test "a second late charge gets its own 30 days" {

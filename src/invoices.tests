@@ -2,8 +2,8 @@ import keys
 import tasks
 import server/scenarios { TestClient }
 import ./scenes {
-  Sponsorship, TestBill, Trio, bursar, listed, new_sponsor, new_term, pay, refund, skip_to,
-  test_keys, void_payment, with_server, withdraw,
+  Sponsorship, TestBill, Trio, bursar, listed, new_sponsor, new_term, pay, refund, set_tuition,
+  skip_to, test_keys, void_payment, with_server, withdraw,
 }
 
 with scenarios, Keys, keys.KeyChecks = test_keys()
@@ -49,6 +49,24 @@ test "a later invoice bills the differences, a withdrawn letter's too, and the f
     expect fund.issue().int_at("number") == 2
     expect fund.lines(2) == ["A MAT -1000.00", "B FIS -800.00", "C MAT 1000.00", "C QUI 600.00"]
     expect fund.lines(1) == ["A MAT 1000.00", "B FIS 800.00"]
+  })
+}
+
+test "a new price is only invoiced once the course is added again, and then as the difference" {
+  with_server(() => {
+    Trio { fund, ana, .. } = Trio.new()
+    ana.add_by_bursar("MAT")
+    expect fund.issue().int_at("number") == 1
+    set_tuition(fund.term, "MAT", 1200)
+    refused = fund.issue()
+    expect refused.status() == 409 and refused.text_at("code") == "nothing_to_invoice"
+
+    ana.drop_by_bursar("MAT")
+    ana.add_by_bursar("MAT")
+    expect fund.issue().int_at("number") == 2
+    expect fund.lines(2) == ["A MAT 200.00"] and fund.lines(1) == ["A MAT 1000.00"]
+    expect listed(bursar().get("/letters/1/invoice"), "lines", ["price", "amount"])
+      == ["1200.00 1200.00"]
   })
 }
 
@@ -146,6 +164,25 @@ test "a drop leaves an invoice as it is, until a credit note settles part of it"
     expect fund.issue().int_at("number") == 2
     expect listed(bursar().get("/invoices"), "items", ["total", "unpaid"])
       == ["1800.00 1000.00", "-800.00 0.00"]
+  })
+}
+
+test "a refund makes a paid invoice overdue until the credit note is issued" {
+  with_server(() => {
+    Trio { fund, ana, .. } = Trio.new()
+    fields: [Str] = ["total", "unpaid", "is_overdue"]
+    ana.add_by_bursar("MAT")
+    expect fund.issue("2027-03-20").status() == 201 and fund.transfer(1000, "T1").status() == 201
+
+    skip_to("2027-03-21T08:00:00-05:00")
+    ana.drop_by_bursar("MAT")
+    expect fund.unpaid() == ["0.00"]
+    expect refund("/letters/1/payments", 1000).status() == 201
+    expect listed(bursar().get("/invoices"), "items", fields) == ["1000.00 1000.00 true"]
+
+    expect fund.issue("2027-03-21").int_at("number") == 2
+    expect listed(bursar().get("/invoices"), "items", fields)
+      == ["1000.00 0.00 false", "-1000.00 0.00 false"]
   })
 }
 

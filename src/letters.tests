@@ -1,6 +1,6 @@
 import keys
 import server/scenarios
-import ./scenes { new_bill, new_sponsor, new_term, test_keys, with_server }
+import ./scenes { new_bill, new_sponsor, new_term, set_tuition, test_keys, with_server }
 
 with scenarios, Keys, keys.KeyChecks = test_keys()
 
@@ -34,6 +34,18 @@ test "a letter whose terms are unclear is refused" {
     }
 
     expect ana.file(ana.student, `{"covers":["lab"]}`).text_at("field") == "sponsor_id"
+  })
+}
+
+test "a letter may name courses that aren't in the catalog, and a mistyped one excludes nothing" {
+  with_server(() => {
+    ana = new_bill("ana", new_term())
+    promise = `{"covers":["tuition"],"except_courses":["ART","MTA"]}`
+    expect ana.file(new_sponsor("fund"), promise).status() == 201
+
+    set_tuition(ana.term, "ART", 300)
+    for code in ["ART", "MAT"] { ana.add_by_bursar(code) }
+    expect ana.ledger() == ["ART tuition ana 300.00", "MAT tuition fund 1000.00"]
   })
 }
 

@@ -90,15 +90,17 @@ pub fn new_term(
   id
 }
 
+// Adds a course that has only tuition, or changes one to that.
+pub fn set_tuition(term: Int, code: Str, price: Soles) {
+  body = json.object().put("title", "Curso").put("tuition", price).finish()
+  expect bursar().put("/terms/{term}/courses/{code}", body).status() == 204
+}
+
 // Returns the id of a term in which students may make changes until after its first due date. Its
 // courses have only tuition, and each is named for the whole soles in its price, as C450 is.
 pub fn new_open_term(prices: [Soles]) -> Int {
   id = bursar().post("/terms", term_json().replace("2027-03-07", "2027-04-07")).int_at("id")
-  for price in prices {
-    body = json.object().put("title", "Curso").put("tuition", price).finish()
-    expect bursar().put("/terms/{id}/courses/C{price.units / 100}", body).status() == 204
-  }
-
+  for price in prices { set_tuition(id, "C{price.units / 100}", price) }
   id
 }
 

@@ -3,8 +3,8 @@ import tasks
 import server/scenarios
 import ./money { Soles }
 import ./scenes {
-  Sponsorship, TestBill, Trio, bursar, listed, new_sponsor, new_term, pay, refund, test_keys,
-  void_payment, void_transfer, with_server, withdraw,
+  Sponsorship, TestBill, Trio, bursar, listed, new_sponsor, new_term, pay, refund, set_tuition,
+  test_keys, void_payment, void_transfer, with_server, withdraw,
 }
 
 with scenarios, Keys, keys.KeyChecks = test_keys()
@@ -150,12 +150,24 @@ test "only the bursar records a transfer, and its reference can't be a payment's
   })
 }
 
+test "references that differ only in case are different" {
+  with_server(() => {
+    Trio { fund, ana, .. } = Trio.new()
+    ana.add_by_bursar("MAT")
+    expect fund.issue().status() == 201
+    expect fund.transfer(600, "OP1").status() == 201 and fund.transfer(600, "op1").status() == 201
+    again = fund.transfer(600, "OP1")
+    expect again.status() == 409 and again.text_at("code") == "already_recorded"
+    expect letters_of(fund, ["status", "balance.paid", "balance.credit"])[0]
+      == "paid 1200.00 200.00"
+  })
+}
+
 test "one part may be more than any request could name" {
   with_server(() => {
     Trio { fund, ana, .. } = Trio.new()
-    price = `{"title":"Caro","tuition":1000000000}`
     for n in 0..11 {
-      expect bursar().put("/terms/{fund.term}/courses/C{n}", price).status() == 204
+      set_tuition(fund.term, "C{n}", 1_000_000_000)
       ana.take_courses(["C{n}"])
       expect pay("/letters/2/payments", 1_000_000_000, "P{n}").status() == 201
     }
