@@ -298,7 +298,7 @@ pub fn LockedDates.installments(self) -> sql.Writable<Installments, sql.Everyone
   Installments.rows().restrict_to("term_id = {@term_id}")
 }
 
-// ## Statements, invoices and transfers
+// ## A sponsor's rows
 
 pub type Invoices {}
 Invoices is tables.Shared { name = "invoice" }
@@ -316,63 +316,63 @@ Transfers is tables.Shared {
 pub fn all_invoice_lines(_: Bursar) -> sql.Rows<InvoiceLines> { InvoiceLines.rows().read_only() }
 pub fn all_transfers(_: Bursar) -> sql.Rows<Transfers> { Transfers.rows().read_only() }
 
-// A sponsor, who reads its own letters and the rows that they lead to, or the bursar, who has no
-// `sponsor_id` and reads everyone's.
-pub check InvoiceReader { pub readonly sponsor_id: Int? }
+// Reads sponsors' letters, invoices and transfers, and the rows that those lead to. It's a sponsor,
+// who reads its own, or the bursar, who has no `sponsor_id` and reads everyone's.
+pub check SponsorReader { pub readonly sponsor_id: Int? }
 
-pub InvoiceReader is verbs.Caller<Text> {
+pub SponsorReader is verbs.Caller<Text> {
   checks = ["a sponsor or the bursar"]
   may_write = false
-  fn admit(take by: SignedIn<Text>, _given: (), edit _tx: verbs.NoDatabase) -> InvoiceReader {
-    if by.role == Int(Role.bursar) { return InvoiceReader { sponsor_id: none } }
+  fn admit(take by: SignedIn<Text>, _given: (), edit _tx: verbs.NoDatabase) -> SponsorReader {
+    if by.role == Int(Role.bursar) { return SponsorReader { sponsor_id: none } }
     if by.role != Int(Role.sponsor) { fail error.forbidden() }
     sponsor_id = by.id.to_int() else panic("sign_in gives a sponsor its account's id")
-    InvoiceReader { sponsor_id }
+    SponsorReader { sponsor_id }
   }
 }
 
-pub fn InvoiceReader.is_bursar(self) -> Bool { @sponsor_id is none }
+pub fn SponsorReader.is_bursar(self) -> Bool { @sponsor_id is none }
 
-pub fn InvoiceReader.sponsors(self) -> sql.Rows<Sponsors> {
+pub fn SponsorReader.sponsors(self) -> sql.Rows<Sponsors> {
   id = @sponsor_id else return Sponsors.rows().read_only()
   Sponsors.rows().where("id = {id}").read_only()
 }
 
-pub fn InvoiceReader.letters(self) -> sql.Rows<Letters> {
+pub fn SponsorReader.letters(self) -> sql.Rows<Letters> {
   id = @sponsor_id else return Letters.rows().read_only()
   Letters.rows().where("sponsor_id = {id}").read_only()
 }
 
-pub fn InvoiceReader.payments(self) -> sql.Rows<Payments> {
+pub fn SponsorReader.payments(self) -> sql.Rows<Payments> {
   Payments.rows().where("letter_id in (select letter.id from {@letters()})").read_only()
 }
 
-pub fn InvoiceReader.entries(self) -> sql.Rows<Entries> {
+pub fn SponsorReader.entries(self) -> sql.Rows<Entries> {
   Entries.rows().where("letter_id in (select letter.id from {@letters()})").read_only()
 }
 
 // These two are for one letter, or Postgres would first gather those of all the reader's letters.
-pub fn InvoiceReader.charges(self, letter_id: Int) -> sql.Rows<Charges> {
+pub fn SponsorReader.charges(self, letter_id: Int) -> sql.Rows<Charges> {
   entries = @entries().where("letter_id = {letter_id}")
   Charges.rows().where("id in (select entry.charge_id from {entries})").read_only()
 }
 
-pub fn InvoiceReader.enrollments(self, letter_id: Int) -> sql.Rows<Enrollments> {
+pub fn SponsorReader.enrollments(self, letter_id: Int) -> sql.Rows<Enrollments> {
   charges = @charges(letter_id)
   Enrollments.rows().where("id in (select charge.enrollment_id from {charges})").read_only()
 }
 
-pub fn InvoiceReader.invoices(self) -> sql.Rows<Invoices> {
+pub fn SponsorReader.invoices(self) -> sql.Rows<Invoices> {
   id = @sponsor_id else return Invoices.rows().read_only()
   Invoices.rows().where("sponsor_id = {id}").read_only()
 }
 
-pub fn InvoiceReader.invoice_lines(self) -> sql.Rows<InvoiceLines> {
+pub fn SponsorReader.invoice_lines(self) -> sql.Rows<InvoiceLines> {
   id = @sponsor_id else return InvoiceLines.rows().read_only()
   InvoiceLines.rows().where("sponsor_id = {id}").read_only()
 }
 
-pub fn InvoiceReader.transfers(self) -> sql.Rows<Transfers> {
+pub fn SponsorReader.transfers(self) -> sql.Rows<Transfers> {
   id = @sponsor_id else return Transfers.rows().read_only()
   Transfers.rows().where("sponsor_id = {id}").read_only()
 }
@@ -398,7 +398,7 @@ pub data NamedLetter is Json, Row {
 
 pub data TotaledLetter is Row { letter: NamedLetter, billed: Soles, invoiced: Soles, paid: Soles }
 
-pub fn InvoiceReader.totaled_letters(self) -> sql.Rows<TotaledLetter> {
+pub fn SponsorReader.totaled_letters(self) -> sql.Rows<TotaledLetter> {
   """
     select letter.*, sponsor.name as sponsor, student.code as student_code, student.name as student,
       billed, invoiced, paid
@@ -420,7 +420,7 @@ pub fn InvoiceReader.totaled_letters(self) -> sql.Rows<TotaledLetter> {
 pub data PaidOnLetter is Row { sponsor_id: Int, term_id: Int, paid: Soles }
 
 // This is quicker, where the other totals aren't needed.
-pub fn InvoiceReader.paid_on_letters(self) -> sql.Rows<PaidOnLetter> {
+pub fn SponsorReader.paid_on_letters(self) -> sql.Rows<PaidOnLetter> {
   """
     select letter.sponsor_id, letter.term_id, paid from {@letters()}
       cross join lateral (
@@ -440,7 +440,7 @@ pub fn lock_sponsor(edit tx: Tx, _: Bursar, id: Int) -> LockedSponsor {
   LockedSponsor { id }
 }
 
-pub fn LockedSponsor.reader(self) -> InvoiceReader { InvoiceReader { sponsor_id: @id } }
+pub fn LockedSponsor.reader(self) -> SponsorReader { SponsorReader { sponsor_id: @id } }
 
 pub fn LockedSponsor.invoices(self) -> sql.Writable<Invoices, sql.Everyone> {
   Invoices.rows().restrict_to("sponsor_id = {@id}")

@@ -363,7 +363,7 @@ fn World.move_date(edit self, term: Term, at: Int, target: Target) {
 fn World.expect_agrees(self, term: Term) {
   (bill, expected, today) = (@bills[Int(term)], @models[Int(term)], @today())
   shown = bill.show()
-  invoiced = expect_lines(shown, expected)
+  lines_by_letter = expect_lines(shown, expected)
   expect_account(shown, expected, payer: none)
   expect listed(shown, "installments", ["due_on", "amount", "unpaid", "is_overdue"])
     == List.filled_by(expected.installments.size, at => {
@@ -388,10 +388,10 @@ fn World.expect_agrees(self, term: Term) {
 
   for letter in expected.letters {
     sponsor = @sponsors[Int(letter.sponsor)].client
-    invoice = sponsor.get("/letters/{letter.id}/invoice")
-    expect_account(invoice, expected, letter.id)
-    expect listed(invoice, "lines", ["course", "kind", "price", "amount"])
-      == (invoiced.get(letter.id) else [])
+    statement = sponsor.get("/letters/{letter.id}/invoice")
+    expect_account(statement, expected, letter.id)
+    expect listed(statement, "lines", ["course", "kind", "price", "amount"])
+      == (lines_by_letter.get(letter.id) else [])
     expect total_for_letter(history, letter.id) == expected.billed(letter.id)
     expect total(sponsor.get("/letters/{letter.id}/history?limit=200"), "items")
       == expected.billed(letter.id)
@@ -407,7 +407,7 @@ fn balance_json(expected: model.Bill, payer: Int?) -> Text {
     .finish()
 }
 
-// `shown` is a bill or an invoice.
+// `shown` is a bill or a statement.
 fn expect_account(shown: Reply, expected: model.Bill, payer: Int?) {
   expect shown.json_at("balance") == balance_json(expected, payer)
   payments = expected.payments.filter(each => each.payer == payer)
@@ -453,13 +453,13 @@ fn soles_at(reply: Reply, path: Str) -> Soles {
 }
 
 // The model only knows each payer's total, so this expects any division that keeps the rules.
-// It returns the lines that each letter's invoice should then have.
+// It returns the lines that each letter's statement should then have.
 fn expect_lines(shown: Reply, expected: model.Bill) -> Map<Int, List<Text>> {
   lines = expected.lines()
   expect listed(shown, "lines", ["course", "kind", "amount", "is_repeat"])
     == lines.map(line => "{line.subject.code} {line.kind} {line.price} {line.is_repeat}")
 
-  var totals = Map<Int, Soles>(), invoiced = Map<Int, List<Text>>()
+  var totals = Map<Int, Soles>(), lines_by_letter = Map<Int, List<Text>>()
   for at, line in lines {
     var left = line.price
     for n in 0..shown.int_at("lines.{at}.sponsored.size") {
@@ -469,7 +469,8 @@ fn expect_lines(shown: Reply, expected: model.Bill) -> Map<Int, List<Text>> {
       expect 0 < share <= letter.offer.most_for(line)
       expect shown.text_at("lines.{at}.sponsored.{n}.sponsor") == letter.sponsor.name
       totals.get_or_insert(id, 0) += share
-      invoiced.get_or_insert(id, []).push("{line.subject.code} {line.kind} {line.price} {share}")
+      lines_by_letter.get_or_insert(id, [])
+        .push("{line.subject.code} {line.kind} {line.price} {share}")
       left -= share
     }
 
@@ -480,5 +481,5 @@ fn expect_lines(shown: Reply, expected: model.Bill) -> Map<Int, List<Text>> {
     expect (totals.get(letter.id) else 0) == expected.billed(letter.id)
   }
 
-  invoiced
+  lines_by_letter
 }

@@ -8,7 +8,7 @@ import server/db { Page, Tx }
 import server/http { Created }
 import server/row
 import server/verbs { Verbs }
-import ./access { Bursar, InvoiceReader, LockedSponsor }
+import ./access { Bursar, SponsorReader, LockedSponsor }
 import ./api { Paging }
 import ./catalog { Day }
 import ./lima
@@ -106,7 +106,7 @@ data PlacedLine is Row { position: Int, line: Line }
 
 // Another sponsor's invoice gets 404, as if it didn't exist.
 fn list_lines(
-  reader: InvoiceReader,
+  reader: SponsorReader,
   edit tx: Tx,
   sponsor: Int,
   number: Int,
@@ -135,7 +135,7 @@ data Invoice is Json, Row {
 
 // What a sponsor has paid in a term, and its credit notes there, settle the lowest numbers first.
 // This starts from the terms, so that each one's payments are added up once.
-fn settled_invoices(reader: InvoiceReader) -> sql.Rows<Invoice> {
+fn settled_invoices(reader: SponsorReader) -> sql.Rows<Invoice> {
   """
     select account.sponsor_id, number, account.term_id, issued_on, due_on, total, unpaid,
       unpaid > 0 and due_on < {lima.today()} as is_overdue
@@ -163,7 +163,7 @@ data Filter is http.Query {
   is_overdue: Bool? = none,
 }
 
-fn list_invoices(reader: InvoiceReader, filter: Filter, paging: Paging) -> Page<Invoice> {
+fn list_invoices(reader: SponsorReader, filter: Filter, paging: Paging) -> Page<Invoice> {
   statements.in_turn(reader, () => {
     var rows = settled_invoices(reader)
     if filter.sponsor_id is some(id) { rows = rows.where("sponsor_id = {id}") }
@@ -174,7 +174,7 @@ fn list_invoices(reader: InvoiceReader, filter: Filter, paging: Paging) -> Page<
 }
 
 // Fails with 404 unless both exist, and the reader is the bursar or that sponsor.
-pub fn find_sponsor_and_term(edit tx: Tx, reader: InvoiceReader, sponsor_id: Int, term_id: Int) {
+pub fn find_sponsor_and_term(edit tx: Tx, reader: SponsorReader, sponsor_id: Int, term_id: Int) {
   _ = error.found(tx.one<Int>("select id from {reader.sponsors()} where id = {sponsor_id}"))
   _ = catalog.find_term(edit tx, term_id)
 }
@@ -182,7 +182,7 @@ pub fn find_sponsor_and_term(edit tx: Tx, reader: InvoiceReader, sponsor_id: Int
 data TermBalance is Json, Row { billed: Soles, invoiced: Soles, paid: Soles }
 
 // This isn't a `query`, so that it holds no transaction while it waits for its turn.
-fn show_balance(reader: InvoiceReader, sponsor: Int, term: Int) -> TermBalance {
+fn show_balance(reader: SponsorReader, sponsor: Int, term: Int) -> TermBalance {
   letters = statements.standings(reader).where("sponsor_id = {sponsor} and term_id = {term}")
   statements.in_turn(reader, () => db.snapshot(tx => {
     find_sponsor_and_term(edit tx, reader, sponsor, term)

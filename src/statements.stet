@@ -8,7 +8,7 @@ import server/db { Page, Tx }
 import server/http
 import server/slots
 import server/verbs { Verbs }
-import ./access { InvoiceReader, NamedLetter }
+import ./access { SponsorReader, NamedLetter }
 import ./api { Paging }
 import ./balance { Balance }
 import ./ledger { Reason }
@@ -18,7 +18,7 @@ import ./promise { Kind }
 
 pub fn add_routes(edit router: http.Router<Text>) {
   router.read("GET /letters", list_letters)
-  router.query("GET /letters/:id/invoice", show_statement)
+  router.query("GET /letters/:id/invoice", show_statement)  // The path predates issued invoices.
   router.query("GET /letters/:id/history", show_history)
 }
 
@@ -36,7 +36,7 @@ pub data Standing is Row {
   paid: Soles,
 }
 
-pub fn standings(reader: InvoiceReader) -> sql.Rows<Standing> {
+pub fn standings(reader: SponsorReader) -> sql.Rows<Standing> {
   """
     select letter.*,
       case
@@ -75,7 +75,7 @@ data Filter is http.Query {
   student_id: Int? = none,
 }
 
-fn list_letters(reader: InvoiceReader, filter: Filter, paging: Paging) -> Page<Summary> {
+fn list_letters(reader: SponsorReader, filter: Filter, paging: Paging) -> Page<Summary> {
   var rows = standings(reader)
   match filter.status {
     some(:unpaid) => rows = rows.where("paid < billed")  // A withdrawn letter may owe too.
@@ -94,14 +94,14 @@ fn list_letters(reader: InvoiceReader, filter: Filter, paging: Paging) -> Page<S
 
 // For a read that may have to total all of a sponsor's letters. Many of those at once would keep
 // the database from the students. The bursar's clerks share one token, so they don't take turns.
-pub fn in_turn<T>(reader: InvoiceReader, list: fn() -> T fails error.Error) -> T {
+pub fn in_turn<T>(reader: SponsorReader, list: fn() -> T fails error.Error) -> T {
   sponsor_id = reader.sponsor_id else return list()
   slots.run_when_free("letters of sponsor {sponsor_id}", () => 1, 20s, list)
     else fail error.new(429, "Your other lists are still running.", code: "busy")
 }
 
 // Another sponsor's letter gets 404, as if it didn't exist.
-fn find_standing(edit tx: Tx, reader: InvoiceReader, id: Int) -> Standing {
+fn find_standing(edit tx: Tx, reader: SponsorReader, id: Int) -> Standing {
   error.found(tx.find<Standing>(standings(reader), id))
 }
 
@@ -116,7 +116,7 @@ data Statement is Json {
 
 data StatementLine is Json, Row { course: Text, kind: Kind, price: Soles, amount: Soles }
 
-fn show_statement(reader: InvoiceReader, edit tx: Tx, id: Int) -> Statement {
+fn show_statement(reader: SponsorReader, edit tx: Tx, id: Int) -> Statement {
   Statement {
     summary: format.Flat(find_standing(edit tx, reader, id).summary()),
     lines: tx.all<StatementLine>("""
@@ -145,7 +145,7 @@ data Change is Json, Row {
   reason: Reason,
 }
 
-fn show_history(reader: InvoiceReader, edit tx: Tx, id: Int, paging: Paging) -> Page<Change> {
+fn show_history(reader: SponsorReader, edit tx: Tx, id: Int, paging: Paging) -> Page<Change> {
   _ = find_standing(edit tx, reader, id)
   changes: sql.Rows<Change> = """
     select row_number() over (order by entry.id) as id, posted_at, course, kind, entry.amount, reason

@@ -7,7 +7,7 @@ import ./scenes {
 
 with scenarios, Keys, keys.KeyChecks = test_keys()
 
-test "an invoice follows a drop, and what was paid counts toward the next course" {
+test "a statement follows a drop, and what was paid counts toward the next course" {
   with_server(() => {
     (ana, fund) = (new_bill("ana", new_term()), new_sponsor("fund"))
     id = ana.file(fund, `{"covers":["tuition"],"ceiling":900}`).int_at("id")
@@ -15,12 +15,12 @@ test "an invoice follows a drop, and what was paid counts toward the next course
     _ = pay("/letters/{id}/payments", 900)
     _ = ana.drop("MAT")
 
-    invoice = fund.client.get("/letters/{id}/invoice")
-    expect listed(invoice, "lines", ["course", "kind", "amount"]) == ["FIS tuition 800.00"]
-    expect invoice.json_at("balance")
+    statement = fund.client.get("/letters/{id}/invoice")
+    expect listed(statement, "lines", ["course", "kind", "amount"]) == ["FIS tuition 800.00"]
+    expect statement.json_at("balance")
       == `{"billed":800.00,"paid":900.00,"due":0.00,"credit":100.00}`
-    expect invoice.json_at("ceiling_left") == "100.00" and invoice.text_at("student") == "ana"
-    expect listed(invoice, "payments", ["kind", "amount"]) == ["payment 900.00"]
+    expect statement.json_at("ceiling_left") == "100.00" and statement.text_at("student") == "ana"
+    expect listed(statement, "payments", ["kind", "amount"]) == ["payment 900.00"]
     expect listed(fund.client.get("/letters/{id}/history"), "items", ["reason", "course", "amount"])
       == ["added MAT 900.00", "dropped MAT -900.00", "reworked FIS 800.00"]
 
@@ -31,7 +31,7 @@ test "an invoice follows a drop, and what was paid counts toward the next course
   })
 }
 
-test "a sponsor sees its own invoices, and nothing else of the student's bill" {
+test "a sponsor sees its own statements, and nothing else of the student's bill" {
   with_server(() => {
     (ana, fund, mine) = (new_bill("ana", new_term()), new_sponsor("fund"), new_sponsor("mine"))
     own = ana.file(fund, `{"covers":["lab"]}`).int_at("id")
@@ -42,9 +42,9 @@ test "a sponsor sees its own invoices, and nothing else of the student's bill" {
 
     expect listed(fund.client.get("/letters"), "items", ["id"]) == ["{own}"]
     expect fund.client.get("/letters?sponsor_id={mine.id}").int_at("items.size") == 0
-    invoice = fund.client.get("/letters/{own}/invoice")
-    expect listed(invoice, "lines", ["course", "kind", "amount"]) == ["QUI lab 150.50"]
-    expect invoice.int_at("payments.size") == 0 and invoice.json_at("balance.paid") == "0.00"
+    statement = fund.client.get("/letters/{own}/invoice")
+    expect listed(statement, "lines", ["course", "kind", "amount"]) == ["QUI lab 150.50"]
+    expect statement.int_at("payments.size") == 0 and statement.json_at("balance.paid") == "0.00"
 
     for path in ["/letters/{other}/invoice", "/letters/{other}/history", ana.path("bill")] {
       expect fund.client.get(path).status() == 404
@@ -54,7 +54,7 @@ test "a sponsor sees its own invoices, and nothing else of the student's bill" {
   })
 }
 
-test "an invoice and its history have only their own letter's rows, whoever reads them" {
+test "a statement and its history have only their own letter's rows, whoever reads them" {
   with_server(() => {
     (ana, fund) = (new_bill("ana", new_term()), new_sponsor("fund"))
     lab = ana.file(fund, `{"covers":["lab"]}`, "L-1").int_at("id")
@@ -65,10 +65,10 @@ test "an invoice and its history have only their own letter's rows, whoever read
 
     for reader in [fund.client, bursar()] {
       for (id, line, paid) in [(lab, "lab 150.50", "10.00"), (tuition, "tuition 600.00", "20.00")] {
-        invoice = reader.get("/letters/{id}/invoice")
-        expect listed(invoice, "lines", ["kind", "amount"]) == [line]
-        expect listed(invoice, "payments", ["amount"]) == [paid]
-        expect invoice.json_at("balance.paid") == paid
+        statement = reader.get("/letters/{id}/invoice")
+        expect listed(statement, "lines", ["kind", "amount"]) == [line]
+        expect listed(statement, "payments", ["amount"]) == [paid]
+        expect statement.json_at("balance.paid") == paid
         expect listed(reader.get("/letters/{id}/history"), "items", ["kind", "amount"]) == [line]
       }
     }

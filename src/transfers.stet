@@ -5,7 +5,7 @@ import sql { Row }
 import server/db { Page, Tx }
 import server/http { Created }
 import server/verbs { Verbs }
-import ./access { Bursar, InvoiceReader, LockedSponsor }
+import ./access { Bursar, SponsorReader, LockedSponsor }
 import ./api { Added, Paging, Reference }
 import ./billing
 import ./catalog
@@ -100,7 +100,7 @@ fn add_transfer(edit tx: Tx, locked: LockedSponsor, term_id: Int, new: NewTransf
 
 // Returns the term's letters by id. What one is billed only matters if it has paid more than it's
 // been invoiced, so only those students have to wait, and the first, whose bill may be opened.
-fn lock_letters(edit tx: Tx, bursar: Bursar, reader: InvoiceReader, term_id: Int) -> List<Letter> {
+fn lock_letters(edit tx: Tx, bursar: Bursar, reader: SponsorReader, term_id: Int) -> List<Letter> {
   standings = statements.standings(reader).where("term_id = {term_id}")
   access.lock_students(edit tx, bursar, tx.all<Int>("""
     select student_id from {standings}
@@ -143,7 +143,7 @@ data Transfer is Json, Row {
 data PlacedTransfer is Row { position: Int, transfer: Transfer }
 
 fn list_transfers(
-  reader: InvoiceReader,
+  reader: SponsorReader,
   edit tx: Tx,
   sponsor: Int,
   term: Int,

@@ -93,8 +93,8 @@ def largest_bill(sponsor):
 
     call("POST", f"/letters/{letters[0]}/withdrawal")
     checked_bill(path)
-    invoice = call("GET", f"/letters/{letters[1]}/invoice")
-    assert sum(line["amount"] for line in invoice["lines"]) == Decimal("999999999.99")
+    statement = call("GET", f"/letters/{letters[1]}/invoice")
+    assert sum(line["amount"] for line in statement["lines"]) == Decimal("999999999.99")
     for history in [f"{path}/history", f"/letters/{letters[0]}/history"]:
         assert call("GET", history)["items"]
 
