@@ -13,6 +13,7 @@ import server/rate
 import server/row
 import server/tables
 import server/verbs
+import ./balance { LetterTotals }
 import ./lima
 import ./money { Soles }
 import ./promise { Promise }
@@ -396,7 +397,7 @@ pub data NamedLetter is Json, Row {
   withdrawn_at: Moment?,
 }
 
-pub data TotaledLetter is Row { letter: NamedLetter, billed: Soles, invoiced: Soles, paid: Soles }
+pub data TotaledLetter is Row { letter: NamedLetter, totals: LetterTotals }
 
 pub fn SponsorReader.totaled_letters(self) -> sql.Rows<TotaledLetter> {
   """

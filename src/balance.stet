@@ -15,11 +15,17 @@ pub fn Balance.new(billed: Soles, paid: Soles) -> Balance {
   Balance { billed, paid, due: max(billed - paid, 0), credit: max(paid - billed, 0) }
 }
 
-pub data LetterTotals is Row { billed: Soles, paid: Soles } where billed >= 0
+// Of one letter, or of several together. `billed` is the share as it stands, which may be ahead of
+// the invoices or behind them.
+pub data LetterTotals is Json, Row { billed: Soles, invoiced: Soles, paid: Soles }
+
+// All that a refund needs of those. With `invoiced`, each would wait for the invoices' lines to be
+// added up.
+pub data BilledAndPaid is Row { billed: Soles, paid: Soles } where billed >= 0
 
 // Returns the most that can be refunded on a letter that has this `credit`. `letters` are all of
 // its sponsor's in the term. One that has paid below zero may have given that money to the others.
-pub fn refundable(credit: Soles, letters: [LetterTotals]) -> Soles {
+pub fn refundable(credit: Soles, letters: [BilledAndPaid]) -> Soles {
   require credit >= 0
   claim 0 <= result <= credit
 

@@ -6,7 +6,7 @@ import server/db { Tx }
 import server/row
 import ./access { LockedFile, StudentFile }
 import ./installments { Installment }
-import ./ledger { Charge, Entry, Letter, Stake }
+import ./ledger { Charge, Entry, LetterInForce, Stake }
 import ./money { Soles }
 
 data EntryRow is Row { student_id: Int, term_id: Int, entry: Entry }
@@ -93,8 +93,8 @@ pub fn shares(edit tx: Tx, file: StudentFile, term_id: Int) -> Map<Stake, Soles>
 }
 
 // Scholarships pay before employers, and otherwise the letter that was filed first.
-fn letters_in_force(edit tx: Tx, file: StudentFile, term_id: Int) -> List<Letter> {
-  tx.all<Letter>("""
+fn letters_in_force(edit tx: Tx, file: StudentFile, term_id: Int) -> List<LetterInForce> {
+  tx.all<LetterInForce>("""
     select letter.* from {file.letters()} join {access.sponsors()} on sponsor.id = letter.sponsor_id
     where letter.term_id = {term_id} and letter.withdrawn_at is null
     order by sponsor.kind = 'employer', letter.id

@@ -10,6 +10,7 @@ import server/row
 import server/verbs { Verbs }
 import ./access { Bursar, SponsorReader, LockedSponsor }
 import ./api { Paging }
+import ./balance { LetterTotals }
 import ./catalog { Day }
 import ./lima
 import ./money { Soles }
@@ -179,14 +180,12 @@ pub fn find_sponsor_and_term(edit tx: Tx, reader: SponsorReader, sponsor_id: Int
   _ = catalog.find_term(edit tx, term_id)
 }
 
-data TermBalance is Json, Row { billed: Soles, invoiced: Soles, paid: Soles }
-
 // This isn't a `query`, so that it holds no transaction while it waits for its turn.
-fn show_balance(reader: SponsorReader, sponsor: Int, term: Int) -> TermBalance {
+fn show_balance(reader: SponsorReader, sponsor: Int, term: Int) -> LetterTotals {
   letters = statements.standings(reader).where("sponsor_id = {sponsor} and term_id = {term}")
   statements.in_turn(reader, () => db.snapshot(tx => {
     find_sponsor_and_term(edit tx, reader, sponsor, term)
-    row.required(tx.one<TermBalance>("""
+    row.required(tx.one<LetterTotals>("""
       select coalesce(sum(billed), 0) as billed, coalesce(sum(invoiced), 0) as invoiced,
         coalesce(sum(paid), 0) as paid
       from {letters}

@@ -7,7 +7,7 @@ import ./money { Soles }
 import ./promise { Line, Promise }
 
 pub data Charge is Row { id: Int, line: Line }
-pub data Letter is Row { id: Int, promise: Promise }
+pub data LetterInForce is Row { id: Int, promise: Promise }
 
 // One payer's part in one charge. With no letter, it's the student's.
 pub data Stake is Row { charge_id: Int, letter_id: Int? }
@@ -20,7 +20,11 @@ pub data Entry is Row { stake: Stake, amount: Soles, reason: Reason }
 
 // `held` has the shares as they stand. `charges` leaves out what's dropped, and `letters` leaves
 // out what's withdrawn, and is in the order in which they pay.
-pub fn entries(held: Map<Stake, Soles>, charges: [Charge], letters: [Letter]) -> List<Entry> {
+pub fn entries(
+  held: Map<Stake, Soles>,
+  charges: [Charge],
+  letters: [LetterInForce],
+) -> List<Entry> {
   require has_distinct_ids(charges, letters)
 
   // Each payer is left with the share of each charge that `divide` gives it.
@@ -115,7 +119,7 @@ spec fn amount_for(posted: [Entry], stake: Stake) -> Soles {
   posted.sum(entry => if entry.stake == stake { entry.amount } else { 0 })
 }
 
-fn has_distinct_ids(charges: [Charge], letters: [Letter]) -> Bool {
+fn has_distinct_ids(charges: [Charge], letters: [LetterInForce]) -> Bool {
   (every at, charge in charges {
     every earlier in 0..at { charges[earlier].id != charge.id }
   })
@@ -144,14 +148,19 @@ spec fn total_after(
   charges.sum(charge => share_after(held, posted, charge.id, letter_id))
 }
 
-spec fn is_on_bill(charges: [Charge], letters: [Letter], charge_id: Int, payer: Int?) -> Bool {
+spec fn is_on_bill(
+  charges: [Charge],
+  letters: [LetterInForce],
+  charge_id: Int,
+  payer: Int?,
+) -> Bool {
   (any charge in charges { charge.id == charge_id })
     and (payer is none or any letter in letters { payer == letter.id })
 }
 
 // ## Working out the entries
 
-fn divide(charges: [Charge], letters: [Letter]) -> List<Division> {
+fn divide(charges: [Charge], letters: [LetterInForce]) -> List<Division> {
   division.divide(charges.map(each => each.line), letters.map(each => each.promise))
 }
 
@@ -188,7 +197,11 @@ fn with_reasons(
   posted
 }
 
-fn by_stake(charges: [Charge], letters: [Letter], divisions: [Division]) -> Map<Stake, Soles> {
+fn by_stake(
+  charges: [Charge],
+  letters: [LetterInForce],
+  divisions: [Division],
+) -> Map<Stake, Soles> {
   proved require has_distinct_ids(charges, letters)
   claim every at, charge in charges { has_division(result, charge, letters, divisions[at]) }
   claim every stake, _ in result {
@@ -231,7 +244,7 @@ fn by_stake(charges: [Charge], letters: [Letter], divisions: [Division]) -> Map<
 spec fn has_division(
   shares: Map<Stake, Soles>,
   charge: Charge,
-  letters: [Letter],
+  letters: [LetterInForce],
   its: Division,
 ) -> Bool {
   shares.get(Stake { charge_id: charge.id, letter_id: none }) == its.student

@@ -8,10 +8,10 @@ const physics = Charge {
   line: Line { course: "FIS", kind: :tuition, is_repeat: false, amount: 800 },
 }
 
-const grant = Letter { id: 7, promise: Promise { covers: [:tuition], ceiling: 600 } }
+const grant = LetterInForce { id: 7, promise: Promise { covers: [:tuition], ceiling: 600 } }
 
 // Applies the entries, and describes them.
-fn post(edit held: Map<Stake, Soles>, charges: [Charge], letters: [Letter]) -> List<Text> {
+fn post(edit held: Map<Stake, Soles>, charges: [Charge], letters: [LetterInForce]) -> List<Text> {
   posted = entries(held, charges, letters)
   for entry in posted { held.get_or_insert(entry.stake, 0) += entry.amount }
   posted.map(entry => {

@@ -53,6 +53,7 @@ fn file_letter(
   Created(row.required(tx.one<Added>("select id from {same}")))
 }
 
+// Who a letter is between, and for which term.
 pub data Letter is Row { id: Int, student_id: Int, term_id: Int, sponsor_id: Int }
 
 pub fn find_letter(edit tx: Tx, bursar: Bursar, id: Int) -> Letter {

@@ -1,17 +1,18 @@
 // Splits a sponsor's transfer among its letters in one term.
 import sql { Row }
+import ./balance { LetterTotals }
 import ./money { Amount, Soles }
-
-pub data Letter is Row { billed: Soles, invoiced: Soles, paid: Soles }
 
 // What the letter at this position had been invoiced, up to one of the invoices.
 pub data Step is Row { position: Size, invoiced: Soles }
 
-fn Letter.spare_credit(self) -> Soles { max(@paid - max(@billed, @invoiced), 0) }
+fn spare_credit(letter: LetterTotals) -> Soles {
+  max(letter.paid - max(letter.billed, letter.invoiced), 0)
+}
 
 // Returns each letter's part, which may be zero. `letters` is in order of id, and the money goes
 // through `steps` in order.
-pub fn split(amount: Amount, letters: [Letter], steps: [Step]) -> List<Soles> {
+pub fn split(amount: Amount, letters: [LetterTotals], steps: [Step]) -> List<Soles> {
   require not letters.is_empty() and steps.all(step => step.position < letters.size)
 
   claim result.size == letters.size and result.sum() == amount
@@ -40,7 +41,7 @@ pub fn split(amount: Amount, letters: [Letter], steps: [Step]) -> List<Soles> {
     }
   }
 
-  spare = letters.map(letter => letter.spare_credit())
+  spare = letters.map(letter => spare_credit(letter))
   var parts = raises(amount + spare.sum(), letters, steps)
 
   // The transfer's own money is spent first.
@@ -52,7 +53,7 @@ pub fn split(amount: Amount, letters: [Letter], steps: [Step]) -> List<Soles> {
 }
 
 // Returns how much each letter's `paid` rises, as far as the money reaches.
-fn raises(money: Soles, letters: [Letter], steps: [Step]) -> List<Soles> {
+fn raises(money: Soles, letters: [LetterTotals], steps: [Step]) -> List<Soles> {
   proved require money >= 0 and steps.all(step => step.position < letters.size)
   claim result.size == letters.size and result.sum() <= money
   claim every at, letter in letters { result[at] >= 0 and not is_overpaid(letter, result[at]) }
@@ -97,11 +98,11 @@ fn take_credit(raised: [Soles], spare: [Soles], missing: Soles) -> List<Soles> {
 
 // ## What the claims say
 
-spec fn is_overpaid(letter: Letter, part: Soles) -> Bool {
+spec fn is_overpaid(letter: LetterTotals, part: Soles) -> Bool {
   part > 0 and letter.paid + part > letter.invoiced
 }
 
-spec fn is_short(letters: [Letter], parts: [Soles], step: Step) -> Bool {
+spec fn is_short(letters: [LetterTotals], parts: [Soles], step: Step) -> Bool {
   letter = letters[step.position]
   letter.paid + parts[step.position] < min(step.invoiced, letter.invoiced)
 }

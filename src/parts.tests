@@ -1,9 +1,9 @@
-fn letter(billed: Soles, invoiced: Soles, paid: Soles) -> Letter {
-  Letter { billed, invoiced, paid }
+fn letter(billed: Soles, invoiced: Soles, paid: Soles) -> LetterTotals {
+  LetterTotals { billed, invoiced, paid }
 }
 
 // Each pair is a letter's position, and what it had been invoiced by then.
-fn shown(amount: Amount, letters: [Letter], pairs: [(Size, Soles)]) -> Text {
+fn shown(amount: Amount, letters: [LetterTotals], pairs: [(Size, Soles)]) -> Text {
   "{split(amount, letters, pairs.map(((position, invoiced)) => Step { position, invoiced }))}"
 }
 

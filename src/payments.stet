@@ -9,7 +9,7 @@ import server/row
 import server/verbs { Verbs }
 import ./access { Bursar, LockedSponsor, StudentFile }
 import ./api { Added, Reference }
-import ./balance { Balance, LetterTotals }
+import ./balance { Balance, BilledAndPaid }
 import ./billing
 import ./catalog
 import ./letters
@@ -110,8 +110,8 @@ fn record(
 }
 
 // Other students go on adding and dropping, so this reads all of their letters at one moment.
-fn letters_of(edit tx: Tx, sponsor: LockedSponsor, term_id: Int) -> List<LetterTotals> {
-  tx.all<LetterTotals>(
+fn letters_of(edit tx: Tx, sponsor: LockedSponsor, term_id: Int) -> List<BilledAndPaid> {
+  tx.all<BilledAndPaid>(
     "select billed, paid from {statements.standings(sponsor.reader())} where term_id = {term_id}"
   )
 }

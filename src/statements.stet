@@ -10,7 +10,7 @@ import server/slots
 import server/verbs { Verbs }
 import ./access { SponsorReader, NamedLetter }
 import ./api { Paging }
-import ./balance { Balance }
+import ./balance { Balance, LetterTotals }
 import ./ledger { Reason }
 import ./money { Soles }
 import ./payments { Payment }
@@ -28,13 +28,7 @@ type Status = withdrawn | unused | unpaid | paid
 Status is Json
 Status is Row
 
-pub data Standing is Row {
-  letter: NamedLetter,
-  status: Status,
-  billed: Soles,
-  invoiced: Soles,
-  paid: Soles,
-}
+pub data Standing is Row { letter: NamedLetter, totals: LetterTotals, status: Status }
 
 pub fn standings(reader: SponsorReader) -> sql.Rows<Standing> {
   """
@@ -61,9 +55,9 @@ fn Standing.summary(self) -> Summary {
   Summary {
     letter: format.Flat(@letter),
     status: @status,
-    ceiling_left: ceiling.map(most => most - @billed),
-    balance: Balance(@billed, @paid),
-    invoiced: @invoiced,
+    ceiling_left: ceiling.map(most => most - @totals.billed),
+    balance: Balance(@totals.billed, @totals.paid),
+    invoiced: @totals.invoiced,
   }
 }
 

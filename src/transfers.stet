@@ -7,6 +7,7 @@ import server/http { Created }
 import server/verbs { Verbs }
 import ./access { Bursar, SponsorReader, LockedSponsor }
 import ./api { Added, Paging, Reference }
+import ./balance { LetterTotals }
 import ./billing
 import ./catalog
 import ./invoices
@@ -24,7 +25,7 @@ pub fn add_routes(edit router: http.Router<Text>) {
 // ## Recording
 
 data NewTransfer is Json { amount: Amount, reference: Reference }
-data Letter is Row { id: Int, student_id: Int, totals: parts.Letter }
+data PayableLetter is Row { id: Int, student_id: Int, totals: LetterTotals }
 
 data Part is Row {
   student_id: Int,
@@ -100,19 +101,26 @@ fn add_transfer(edit tx: Tx, locked: LockedSponsor, term_id: Int, new: NewTransf
 
 // Returns the term's letters by id. What one is billed only matters if it has paid more than it's
 // been invoiced, so only those students have to wait, and the first, whose bill may be opened.
-fn lock_letters(edit tx: Tx, bursar: Bursar, reader: SponsorReader, term_id: Int) -> List<Letter> {
+fn lock_letters(
+  edit tx: Tx,
+  bursar: Bursar,
+  reader: SponsorReader,
+  term_id: Int,
+) -> List<PayableLetter> {
   standings = statements.standings(reader).where("term_id = {term_id}")
   access.lock_students(edit tx, bursar, tx.all<Int>("""
     select student_id from {standings}
     where paid > invoiced
       or id = (select min(letter.id) from {reader.letters()} where letter.term_id = {term_id})
     """))
-  tx.all<Letter>("select id, student_id, billed, invoiced, paid from {standings} order by id")
+  tx.all<PayableLetter>(
+    "select id, student_id, billed, invoiced, paid from {standings} order by id"
+  )
 }
 
 // The first invoice has a step for every letter, since one with no line on it may have paid less
 // than zero. After that, a letter only needs one where it has lines.
-fn steps(edit tx: Tx, bursar: Bursar, first_invoice: Int, letters: [Letter]) -> List<Step> {
+fn steps(edit tx: Tx, bursar: Bursar, first_invoice: Int, letters: [PayableLetter]) -> List<Step> {
   ids = letters.map(letter => letter.id)
   tx.all<Step>("""
     select listed.place - 1 as position, so_far.invoiced
