@@ -15,7 +15,7 @@ import ./catalog { Day }
 import ./lima
 import ./money { Soles }
 import ./promise { Kind }
-import ./statements
+import ./turns
 
 pub fn add_routes(edit router: http.Router<Text>) {
   router.change("POST /sponsors/:sponsor/terms/:term/invoices", issue)
@@ -165,7 +165,7 @@ data Filter is http.Query {
 }
 
 fn list_invoices(reader: SponsorReader, filter: Filter, paging: Paging) -> Page<Invoice> {
-  statements.in_turn(reader, () => {
+  turns.in_turn(reader, () => {
     var rows = settled_invoices(reader)
     if filter.sponsor_id is some(id) { rows = rows.where("sponsor_id = {id}") }
     if filter.term_id is some(id) { rows = rows.where("term_id = {id}") }
@@ -182,8 +182,8 @@ pub fn find_sponsor_and_term(edit tx: Tx, reader: SponsorReader, sponsor_id: Int
 
 // This isn't a `query`, so that it holds no transaction while it waits for its turn.
 fn show_balance(reader: SponsorReader, sponsor: Int, term: Int) -> LetterTotals {
-  letters = statements.standings(reader).where("sponsor_id = {sponsor} and term_id = {term}")
-  statements.in_turn(reader, () => db.snapshot(tx => {
+  letters = reader.totaled_letters().where("sponsor_id = {sponsor} and term_id = {term}")
+  turns.in_turn(reader, () => db.snapshot(tx => {
     find_sponsor_and_term(edit tx, reader, sponsor, term)
     row.required(tx.one<LetterTotals>("""
       select coalesce(sum(billed), 0) as billed, coalesce(sum(invoiced), 0) as invoiced,

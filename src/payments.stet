@@ -14,7 +14,6 @@ import ./billing
 import ./catalog
 import ./letters
 import ./money { Soles }
-import ./statements
 
 pub fn add_routes(edit router: http.Router<Text>) {
   router.change("POST /students/:student/terms/:term/payments", record_for_student)
@@ -112,7 +111,7 @@ fn record(
 // Other students go on adding and dropping, so this reads all of their letters at one moment.
 fn letters_of(edit tx: Tx, sponsor: LockedSponsor, term_id: Int) -> List<BilledAndPaid> {
   tx.all<BilledAndPaid>(
-    "select billed, paid from {statements.standings(sponsor.reader())} where term_id = {term_id}"
+    "select billed, paid from {sponsor.reader().totaled_letters()} where term_id = {term_id}"
   )
 }
 

@@ -6,7 +6,6 @@ import json { Json }
 import sql { Row }
 import server/db { Page, Tx }
 import server/http
-import server/slots
 import server/verbs { Verbs }
 import ./access { SponsorReader, NamedLetter }
 import ./api { Paging }
@@ -15,6 +14,7 @@ import ./ledger { Reason }
 import ./money { Soles }
 import ./payments { Payment }
 import ./promise { Kind }
+import ./turns
 
 pub fn add_routes(edit router: http.Router<Text>) {
   router.read("GET /letters", list_letters)
@@ -28,9 +28,9 @@ type Status = withdrawn | unused | unpaid | paid
 Status is Json
 Status is Row
 
-pub data Standing is Row { letter: NamedLetter, totals: LetterTotals, status: Status }
+data Standing is Row { letter: NamedLetter, totals: LetterTotals, status: Status }
 
-pub fn standings(reader: SponsorReader) -> sql.Rows<Standing> {
+fn standings(reader: SponsorReader) -> sql.Rows<Standing> {
   """
     select letter.*,
       case
@@ -82,16 +82,8 @@ fn list_letters(reader: SponsorReader, filter: Filter, paging: Paging) -> Page<S
   if filter.sponsor_id is some(id) { rows = rows.where("sponsor_id = {id}") }
   if filter.student_id is some(id) { rows = rows.where("student_id = {id}") }
 
-  page = in_turn(reader, () => db.page<Standing>(rows, "id", paging.page()))
+  page = turns.in_turn(reader, () => db.page<Standing>(rows, "id", paging.page()))
   Page { items: page.items.map(standing => standing.summary()), next: page.next }
-}
-
-// For a read that may have to total all of a sponsor's letters. Many of those at once would keep
-// the database from the students. The bursar's clerks share one token, so they don't take turns.
-pub fn in_turn<T>(reader: SponsorReader, list: fn() -> T fails error.Error) -> T {
-  sponsor_id = reader.sponsor_id else return list()
-  slots.run_when_free("letters of sponsor {sponsor_id}", () => 1, 20s, list)
-    else fail error.new(429, "Your other lists are still running.", code: "busy")
 }
 
 // Another sponsor's letter gets 404, as if it didn't exist.

@@ -14,7 +14,6 @@ import ./invoices
 import ./money { Amount, Soles }
 import ./parts { Step }
 import ./payments { PaymentKind }
-import ./statements
 
 pub fn add_routes(edit router: http.Router<Text>) {
   router.change("POST /sponsors/:sponsor/terms/:term/transfers", record)
@@ -107,15 +106,13 @@ fn lock_letters(
   reader: SponsorReader,
   term_id: Int,
 ) -> List<PayableLetter> {
-  standings = statements.standings(reader).where("term_id = {term_id}")
+  totaled = reader.totaled_letters().where("term_id = {term_id}")
   access.lock_students(edit tx, bursar, tx.all<Int>("""
-    select student_id from {standings}
+    select student_id from {totaled}
     where paid > invoiced
       or id = (select min(letter.id) from {reader.letters()} where letter.term_id = {term_id})
     """))
-  tx.all<PayableLetter>(
-    "select id, student_id, billed, invoiced, paid from {standings} order by id"
-  )
+  tx.all<PayableLetter>("select id, student_id, billed, invoiced, paid from {totaled} order by id")
 }
 
 // The first invoice has a step for every letter, since one with no line on it may have paid less
