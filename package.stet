@@ -9,5 +9,5 @@ limits src/main.stet
   only src/access may use server/tables
   nobody may use db.unchecked
 
-  // A change to a bill takes its day from its lock, since this copy's clock may be slow.
-  only src/access, src/bills, src/invoices, src/receivables may use src/lima.today
+  // A change to a bill takes its day from change_day, since this copy's clock may be slow.
+  only src/change_day, src/bills, src/invoices, src/receivables may use src/lima.today

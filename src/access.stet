@@ -5,7 +5,6 @@ import error
 import json { Json }
 import keys
 import sql { Row }
-import time { Date }
 import server/auth
 import server/db { Tx }
 import server/http { SignedIn, Staff }
@@ -14,7 +13,6 @@ import server/row
 import server/tables
 import server/verbs
 import ./balance { LetterTotals }
-import ./lima
 import ./money { Soles }
 import ./promise { Promise }
 
@@ -250,29 +248,14 @@ pub fn LockedFile.payments(self, _: Bursar) -> sql.Writable<Payments, sql.Everyo
   Payments.rows().restrict_to("student_id = {@file.student_id}")
 }
 
-// ## The day that a change goes by
-// Copies' clocks may disagree at midnight, so a change takes its day from its lock.
-
-// It's the clock's day, or the next if one of these bills has already changed on that. A day that's
-// further ahead came from a clock that was badly wrong, and would have every date pass for good.
-fn day_for(edit tx: Tx, bills: sql.Rows<Bills>) -> Date {
-  today = lima.today()
-  tx.one<Date>("select changed_on from {bills} where changed_on = {today}::date + 1 limit 1")
-    else today
-}
-
-pub fn LockedFile.today(self, edit tx: Tx, term_id: Int) -> Date {
-  day_for(edit tx, @bills().where("term_id = {term_id}").read_only())
-}
-
 // ## A term's due dates
 // Any number of students may hold a term's dates while their installments are reworked, and a move
 // has them to itself. So a move finds every bill, and no bill is written with a date that's gone.
 // These are advisory locks because those queue. On the term's row, new holders would keep
 // overtaking a move that waits.
 
-pub check HeldDates { term_id: Int, pub readonly today: Date }
-pub check LockedDates { term_id: Int, pub readonly today: Date }
+pub check HeldDates { pub readonly term_id: Int }
+pub check LockedDates { term_id: Int }
 
 type LockKey {}
 
@@ -280,19 +263,19 @@ fn dates_key(term_id: Int) -> sql.Fragment<LockKey> {
   "hashtextextended(current_schema() || ' due dates', {term_id})"
 }
 
-// For a bill whose shares have changed. It records the day, so that no later change goes back.
-pub fn hold_dates(edit tx: Tx, locked: LockedFile, term_id: Int) -> HeldDates {
+pub fn hold_dates(edit tx: Tx, _: LockedFile, term_id: Int) -> HeldDates {
   _ = tx.one<Int>("select 1 from pg_advisory_xact_lock_shared({dates_key(term_id)})")
-  today = locked.today(edit tx, term_id)
-  tx.must_change("update {locked.bills()} set changed_on = {today} where term_id = {term_id}")
-  HeldDates { term_id, today }
+  HeldDates { term_id }
 }
 
 // Take no student's lock after this, since a student who waits for it has their own.
 pub fn lock_dates(edit tx: Tx, _: Bursar, term_id: Int) -> LockedDates {
   _ = tx.one<Int>("select 1 from pg_advisory_xact_lock({dates_key(term_id)})")
-  bills = Bills.rows().where("term_id = {term_id}").read_only()
-  LockedDates { term_id, today: day_for(edit tx, bills) }
+  LockedDates { term_id }
+}
+
+pub fn LockedDates.bills(self) -> sql.Rows<Bills> {
+  Bills.rows().where("term_id = {@term_id}").read_only()
 }
 
 pub fn LockedDates.installments(self) -> sql.Writable<Installments, sql.Everyone> {

@@ -5,6 +5,7 @@ import sql { Row }
 import server/db { Tx }
 import server/row
 import ./access { LockedFile, StudentFile }
+import ./change_day
 import ./installments { Installment }
 import ./ledger { Charge, Entry, LetterInForce, Stake }
 import ./money { Soles }
@@ -43,8 +44,9 @@ fn rework_installments(edit tx: Tx, locked: LockedFile, term_id: Int) {
     """))
 
   dates = access.hold_dates(edit tx, locked, term_id)
+  today = change_day.record(edit tx, locked, dates)
   before = plan(edit tx, file, term_id)
-  for installment in installments.replan(before, total, dates.today) {
+  for installment in installments.replan(before, total, today) {
     if before.has(installment) { continue }
     tx.execute("""
       insert into {locked.installments(dates)} (student_id, term_id, due_on, amount)

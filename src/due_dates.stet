@@ -7,6 +7,7 @@ import server/http
 import server/verbs { Verbs }
 import ./access { Bursar, LockedDates }
 import ./catalog { Day }
+import ./change_day
 
 pub fn add_routes(edit router: http.Router<Text>) {
   router.change("POST /terms/:term/due-dates/:date/move", move)
@@ -16,11 +17,12 @@ data Move is Json { to: Day }
 
 fn move(bursar: Bursar, edit tx: Tx, term: Int, date: Date, wanted: Move) {
   locked = access.lock_dates(edit tx, bursar, term)
+  today = change_day.of_term(edit tx, locked)
   var dates = catalog.find_term(edit tx, term).due_dates
   at = error.found(dates.find(date))
   dates[at] = wanted.to
 
-  if wanted.to < locked.today {
+  if wanted.to < today {
     fail error.with_field(error.bad_request("The new date has passed."), "to")
   }
 
@@ -29,7 +31,7 @@ fn move(bursar: Bursar, edit tx: Tx, term: Int, date: Date, wanted: Move) {
   }
 
   if wanted.to == date { return }
-  if has_fallen_due(edit tx, locked, date) {
+  if has_fallen_due(edit tx, locked, date, today) {
     fail error.conflict("Installments have already fallen due on that date.", code: "fallen_due")
   }
 
@@ -38,16 +40,16 @@ fn move(bursar: Bursar, edit tx: Tx, term: Int, date: Date, wanted: Move) {
   )
   move_installments(edit tx, locked, date, wanted.to)
   if at == dates.size - 1 {
-    take_over_late_installments(edit tx, locked, dates, wanted.to)
+    take_over_late_installments(edit tx, locked, dates, wanted.to, today)
   }
 }
 
 // Moving such a date would hide an overdue debt, or one that a void or a rise could bring back. An
 // installment that's been reduced has fallen due, even if this copy's clock is slow.
-fn has_fallen_due(edit tx: Tx, locked: LockedDates, date: Date) -> Bool {
+fn has_fallen_due(edit tx: Tx, locked: LockedDates, date: Date, today: Date) -> Bool {
   owed = tx.one<Int>("""
     select student_id from {locked.installments()}
-    where due_on = {date} and (amount > 0 and due_on < {locked.today} or reduced_by > 0) limit 1
+    where due_on = {date} and (amount > 0 and due_on < {today} or reduced_by > 0) limit 1
     """)
   owed is not none
 }
@@ -68,9 +70,15 @@ fn move_installments(edit tx: Tx, locked: LockedDates, from: Date, to: Date) {
 
 // Those that are still to come before the term's new last date are added to it, and stay listed at
 // zero. Otherwise a student could be overdue before any of the term's dates.
-fn take_over_late_installments(edit tx: Tx, locked: LockedDates, dates: [Date], last: Date) {
+fn take_over_late_installments(
+  edit tx: Tx,
+  locked: LockedDates,
+  dates: [Date],
+  last: Date,
+  today: Date,
+) {
   late = locked.installments().where(
-    "due_on >= {locked.today} and due_on < {last} and due_on <> all({dates}::date[]) and amount > 0"
+    "due_on >= {today} and due_on < {last} and due_on <> all({dates}::date[]) and amount > 0"
   )
   tx.execute("""
     insert into {locked.installments()} (student_id, term_id, due_on, amount)

@@ -9,6 +9,7 @@ import ./access { LockedFile, StudentFile }
 import ./attempts
 import ./billing
 import ./catalog { Course }
+import ./change_day
 import ./promise { CourseCode, Kind }
 
 pub fn add_routes(edit router: http.Router<Text>) {
@@ -22,7 +23,8 @@ const max_adds = 200
 
 fn check_changes_allowed(edit tx: Tx, locked: LockedFile, term_id: Int) {
   term = catalog.find_term(edit tx, term_id)
-  if not locked.file.is_for_bursar and locked.today(edit tx, term_id) > term.changes_until {
+  if not locked.file.is_for_bursar
+      and change_day.of_bill(edit tx, locked, term_id) > term.changes_until {
     fail error.conflict("The last day for changes has passed.", code: "changes_closed")
   }
 }
