@@ -1,5 +1,9 @@
 // Who is calling, and which rows they may reach. A statement takes each table from one of these
 // functions, so a handler can't forget whose rows they are.
+//
+// Two more jobs need the tables themselves, and so are parts of this module. access/locks.stet has
+// the locks, and the rows that each lets a change write. access/totals.stet totals many letters.
+part access/locks, access/totals
 
 import error
 import json { Json }
@@ -195,93 +199,6 @@ pub fn all_bills(_: Bursar) -> sql.Rows<Bills> { Bills.rows().read_only() }
 pub fn all_installments(_: Bursar) -> sql.Rows<Installments> { Installments.rows().read_only() }
 pub fn all_payments(_: Bursar) -> sql.Rows<Payments> { Payments.rows().read_only() }
 
-// ## Changing a student's file
-// Apart from a transfer's parts and a due date's move, only a LockedFile has rows that can be
-// written. So changes to one student take turns, across all copies of the server, and what's read
-// after the lock is still true at the commit.
-
-pub check LockedFile { pub readonly file: StudentFile }
-
-pub fn lock(edit tx: Tx, take file: StudentFile) -> LockedFile {
-  _ = row.required(
-    tx.one<Int>("select id from {Students.rows()} where id = {file.student_id} for no key update")
-  )
-  LockedFile { file }
-}
-
-pub fn lock_for_bursar(edit tx: Tx, _: Bursar, student_id: Int) -> LockedFile {
-  lock(edit tx, file_for_bursar(edit tx, student_id))
-}
-
-// Keeps these students' bills from changing. The order keeps two callers out of a deadlock.
-pub fn lock_students(edit tx: Tx, _: Bursar, ids: [Int]) {
-  _ = tx.all<Int>(
-    "select id from {Students.rows()} where id = any({ids}) order by id for no key update"
-  )
-}
-
-pub fn LockedFile.letters(self, _: Bursar) -> sql.Writable<Letters, sql.Everyone> {
-  Letters.rows().restrict_to("student_id = {@file.student_id}")
-}
-
-pub fn LockedFile.enrollments(self) -> sql.Writable<Enrollments, sql.Everyone> {
-  Enrollments.rows().restrict_to("student_id = {@file.student_id}")
-}
-
-pub fn LockedFile.charges(self) -> sql.Writable<Charges, sql.Everyone> {
-  Charges.rows().restrict_to("student_id = {@file.student_id}")
-}
-
-pub fn LockedFile.entries(self) -> sql.Writable<Entries, sql.Everyone> {
-  Entries.rows().restrict_to("student_id = {@file.student_id}")
-}
-
-pub fn LockedFile.bills(self) -> sql.Writable<Bills, sql.Everyone> {
-  Bills.rows().restrict_to("student_id = {@file.student_id}")
-}
-
-pub fn LockedFile.installments(self, held: HeldDates) -> sql.Writable<Installments, sql.Everyone> {
-  Installments.rows().restrict_to("student_id = {@file.student_id} and term_id = {held.term_id}")
-}
-
-pub fn LockedFile.payments(self, _: Bursar) -> sql.Writable<Payments, sql.Everyone> {
-  Payments.rows().restrict_to("student_id = {@file.student_id}")
-}
-
-// ## A term's due dates
-// Any number of students may hold a term's dates while their installments are reworked, and a move
-// has them to itself. So a move finds every bill, and no bill is written with a date that's gone.
-// These are advisory locks because those queue. On the term's row, new holders would keep
-// overtaking a move that waits.
-
-pub check HeldDates { pub readonly term_id: Int }
-pub check LockedDates { term_id: Int }
-
-type LockKey {}
-
-fn dates_key(term_id: Int) -> sql.Fragment<LockKey> {
-  "hashtextextended(current_schema() || ' due dates', {term_id})"
-}
-
-pub fn hold_dates(edit tx: Tx, _: LockedFile, term_id: Int) -> HeldDates {
-  _ = tx.one<Int>("select 1 from pg_advisory_xact_lock_shared({dates_key(term_id)})")
-  HeldDates { term_id }
-}
-
-// Take no student's lock after this, since a student who waits for it has their own.
-pub fn lock_dates(edit tx: Tx, _: Bursar, term_id: Int) -> LockedDates {
-  _ = tx.one<Int>("select 1 from pg_advisory_xact_lock({dates_key(term_id)})")
-  LockedDates { term_id }
-}
-
-pub fn LockedDates.bills(self) -> sql.Rows<Bills> {
-  Bills.rows().where("term_id = {@term_id}").read_only()
-}
-
-pub fn LockedDates.installments(self) -> sql.Writable<Installments, sql.Everyone> {
-  Installments.rows().restrict_to("term_id = {@term_id}")
-}
-
 // ## A sponsor's rows
 
 pub type Invoices {}
@@ -359,86 +276,4 @@ pub fn SponsorReader.invoice_lines(self) -> sql.Rows<InvoiceLines> {
 pub fn SponsorReader.transfers(self) -> sql.Rows<Transfers> {
   id = @sponsor_id else return Transfers.rows().read_only()
   Transfers.rows().where("sponsor_id = {id}").read_only()
-}
-
-// ## Totals of many letters
-// Only the letters are limited to the reader's, and the other rows are found from each of those. If
-// they were limited too, Postgres might search all of a sponsor's rows for every letter.
-
-// A letter, with all that its sponsor may see of the student.
-pub data NamedLetter is Json, Row {
-  id: Int,
-  reference: Text,
-  term_id: Int,
-  sponsor_id: Int,
-  sponsor: Text,
-  student_id: Int,
-  student_code: Text,
-  student: Text,
-  promise: Promise,
-  filed_at: Moment,
-  withdrawn_at: Moment?,
-}
-
-pub data TotaledLetter is Row { letter: NamedLetter, totals: LetterTotals }
-
-pub fn SponsorReader.totaled_letters(self) -> sql.Rows<TotaledLetter> {
-  """
-    select letter.*, sponsor.name as sponsor, student.code as student_code, student.name as student,
-      billed, invoiced, paid
-    from {@letters()}
-      join {Sponsors.rows()} on sponsor.id = letter.sponsor_id
-      join {Students.rows()} on student.id = letter.student_id
-      cross join lateral (
-        select coalesce(sum(entry.amount), 0) as billed from {Entries.rows()}
-        where entry.letter_id = letter.id) as entries
-      cross join lateral (
-        select coalesce(sum(invoice_line.amount), 0) as invoiced from {InvoiceLines.rows()}
-        where invoice_line.letter_id = letter.id) as lines
-      cross join lateral (
-        select coalesce(sum(payment.net), 0) as paid from {Payments.rows()}
-        where payment.letter_id = letter.id) as payments
-    """
-}
-
-pub data PaidOnLetter is Row { sponsor_id: Int, term_id: Int, paid: Soles }
-
-// This is quicker, where the other totals aren't needed.
-pub fn SponsorReader.paid_on_letters(self) -> sql.Rows<PaidOnLetter> {
-  """
-    select letter.sponsor_id, letter.term_id, paid from {@letters()}
-      cross join lateral (
-        select coalesce(sum(payment.net), 0) as paid from {Payments.rows()}
-        where payment.letter_id = letter.id) as payments
-    """
-}
-
-// ## Changing a sponsor's invoices and payments
-// Whatever changes what a letter has been invoiced or has paid takes this lock, before any
-// student's. Students don't wait for it, so what the letters are billed can still change.
-
-pub check LockedSponsor { pub readonly id: Int }
-
-pub fn lock_sponsor(edit tx: Tx, _: Bursar, id: Int) -> LockedSponsor {
-  _ = error.found(tx.one<Int>("select id from {Sponsors.rows()} where id = {id} for no key update"))
-  LockedSponsor { id }
-}
-
-pub fn LockedSponsor.reader(self) -> SponsorReader { SponsorReader { sponsor_id: @id } }
-
-pub fn LockedSponsor.invoices(self) -> sql.Writable<Invoices, sql.Everyone> {
-  Invoices.rows().restrict_to("sponsor_id = {@id}")
-}
-
-pub fn LockedSponsor.invoice_lines(self) -> sql.Writable<InvoiceLines, sql.Everyone> {
-  InvoiceLines.rows().restrict_to("sponsor_id = {@id}")
-}
-
-pub fn LockedSponsor.transfers(self) -> sql.Writable<Transfers, sql.Everyone> {
-  Transfers.rows().restrict_to("sponsor_id = {@id}")
-}
-
-// Of all payments, only a transfer's parts have a `sponsor_id`.
-pub fn LockedSponsor.parts(self) -> sql.Writable<Payments, sql.Everyone> {
-  Payments.rows().restrict_to("sponsor_id = {@id}")
 }

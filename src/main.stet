@@ -54,8 +54,8 @@ pub fn main() {
   // Check the settings first, since a migration can't be undone.
   http_config.validate(host)
 
-  // Each change locks its student's file (access.stet). Serializable transactions would need no
-  // lock, but in a rush, unrelated students' changes keep rolling each other back.
+  // Each change locks its student's file (access/locks.stet). Serializable transactions would need
+  // no lock, but in a rush, unrelated students' changes keep rolling each other back.
   var opened = db.open_from_settings(db.all_read_committed())
   opened.migrate<database.Migrations>()
 
