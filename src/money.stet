@@ -2,5 +2,8 @@
 
 pub type Soles = Decimal(2)
 
-// What a request may name. It's far above any real fee, and keeps every total in range.
-pub type Amount = Soles where 0 <= it <= 1_000_000_000
+// The most that a request may name. It's far above any real fee, and keeps every total in range.
+const max_amount = 1_000_000_000
+
+pub type Amount = Soles where 0 <= it <= max_amount
+pub type PositiveAmount = Soles where 0 < it <= max_amount
