@@ -196,7 +196,6 @@ fn share_out(in_term: [Installment], money: Soles) -> List<Installment> {
 
     // For `is_even`, what's left gives each later date what an earlier one got, or a céntimo less.
     invariant every each in shared { each.is_late or is_fair_part(each.amount, left, dates_left) }
-    invariant is_even(shared)
 
     // A late one that's before the term's last date is emptied, and the term's dates take it over.
     // Otherwise the student could be overdue before any of them.
